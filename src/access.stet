@@ -8,15 +8,24 @@ import server/auth
 import server/http { MaybeStaff, SignedIn, Staff }
 import server/row_ids { Id }
 import server/tables
+import server/verbs
 
 // ## Callers
 
 // In order of rank, since the library knows a role by its number.
-pub type Role = member | staff
+pub type Role = agent | manager | admin
 pub Role is Json
 pub Role is Row
 
-// The first migration adds this account, which is staff.
+// Each kind of caller includes those of higher rank.
+pub type Agent = SignedIn<Text>
+pub type Manager = verbs.HasRole<Text, manager_rank>
+pub type Admin = Staff<Text>
+
+const manager_rank = 1
+expect manager_rank == Int(Role.manager)
+
+// The first migration adds this account, which is an admin.
 const admin_id: Str = "1"
 
 data TokenOwner is Row { id: Int, role: Role }
@@ -28,7 +37,7 @@ pub fn sign_in(request: http.SignInRequest, admin_token: keys.Key) -> auth.SignI
   }
 
   if proof is not none {
-    return auth.by_proof_lookup(proof, _ => :found(copy admin_id, Int(Role.staff)))
+    return auth.by_proof_lookup(proof, _ => :found(copy admin_id, Int(Role.admin)))
   }
 
   auth.by_hash(request.bearer(), hash => {
@@ -57,8 +66,10 @@ pub Books is row_ids.Table {
   fn column() -> row_ids.Column { Books.whole().ids_in("id") }
 }
 
-pub fn accounts_for_staff(staff: Staff<Text>) -> sql.Writable<Accounts, sql.Everyone> {
-  Accounts.whole().for_staff(staff)
+pub fn accounts(admin: Admin) -> sql.Writable<Accounts, sql.Everyone> {
+  Accounts.whole().for_staff(admin)
 }
 
-pub fn books_to_change(_: Staff<Text>) -> sql.Writable<Books, sql.Everyone> { Books.rows() }
+pub fn books(_: Agent) -> sql.Rows<Books> { Books.rows().read_only() }
+
+pub fn books_to_change(_: Manager) -> sql.Writable<Books, sql.Everyone> { Books.rows() }

@@ -1,23 +1,44 @@
 // The publisher's list of books.
+import error
 import json { Json }
 import sql { Row }
-import server/db { Tx }
+import server/db { Page, Tx }
 import server/http { Created, Staff }
+import server/owned
 import server/row
 import server/row_ids { Id }
 import server/verbs { Verbs }
-import ./access { Books }
+import ./access { Agent, Books, Manager }
 
-pub fn add_routes(edit router: http.Router<Text>) { router.change("POST /books", add_book) }
+pub fn add_routes(edit router: http.Router<Text>) {
+  router.read("GET /books", list_books)
+  router.change("POST /books", add_book)
+  router.read("GET /books/:book_id", show_book)
+}
 
 type Name = Text where 1 <= it.char_count() <= 300
 
 data NewBook is Json { title: Name, author: Name }
 data Book is Json, Row { id: Id<Books>, title: Text, author: Text }
 
-fn add_book(staff: Staff<Text>, edit tx: Tx, new: NewBook) -> Created<Book> {
+fn add_book(manager: Manager, edit tx: Tx, new: NewBook) -> Created<Book> {
   Created(row.required(tx.execute_one<Book>("""
-    insert into {access.books_to_change(staff)} (title, author) values ({new.title}, {new.author})
+    insert into {access.books_to_change(manager)} (title, author) values ({new.title}, {new.author})
     returning *
     """)))
+}
+
+data Search is http.Query { title: Name? = none }
+
+fn list_books(agent: Agent, search: Search, paging: owned.Wanted<100>) -> Page<Book> {
+  var books = access.books(agent)
+  if search.title is some(part) {
+    books = books.where("title ilike '%' || {db.escape_like(part)} || '%'")
+  }
+
+  db.page<Book>(books, "id", paging.page())
+}
+
+fn show_book(agent: Agent, book_id: Int) -> Book {
+  error.found(db.find<Book>(access.books(agent), book_id))
 }

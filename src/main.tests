@@ -24,18 +24,45 @@ fn with_token(name: Str, token: Str) -> TestClient {
 
 fn admin() -> TestClient { with_token("admin", admin_token) }
 
-fn add_member(name: Str) -> TestClient {
-  body = json.object().text("name", name).text("role", "member").finish()
+fn add_user(name: Str, role: Str) -> TestClient {
+  body = json.object().text("name", name).text("role", role).finish()
   id = admin().post("/accounts", body).int_at("id")
   with_token(name, admin().post("/accounts/{id}/token", "").text_at("token"))
 }
 
-test "only staff add books" {
+fn add_book(manager: TestClient, title: Str = "The Salt Road") -> Int {
+  body = json.object().text("title", title).text("author", "Ida Marsh").finish()
+  manager.post("/books", body).int_at("id")
+}
+
+// ## Accounts and books
+
+test "only admins hand out tokens, and a token ends when it's replaced or revoked" {
   with_server(() => {
-    book = `{"title":"The Salt Road","author":"Ida Marsh"}`
+    (mia, abe) = (add_user("mia", "manager"), add_user("abe", "agent"))
+    expect admin().get("/accounts").text_at("items.2.role") == "agent"
+    expect mia.get("/books").status() == 200 and abe.get("/books").status() == 200
+    expect mia.post("/accounts/2/token", "").status() == 403
+
+    expect admin().post("/accounts/2/token", "").status() == 201
+    expect admin().delete("/accounts/3/token").status() == 204
+    expect mia.get("/books").status() == 401 and abe.get("/books").status() == 401
+  })
+}
+
+test "managers add books, and agents find them by title" {
+  with_server(() => {
+    (mia, abe) = (add_user("mia", "manager"), add_user("abe", "agent"))
+    book = `{"title":"100% Salt","author":"Ida Marsh"}`
     expect anonymous().post("/books", book).status() == 401
-    expect add_member("ann").post("/books", book).status() == 403
-    expect admin().post("/books", book).text_at("title") == "The Salt Road"
-    expect admin().post("/books", `{"title":"","author":"Ida Marsh"}`).status() == 400
+    expect abe.post("/books", book).status() == 403
+    expect mia.post("/books", book).text_at("title") == "100% Salt"
+    expect mia.post("/books", `{"title":"","author":"Ida Marsh"}`).status() == 400
+
+    id = add_book(mia)
+    expect abe.get("/books/{id}").text_at("title") == "The Salt Road"
+    expect abe.get("/books/99").status() == 404
+    expect abe.get("/books?title=salt").int_at("items.size") == 2
+    expect abe.get("/books?title=%25").int_at("items.size") == 1
   })
 }
