@@ -1,0 +1,215 @@
+// Who holds one book's rights, and the changes that can be made to that.
+import ./scopes { Right, Scope, covers }
+
+// A contract's place in the chain of title: the ids of the contracts that lead down to it from the
+// publisher, ending with its own. The publisher's chain is empty.
+pub type Chain = List<Int>
+
+pub type Percent = Decimal(2) where 0 <= it <= 100
+pub type Conditions = Text where it.char_count() <= 500
+
+pub data Terms { exclusive: Bool, royalty_percent: Percent, conditions: Conditions = "" }
+
+// One contract and one set of terms. All the rights that share those are kept together, which is
+// what rejoins them.
+pub data Grant { chain: Chain, terms: Terms } where chain.size >= 1
+
+pub type Grants = Map<Grant, List<Scope>>
+
+// A proposal that `grantor` license these rights under a new contract.
+pub data Offer { grantor: Chain, exclusive: Bool, scope: Scope }
+
+pub type Refusal = already_held | beyond_grantor | blocked(contract: Int)
+
+pub type Register { pub readonly grants: Grants }
+  claim every method {
+    if is_sound(old @grants) { is_sound(@grants) }
+  }
+
+pub fn Register.new(take grants: Grants) -> Register { Register { grants } }
+
+pub fn Grant.contract(self) -> Int { @chain[@chain.size - 1] }
+
+pub fn Grant.grantor(self) -> [Int] { @chain[..@chain.size - 1] }
+
+// ## The rules
+
+pub spec fn holds(grants: Grants, grant: Grant, right: Right) -> Bool {
+  grants.get(grant) is some(records) and covers(records, right)
+}
+
+pub spec fn contract_holds(grants: Grants, chain: [Int], right: Right) -> Bool {
+  any grant: Grant { grant.chain == chain and holds(grants, grant, right) }
+}
+
+// Whether `grantor` has the right to give. The publisher has them all.
+pub spec fn can_give(grants: Grants, grantor: [Int], exclusive: Bool, right: Right) -> Bool {
+  grantor.size == 0 or any grant: Grant {
+    grant.chain == grantor
+      and holds(grants, grant, right)
+      and (grant.terms.exclusive or not exclusive)
+  }
+}
+
+pub spec fn is_sound(grants: Grants) -> Bool {
+  keeps_exclusives(grants) and keeps_sublicenses_inside(grants) and has_one_set_of_terms(grants)
+}
+
+// Whoever shares an exclusive right is above or beneath its holder.
+pub spec fn keeps_exclusives(grants: Grants) -> Bool {
+  every a: Grant, b: Grant, right: Right {
+    if a.terms.exclusive and holds(grants, a, right) and holds(grants, b, right) {
+      a.chain.is_prefix_of(b.chain) or b.chain.is_prefix_of(a.chain)
+    }
+  }
+}
+
+pub spec fn keeps_sublicenses_inside(grants: Grants) -> Bool {
+  every grant: Grant, right: Right {
+    if holds(grants, grant, right) {
+      can_give(grants, grant.chain[..grant.chain.size - 1], grant.terms.exclusive, right)
+    }
+  }
+}
+
+// No contract holds a right under two sets of terms.
+pub spec fn has_one_set_of_terms(grants: Grants) -> Bool {
+  every a: Grant, b: Grant, right: Right {
+    if a.chain == b.chain and holds(grants, a, right) and holds(grants, b, right) { a == b }
+  }
+}
+
+pub spec fn blocks(grants: Grants, grant: Grant, offer: Offer, right: Right) -> Bool {
+  offer.scope.covers(right)
+    and holds(grants, grant, right)
+    and (offer.exclusive or grant.terms.exclusive)
+    and not grant.chain.is_prefix_of(offer.grantor)
+}
+
+pub spec fn is_free(grants: Grants, offer: Offer, right: Right) -> Bool {
+  offer.scope.covers(right)
+    and can_give(grants, offer.grantor, offer.exclusive, right)
+    and every grant: Grant { not blocks(grants, grant, offer, right) }
+}
+
+// ## Questions
+
+// Returns each grant that stands in the offer's way, with the rights that they both name.
+pub fn Register.blockers(self, offer: Offer) -> Grants {
+  claim every grant: Grant, right: Right {
+    holds(result, grant, right) == blocks(@grants, grant, offer, right)
+  }
+
+  claim every _, records in result { not scopes.are_empty(records) }
+
+  var found = Grants()
+  for grant, records in @grants {
+    if not grant.competes_with(offer) { continue }
+    shared = scopes.tidy(scopes.clip(records, offer.scope))
+    if not scopes.are_empty(shared) { found[grant] = shared }
+  }
+
+  found
+}
+
+fn Grant.competes_with(self, offer: Offer) -> Bool {
+  (@terms.exclusive or offer.exclusive) and not is_under(offer.grantor, @chain)
+}
+
+// Whether `chain` is that of `top` itself or of a sublicense beneath it, at any depth.
+fn is_under(chain: [Int], top: [Int]) -> Bool {
+  claim result == top.is_prefix_of(chain)
+
+  top.size <= chain.size and chain[..top.size] == top
+}
+
+// Returns the offered rights that aren't the grantor's to give.
+pub fn Register.beyond_grantor(self, offer: Offer) -> List<Scope> {
+  claim every right: Right {
+    covers(result, right)
+      == (offer.scope.covers(right)
+        and not can_give(@grants, offer.grantor, offer.exclusive, right))
+  }
+
+  if offer.grantor.is_empty() { return [] }
+  supply = rights_where(@grants, grant => {
+    grant.chain == offer.grantor and (grant.terms.exclusive or not offer.exclusive)
+  })
+
+  scopes.subtract([offer.scope], supply)
+}
+
+// Returns the offered rights that could be granted.
+pub fn Register.free(self, offer: Offer) -> List<Scope> {
+  claim every right: Right { covers(result, right) == is_free(@grants, offer, right) }
+
+  taken = rights_where(@grants, grant => grant.competes_with(offer))
+  scopes.subtract([offer.scope], taken + @beyond_grantor(offer))
+}
+
+fn held_by(grants: Grants, chain: [Int]) -> List<Scope> {
+  claim every right: Right {
+    covers(result, right) == contract_holds(grants, chain, right)
+  }
+
+  rights_where(grants, grant => grant.chain == chain)
+}
+
+fn rights_where(grants: Grants, is_wanted: pure fn(Grant) -> Bool) -> List<Scope> {
+  claim every right: Right {
+    covers(result, right) == any grant: Grant { holds(grants, grant, right) and is_wanted(grant) }
+  }
+
+  var found = List<Scope>()
+  for grant, records in grants {
+    invariant every right: Right {
+      covers(found, right) == any done: Grant {
+        not _rest.has(done) and holds(grants, done, right) and is_wanted(done)
+      }
+    }
+
+    if is_wanted(grant) { found.extend(records) }
+  }
+
+  found
+}
+
+// ## Changes
+
+// Adds the rights in `scope` to a grant, if all of them are free.
+pub fn Register.grant(edit self, new: Grant, scope: Scope) {
+  claim succeeds == every right: Right {
+    if scope.covers(right) {
+      is_free(old @grants, new.offer_of(scope), right)
+        and not contract_holds(old @grants, new.chain, right)
+    }
+  }
+
+  claim every grant: Grant, right: Right {
+    holds(@grants, grant, right)
+      == (holds(old @grants, grant, right) or (succeeds and grant == new and scope.covers(right)))
+  }
+
+  offer = new.offer_of(scope)
+  if not scopes.are_empty(scopes.clip(held_by(@grants, new.chain), scope)) {
+    fail Refusal.already_held
+  }
+
+  if not scopes.are_empty(@beyond_grantor(offer)) { fail Refusal.beyond_grantor }
+  if @blockers(offer).keys().first() is some(other) { fail Refusal.blocked(other.contract()) }
+  add(edit @grants, new, [scope])
+}
+
+pub fn Grant.offer_of(self, scope: Scope) -> Offer {
+  Offer { grantor: @grantor(), exclusive: @terms.exclusive, scope }
+}
+
+fn add(edit grants: Grants, to: Grant, pieces: [Scope]) {
+  claim every grant: Grant, right: Right {
+    holds(grants, grant, right)
+      == (holds(old grants, grant, right) or (grant == to and covers(pieces, right)))
+  }
+
+  edit records = grants.get_or_insert(to, [])
+  records = scopes.tidy(records + pieces)
+}
