@@ -19,7 +19,7 @@ pub type Grants = Map<Grant, List<Scope>>
 // A proposal that `grantor` license these rights under a new contract.
 pub data Offer { grantor: Chain, exclusive: Bool, scope: Scope }
 
-pub type Refusal = already_held | beyond_grantor | blocked(contract: Int)
+pub type Refusal = already_held | not_held | beyond_grantor | blocked(contract: Int)
 
 pub type Register { pub readonly grants: Grants }
   claim every method {
@@ -147,12 +147,13 @@ pub fn Register.free(self, offer: Offer) -> List<Scope> {
   scopes.subtract([offer.scope], taken + @beyond_grantor(offer))
 }
 
-fn held_by(grants: Grants, chain: [Int]) -> List<Scope> {
+// Returns the rights in `scope` that one contract holds, on any terms.
+fn held_within(grants: Grants, chain: [Int], scope: Scope) -> List<Scope> {
   claim every right: Right {
-    covers(result, right) == contract_holds(grants, chain, right)
+    covers(result, right) == (scope.covers(right) and contract_holds(grants, chain, right))
   }
 
-  rights_where(grants, grant => grant.chain == chain)
+  scopes.clip(rights_where(grants, grant => grant.chain == chain), scope)
 }
 
 fn rights_where(grants: Grants, is_wanted: pure fn(Grant) -> Bool) -> List<Scope> {
@@ -191,9 +192,7 @@ pub fn Register.grant(edit self, new: Grant, scope: Scope) {
   }
 
   offer = new.offer_of(scope)
-  if not scopes.are_empty(scopes.clip(held_by(@grants, new.chain), scope)) {
-    fail Refusal.already_held
-  }
+  if not scopes.are_empty(held_within(@grants, new.chain, scope)) { fail Refusal.already_held }
 
   if not scopes.are_empty(@beyond_grantor(offer)) { fail Refusal.beyond_grantor }
   if @blockers(offer).keys().first() is some(other) { fail Refusal.blocked(other.contract()) }
@@ -202,6 +201,36 @@ pub fn Register.grant(edit self, new: Grant, scope: Scope) {
 
 pub fn Grant.offer_of(self, scope: Scope) -> Offer {
   Offer { grantor: @grantor(), exclusive: @terms.exclusive, scope }
+}
+
+// Takes the rights in `scope` away from a contract and from every sublicense beneath it. The scope
+// may name more than the contract holds, but it has to hold some of it.
+pub fn Register.take_back(edit self, chain: [Int], scope: Scope) {
+  claim succeeds == any right: Right {
+    scope.covers(right) and contract_holds(old @grants, chain, right)
+  }
+
+  claim every grant: Grant, right: Right {
+    holds(@grants, grant, right)
+      == (holds(old @grants, grant, right)
+        and not (succeeds and scope.covers(right) and chain.is_prefix_of(grant.chain)))
+  }
+
+  if scopes.are_empty(held_within(@grants, chain, scope)) { fail Refusal.not_held }
+  cut(edit @grants, chain, scope)
+}
+
+fn cut(edit grants: Grants, top: [Int], scope: Scope) {
+  claim every grant: Grant, right: Right {
+    holds(grants, grant, right)
+      == (holds(old grants, grant, right)
+        and not (scope.covers(right) and top.is_prefix_of(grant.chain)))
+  }
+
+  taken = [scope]
+  for grant, edit records in grants {
+    if is_under(grant.chain, top) { records = scopes.subtract(records, taken) }
+  }
 }
 
 fn add(edit grants: Grants, to: Grant, pieces: [Scope]) {

@@ -101,13 +101,21 @@ fn Model.grant(edit self, contract: Contract, deal: Deal, area: Area) -> Bool {
   true
 }
 
+fn Model.take_back(edit self, contract: Contract, area: Area) -> Bool {
+  named = area.rights()
+  if not named.any(right => @has(contract, right)) { return false }
+  @entries.retain(entry => not (named.has(entry.right) and descends_from(entry.contract, contract)))
+  true
+}
+
 // ## Comparing them
 
-type Step = grant(Contract, Deal, Area)
+type Step = grant(Contract, Deal, Area) | take_back(Contract, Area)
 
 fn Model.apply(edit self, step: Step) -> Bool {
   match step {
     :grant(contract, deal, area) => @grant(contract, deal, area)
+    :take_back(contract, area) => @take_back(contract, area)
   }
 }
 
@@ -115,6 +123,7 @@ fn apply(edit register: Register, step: Step) -> Bool {
   {
     match step {
       :grant(contract, deal, area) => register.grant(grant_of(contract, deal), area.scope())
+      :take_back(contract, area) => register.take_back(chain_of(contract), area.scope())
     }
   } catch _ {
     return false
@@ -178,4 +187,15 @@ test "a refused grant says why" {
   expect register.grant(grant_of(:a2, :open), first) fails :blocked(Int(Contract.a1))
   expect register.grant(grant_of(:b1, :open), first) fails :beyond_grantor
   expect register.grant(grant_of(:a2, :sole), second) fails :beyond_grantor
+}
+
+test "a return reaches every level beneath the contract, and nothing above or beside it" {
+  var register = Register(Grants())
+  for step in nested_start { expect apply(edit register, step) }
+
+  register.take_back(chain_of(:a1), Area { territories: :first }.scope())
+  held = [(Contract.a, Deal.sole), (:a1, :sole_and_dear), (:a1x, :open), (:b1, :open)]
+  counts = held.map(((contract, deal)) => rights_in(register.grants[grant_of(contract, deal)]).size)
+  expect counts == [4, 1, 1, 2]
+  expect register.take_back(chain_of(:a1), Area { territories: :first }.scope()) fails :not_held
 }
