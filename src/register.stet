@@ -19,7 +19,12 @@ pub type Grants = Map<Grant, List<Scope>>
 // A proposal that `grantor` license these rights under a new contract.
 pub data Offer { grantor: Chain, exclusive: Bool, scope: Scope }
 
-pub type Refusal = already_held | not_held | beyond_grantor | blocked(contract: Int)
+pub type Refusal =
+  | already_held
+  | not_held
+  | not_side_by_side
+  | beyond_grantor
+  | blocked(contract: Int)
 
 pub type Register { pub readonly grants: Grants }
   claim every method {
@@ -30,7 +35,10 @@ pub fn Register.new(take grants: Grants) -> Register { Register { grants } }
 
 pub fn Grant.contract(self) -> Int { @chain[@chain.size - 1] }
 
-pub fn Grant.grantor(self) -> [Int] { @chain[..@chain.size - 1] }
+fn Grant.grantor(self) -> [Int] { @chain[..@chain.size - 1] }
+
+// The same terms under another contract.
+fn Grant.moved_to(self, chain: [Int]) -> Grant { Grant { chain, terms: @terms } }
 
 // ## The rules
 
@@ -193,13 +201,15 @@ pub fn Register.grant(edit self, new: Grant, scope: Scope) {
 
   offer = new.offer_of(scope)
   if not scopes.are_empty(held_within(@grants, new.chain, scope)) { fail Refusal.already_held }
-
   if not scopes.are_empty(@beyond_grantor(offer)) { fail Refusal.beyond_grantor }
   if @blockers(offer).keys().first() is some(other) { fail Refusal.blocked(other.contract()) }
   add(edit @grants, new, [scope])
 }
 
-pub fn Grant.offer_of(self, scope: Scope) -> Offer {
+fn Grant.offer_of(self, scope: Scope) -> Offer {
+  claim result.grantor + [@contract()] == @chain and result.exclusive == @terms.exclusive
+  claim identical(result.scope, scope)
+
   Offer { grantor: @grantor(), exclusive: @terms.exclusive, scope }
 }
 
@@ -218,6 +228,71 @@ pub fn Register.take_back(edit self, chain: [Int], scope: Scope) {
 
   if scopes.are_empty(held_within(@grants, chain, scope)) { fail Refusal.not_held }
   cut(edit @grants, chain, scope)
+}
+
+// Moves the seller's rights in `scope` to the buyer, each on the terms that it had. The seller's
+// sublicenses lose them.
+pub fn Register.resell(edit self, seller: [Int], buyer: [Int], scope: Scope) {
+  claim succeeds
+    == (are_side_by_side(seller, buyer)
+      and (any right: Right {
+        scope.covers(right) and contract_holds(old @grants, seller, right)
+      })
+      and every right: Right {
+        not (scope.covers(right)
+          and contract_holds(old @grants, seller, right)
+          and contract_holds(old @grants, buyer, right))
+      })
+
+  claim every grant: Grant, right: Right {
+    holds(@grants, grant, right)
+      == if fails or not scope.covers(right) {
+        holds(old @grants, grant, right)
+      } else if grant.chain == buyer {
+        holds(old @grants, grant, right)
+          or holds(old @grants, Grant { chain: seller, terms: grant.terms }, right)
+      } else {
+        holds(old @grants, grant, right) and not seller.is_prefix_of(grant.chain)
+      }
+  }
+
+  if not are_side_by_side(seller, buyer) { fail Refusal.not_side_by_side }
+  sold = held_within(@grants, seller, scope)
+  if scopes.are_empty(sold) { fail Refusal.not_held }
+  if scopes.overlap(sold, held_within(@grants, buyer, scope)) { fail Refusal.already_held }
+
+  copy_rights(edit @grants, seller, buyer, scope)
+  cut(edit @grants, seller, scope)
+}
+
+// Whether these are two different contracts with the same grantor.
+fn are_side_by_side(a: [Int], b: [Int]) -> Bool {
+  a.size >= 1 and a.size == b.size and a[..a.size - 1] == b[..b.size - 1] and a != b
+}
+
+fn copy_rights(edit grants: Grants, from: [Int], to: [Int], scope: Scope) {
+  require from.size >= 1, to.size >= 1
+  claim every grant: Grant, right: Right {
+    holds(grants, grant, right)
+      == (holds(old grants, grant, right)
+        or (grant.chain == to
+          and scope.covers(right)
+          and holds(old grants, grant.moved_to(from), right)))
+  }
+
+  sources = grants.filter((grant, _) => grant.chain == from)
+  for source, records in sources {
+    invariant every grant: Grant, right: Right {
+      holds(grants, grant, right)
+        == (holds(old grants, grant, right)
+          or (grant.chain == to
+            and scope.covers(right)
+            and not _rest.has(grant.moved_to(from))
+            and holds(old grants, grant.moved_to(from), right)))
+    }
+
+    add(edit grants, source.moved_to(to), scopes.clip(records, scope))
+  }
 }
 
 fn cut(edit grants: Grants, top: [Int], scope: Scope) {

@@ -108,14 +108,26 @@ fn Model.take_back(edit self, contract: Contract, area: Area) -> Bool {
   true
 }
 
+fn Model.resell(edit self, seller: Contract, buyer: Contract, area: Area) -> Bool {
+  if seller == buyer or parent_of(seller) != parent_of(buyer) { return false }
+  sold = @entries.filter(entry => entry.contract == seller and area.rights().has(entry.right))
+  if sold.any(entry => @has(buyer, entry.right)) { return false }
+  for entry in sold { @entries.push(Entry { ..entry, contract: buyer }) }
+  @take_back(seller, area)
+}
+
 // ## Comparing them
 
-type Step = grant(Contract, Deal, Area) | take_back(Contract, Area)
+type Step =
+  | grant(Contract, Deal, Area)
+  | take_back(Contract, Area)
+  | resell(Contract, Contract, Area)
 
 fn Model.apply(edit self, step: Step) -> Bool {
   match step {
     :grant(contract, deal, area) => @grant(contract, deal, area)
     :take_back(contract, area) => @take_back(contract, area)
+    :resell(seller, buyer, area) => @resell(seller, buyer, area)
   }
 }
 
@@ -124,6 +136,7 @@ fn apply(edit register: Register, step: Step) -> Bool {
     match step {
       :grant(contract, deal, area) => register.grant(grant_of(contract, deal), area.scope())
       :take_back(contract, area) => register.take_back(chain_of(contract), area.scope())
+      :resell(from, to, area) => register.resell(chain_of(from), chain_of(to), area.scope())
     }
   } catch _ {
     return false
@@ -198,4 +211,20 @@ test "a return reaches every level beneath the contract, and nothing above or be
   counts = held.map(((contract, deal)) => rights_in(register.grants[grant_of(contract, deal)]).size)
   expect counts == [4, 1, 1, 2]
   expect register.take_back(chain_of(:a1), Area { territories: :first }.scope()) fails :not_held
+}
+
+test "resold rights keep their terms, and the seller's sublicenses lose them" {
+  var register = Register(Grants())
+  for step in nested_start { expect apply(edit register, step) }
+
+  (a, b) = (chain_of(:a), chain_of(:b))
+  expect register.resell(a, a, Area {}.scope()) fails :not_side_by_side
+  expect register.resell(a, chain_of(:a1), Area {}.scope()) fails :not_side_by_side
+  expect register.resell(a, b, Area {}.scope()) fails :already_held
+  expect register.resell(b, a, Area { territories: :second }.scope()) fails :not_held
+
+  register.resell(a, b, Area { territories: :second }.scope())
+  held = [(Contract.a, Deal.sole), (:a, :open), (:b, :sole), (:b, :open), (:a1x, :open)]
+  counts = held.map(((contract, deal)) => rights_in(register.grants[grant_of(contract, deal)]).size)
+  expect counts == [2, 2, 2, 4, 1]
 }

@@ -64,6 +64,12 @@ pub fn clip(scopes: [Scope], limit: Scope) -> List<Scope> {
   pieces
 }
 
+pub fn overlap(a: [Scope], b: [Scope]) -> Bool {
+  claim result == any right: Right { covers(a, right) and covers(b, right) }
+
+  not are_empty(subtract(a, subtract(a, b)))
+}
+
 // Returns the same rights as tidy records.
 pub fn tidy(scopes: [Scope]) -> List<Scope> {
   claim every right: Right { covers(result, right) == covers(scopes, right) }
