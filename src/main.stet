@@ -8,14 +8,17 @@ import system
 import server/config
 import server/db { Db, Tx }
 import server/http
-import ./access { Role }
+import server/verbs { Verbs }
+import ./access { Agent, Role }
 import ./accounts
 import ./books
+import ./codes
 import ./database
 
 fn add_routes(edit router: http.Router<Text>) {
   accounts.add_routes(edit router)
   books.add_routes(edit router)
+  router.read("GET /codes", (_: Agent) => codes.all())
   router.health("/healthz", () => true)
 }
 

@@ -66,3 +66,9 @@ test "managers add books, and agents find them by title" {
     expect abe.get("/books?title=%25").int_at("items.size") == 1
   })
 }
+
+test "agents can list the codes" {
+  with_server(() => {
+    expect add_user("abe", "agent").get("/codes").text_at("territories.0") == "AD"
+  })
+}
