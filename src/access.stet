@@ -66,6 +66,14 @@ pub Books is row_ids.Table {
   fn column() -> row_ids.Column { Books.whole().ids_in("id") }
 }
 
+pub type Contracts {}
+Contracts is tables.Shared { name = "contract" }
+
+pub Contracts is row_ids.Table {
+  Key = Int
+  fn column() -> row_ids.Column { Contracts.whole().ids_in("id") }
+}
+
 pub fn accounts(admin: Admin) -> sql.Writable<Accounts, sql.Everyone> {
   Accounts.whole().for_staff(admin)
 }
@@ -73,3 +81,7 @@ pub fn accounts(admin: Admin) -> sql.Writable<Accounts, sql.Everyone> {
 pub fn books(_: Agent) -> sql.Rows<Books> { Books.rows().read_only() }
 
 pub fn books_to_change(_: Manager) -> sql.Writable<Books, sql.Everyone> { Books.rows() }
+
+pub fn contracts(_: Agent) -> sql.Rows<Contracts> { Contracts.rows().read_only() }
+
+pub fn contracts_to_add(_: Manager) -> sql.Writable<Contracts, sql.Everyone> { Contracts.rows() }

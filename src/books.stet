@@ -42,3 +42,8 @@ fn list_books(agent: Agent, search: Search, paging: owned.Wanted<100>) -> Page<B
 fn show_book(agent: Agent, book_id: Int) -> Book {
   error.found(db.find<Book>(access.books(agent), book_id))
 }
+
+// Fails with 404 if there's no such book.
+pub fn must_exist(agent: Agent, edit tx: Tx, book_id: Int) {
+  _ = error.found(tx.find<Book>(access.books(agent), book_id))
+}

@@ -27,5 +27,21 @@ pub Migrations is db.Schema {
       "create_book",
       "create table book (id bigserial primary key, title text not null, author text not null)",
     ),
+    // `above` lists the contracts from the publisher's own down to the one that this is under.
+    db.step(
+      "create_contract",
+      """
+        create table contract (
+          id bigserial primary key,
+          book_id bigint not null references book,
+          reference text not null,
+          licensee text not null,
+          above bigint[] not null,
+          under bigint generated always as (above[cardinality(above)]) stored,
+          unique (book_id, reference),
+          unique (book_id, id),
+          foreign key (book_id, under) references contract (book_id, id))
+        """,
+    ),
   ]
 }

@@ -13,11 +13,13 @@ import ./access { Agent, Role }
 import ./accounts
 import ./books
 import ./codes
+import ./contracts
 import ./database
 
 fn add_routes(edit router: http.Router<Text>) {
   accounts.add_routes(edit router)
   books.add_routes(edit router)
+  contracts.add_routes(edit router)
   router.read("GET /codes", (_: Agent) => codes.all())
   router.health("/healthz", () => true)
 }

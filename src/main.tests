@@ -4,7 +4,7 @@ import keys { FakeKeys }
 import tasks
 import server/db { Schema }
 import server/scenarios {
-  Reply, TestClient, anonymous, as_user, becomes_true, day, kill, start, wait,
+  Reply, Reply, TestClient, anonymous, as_user, becomes_true, day, kill, start, wait,
 }
 import server/test_db
 
@@ -33,6 +33,25 @@ fn add_user(name: Str, role: Str) -> TestClient {
 fn add_book(manager: TestClient, title: Str = "The Salt Road") -> Int {
   body = json.object().text("title", title).text("author", "Ida Marsh").finish()
   manager.post("/books", body).int_at("id")
+}
+
+// A new book, and a manager and an agent to work on it.
+data Desk { manager: TestClient, agent: TestClient, book: Int }
+
+fn with_desk(scene: fn(Desk)) {
+  with_server(() => {
+    manager = add_user("mia", "manager")
+    scene(Desk { manager, agent: add_user("abe", "agent"), book: add_book(manager) })
+  })
+}
+
+fn Desk.post_contract(self, reference: Str, under: Int? = none) -> Reply {
+  body = json.object().put("reference", reference).put("licensee", "{reference} Verlag")
+  @manager.post("/books/{@book}/contracts", body.put("under", under).finish())
+}
+
+fn Desk.contract(self, reference: Str, under: Int? = none) -> Int {
+  @post_contract(reference, under).int_at("id")
 }
 
 // ## Accounts and books
@@ -70,5 +89,33 @@ test "managers add books, and agents find them by title" {
 test "agents can list the codes" {
   with_server(() => {
     expect add_user("abe", "agent").get("/codes").text_at("territories.0") == "AD"
+  })
+}
+
+// ## Contracts
+
+test "a contract is the publisher's own, or is under another for the same book" {
+  with_desk(desk => {
+    head = desk.contract("Adler")
+    _ = desk.contract("Biene", under: head)
+    listed = desk.agent.get("/books/{desk.book}/contracts")
+    expect listed.json_at("items.0.under") == "null" and listed.int_at("items.1.under") == head
+    expect listed.text_at("items.1.licensee") == "Biene Verlag"
+    expect desk.post_contract("Adler").text_at("code") == "reference_taken"
+
+    other = Desk { ..copy desk, book: add_book(desk.manager, "Another") }
+    expect other.post_contract("Adler", under: head).text_at("field") == "under"
+    expect other.post_contract("Adler", under: 99).status() == 400
+    expect other.post_contract("Adler").status() == 201
+    expect Desk { ..copy desk, book: 99 }.post_contract("Adler").status() == 404
+    expect desk.agent.get("/books/99/contracts").status() == 404
+  })
+}
+
+test "a chain of title has at most 20 contracts" {
+  with_desk(desk => {
+    var last: Int? = none
+    for level in 0..20 { last = desk.contract("Level {level}", under: last) }
+    expect desk.post_contract("One more", under: last).text_at("code") == "too_deep"
   })
 }
