@@ -74,6 +74,9 @@ pub Contracts is row_ids.Table {
   fn column() -> row_ids.Column { Contracts.whole().ids_in("id") }
 }
 
+pub type Records {}
+Records is tables.Shared { name = "grant_record" }
+
 pub fn accounts(admin: Admin) -> sql.Writable<Accounts, sql.Everyone> {
   Accounts.whole().for_staff(admin)
 }
@@ -85,3 +88,8 @@ pub fn books_to_change(_: Manager) -> sql.Writable<Books, sql.Everyone> { Books.
 pub fn contracts(_: Agent) -> sql.Rows<Contracts> { Contracts.rows().read_only() }
 
 pub fn contracts_to_add(_: Manager) -> sql.Writable<Contracts, sql.Everyone> { Contracts.rows() }
+
+// These have royalties in them, which an agent's routes have to leave out of their replies.
+pub fn records(_: Agent) -> sql.Rows<Records> { Records.rows().read_only() }
+
+pub fn records_to_change(_: Manager) -> sql.Writable<Records, sql.Everyone> { Records.rows() }

@@ -43,5 +43,20 @@ pub Migrations is db.Schema {
           foreign key (book_id, under) references contract (book_id, id))
         """,
     ),
+    db.step(
+      "create_grant_record",
+      """
+        create table grant_record (
+          id bigserial primary key,
+          contract_id bigint not null references contract,
+          exclusive boolean not null,
+          royalty_percent numeric(5, 2) not null check (royalty_percent between 0 and 100),
+          conditions text not null,
+          languages text[] not null check (cardinality(languages) > 0),
+          territories text[] not null check (cardinality(territories) > 0),
+          formats text[] not null check (cardinality(formats) > 0));
+        create index grant_record_by_contract on grant_record (contract_id)
+        """,
+    ),
   ]
 }

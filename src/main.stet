@@ -12,6 +12,7 @@ import server/verbs { Verbs }
 import ./access { Agent, Role }
 import ./accounts
 import ./books
+import ./changes
 import ./codes
 import ./contracts
 import ./database
@@ -20,6 +21,7 @@ fn add_routes(edit router: http.Router<Text>) {
   accounts.add_routes(edit router)
   books.add_routes(edit router)
   contracts.add_routes(edit router)
+  changes.add_routes(edit router)
   router.read("GET /codes", (_: Agent) => codes.all())
   router.health("/healthz", () => true)
 }
@@ -39,9 +41,9 @@ fn main() {
   // Check the settings first, since a migration can't be undone.
   http_config.validate(host)
 
-  // Transactions behave as if they ran one at a time, across all copies of the server. So what a
-  // handler has checked is still true when it commits.
-  var opened = db.open_from_settings(db.all_serializable())
+  // Changes to one book take turns by locking it (storage.change). At this level, one that has
+  // waited sees what the last one saved, where a serializable one would have to start again.
+  var opened = db.open_from_settings(db.all_read_committed())
   opened.migrate<database.Migrations>()
 
   // Up to four cores serve requests. They share what's created above, and the database's

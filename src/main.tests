@@ -7,6 +7,8 @@ import server/scenarios {
   Reply, Reply, TestClient, anonymous, as_user, becomes_true, day, kill, start, wait,
 }
 import server/test_db
+import ./codes { Rights }
+import ./register { Terms }
 
 with scenarios
 
@@ -52,6 +54,50 @@ fn Desk.post_contract(self, reference: Str, under: Int? = none) -> Reply {
 
 fn Desk.contract(self, reference: Str, under: Int? = none) -> Int {
   @post_contract(reference, under).int_at("id")
+}
+
+// Reads a short form of some rights, such as "de / AT DE / audio ebook".
+fn rights(text: Str) -> Rights {
+  [languages, territories, formats] = text.split('/')
+      .map(part => part.words().map(word => Text(word)))
+    else panic("rights have three parts")
+  Rights { languages, territories, formats }
+}
+
+// Writes records in that short form.
+fn shown(records: [Rights]) -> Text {
+  records
+    .map(it => [it.languages, it.territories, it.formats].map(part => part.join(" ")).join(" / "))
+    .join(" + ")
+}
+
+const sole = Terms { exclusive: true, royalty_percent: 8 }
+const open = Terms { exclusive: false, royalty_percent: 8 }
+
+fn Desk.grant(self, contract: Int, scope: Str, terms: Terms = sole) -> Reply {
+  body = json.object().put("rights", rights(scope)).put("terms", terms).finish()
+  @manager.post("/contracts/{contract}/grants", body)
+}
+
+// Adds a contract that has one grant.
+fn Desk.license(self, reference: Str, scope: Str, terms: Terms = sole, under: Int? = none) -> Int {
+  contract = @contract(reference, under)
+  expect @grant(contract, scope, terms).status() == 201
+  contract
+}
+
+// A line for each of the contract's sets of terms.
+fn Desk.held(self, contract: Int) -> List<Text> {
+  var lines = List<Text>()
+  for grant in json.parse(@manager.get("/contracts/{contract}/grants").body).at("grants").items() {
+    terms = grant.at("terms").decode<Terms>()
+    kind = if terms.exclusive { "sole" } else { "open" }
+    lines.push(
+      "{kind} {terms.royalty_percent}: {shown(grant.at("records").decode<List<Rights>>())}"
+    )
+  }
+
+  lines
 }
 
 // ## Accounts and books
@@ -117,5 +163,85 @@ test "a chain of title has at most 20 contracts" {
     var last: Int? = none
     for level in 0..20 { last = desk.contract("Level {level}", under: last) }
     expect desk.post_contract("One more", under: last).text_at("code") == "too_deep"
+  })
+}
+
+// ## Grants
+
+test "grants are rejoined only if their terms are identical" {
+  with_desk(desk => {
+    adler = desk.license("Adler", "de / DE / ebook")
+    for scope in ["de / AT / audio", "de / AT / ebook", "de / DE / audio"] {
+      expect desk.grant(adler, scope).int_at("changed.0.contract") == adler
+    }
+
+    expect desk.held(adler) == ["sole 8.00: de / AT DE / ebook audio"]
+
+    _ = desk.grant(adler, "de / CH / ebook audio", Terms { ..sole, royalty_percent: 8.01 })
+    _ = desk.grant(adler, "de / LI / ebook audio", Terms { ..sole, conditions: "Unabridged only" })
+    _ = desk.grant(adler, "de / LU / ebook audio", open)
+    expect desk.held(adler) == [
+      "sole 8.00: de / AT DE / ebook audio",
+      "sole 8.01: de / CH / ebook audio",
+      "sole 8.00: de / LI / ebook audio",
+      "open 8.00: de / LU / ebook audio",
+    ]
+  })
+}
+
+test "an exclusive right isn't shared, whichever grant comes first" {
+  with_desk(desk => {
+    adler = desk.license("Adler", "de / * / *")
+    _ = desk.license("Belin", "fr / FR / ebook", open)
+    late = desk.contract("Corvo")
+    refused = desk.grant(late, "de it / CH / audio", open)
+    expect refused.status() == 409 and refused.text_at("code") == "blocked"
+    expect refused.text_at("error") == "Contract {adler} holds some of those rights."
+    expect desk.grant(late, "fr / * / *").text_at("code") == "blocked"
+    expect desk.held(late) == []
+
+    expect desk.grant(late, "fr / * / *", open).status() == 201
+    expect desk.grant(late, "fr / BE / audio", open).text_at("code") == "already_held"
+
+    other = Desk { ..copy desk, book: add_book(desk.manager, "Another") }
+    expect other.held(other.license("Adler", "* / * / *")) == ["sole 8.00: * / * / *"]
+  })
+}
+
+test "a sublicense stays inside the contract above it" {
+  with_desk(desk => {
+    adler = desk.license("Adler", "de / DE / *")
+    _ = desk.grant(adler, "de / AT / *", open)
+    biene = desk.contract("Biene", under: adler)
+    expect desk.grant(biene, "de / DE CH / audio", open).text_at("code") == "beyond_grantor"
+    expect desk.grant(biene, "de / DE AT / audio").text_at("code") == "beyond_grantor"
+    expect desk.grant(biene, "de / DE AT / audio", open).status() == 201
+  })
+}
+
+test "a grant with bad rights or terms is refused" {
+  with_desk(desk => {
+    adler = desk.contract("Adler")
+    expect desk.grant(adler, "en / US UK / audio").text_at("field") == "territories[1]"
+    expect desk.grant(adler, "en / US / ").text_at("field") == "formats"
+    expect desk.grant(99, "en / US / audio").status() == 404
+    for terms in [`{"royalty_percent":8}`, `{"exclusive":true,"royalty_percent":100.01}`] {
+      body = `{"rights":{"languages":["en"],"territories":["US"],"formats":["audio"]},"terms":`
+      expect desk.manager.post("/contracts/{adler}/grants", "{body}{terms}}").status() == 400
+    }
+
+    expect desk.held(adler) == []
+  })
+}
+
+test "when several managers grant one right at once, only one succeeds" {
+  with_desk(desk => {
+    rivals = ["Adler", "Biene", "Corvo"].map(reference => desk.contract(reference))
+    statuses = simulate(only: [], () => {
+      tasks.map_index(3, at => desk.grant(rivals[at], "de / DE / audio").status())
+    })
+
+    expect statuses.sorted() == [201, 409, 409]
+    expect rivals.count(contract => not desk.held(contract).is_empty()) == 1
   })
 }

@@ -1,4 +1,6 @@
 // Who holds one book's rights, and the changes that can be made to that.
+import json { Json }
+import sql { Row }
 import ./scopes { Right, Scope, covers }
 
 // A contract's place in the chain of title: the ids of the contracts that lead down to it from the
@@ -9,6 +11,8 @@ pub type Percent = Decimal(2) where 0 <= it <= 100
 pub type Conditions = Text where it.char_count() <= 500
 
 pub data Terms { exclusive: Bool, royalty_percent: Percent, conditions: Conditions = "" }
+pub Terms is Json
+pub Terms is Row
 
 // One contract and one set of terms. All the rights that share those are kept together, which is
 // what rejoins them.
@@ -182,6 +186,27 @@ fn rights_where(grants: Grants, is_wanted: pure fn(Grant) -> Bool) -> List<Scope
 
   found
 }
+
+pub fn Register.record_count(self) -> Int { @grants.values().sum(records => records.size) }
+
+// Returns the contracts whose records differ, which are all that need saving.
+pub fn changed_contracts(before: Register, after: Register) -> Set<Int> {
+  claim every grant: Grant, right: Right {
+    result.has(grant.contract())
+      or holds(before.grants, grant, right) == holds(after.grants, grant, right)
+  }
+
+  var changed = Set<Int>()
+  for grant in before.grants.keys() + after.grants.keys() {
+    if not scopes.are_same(before.records_of(grant), after.records_of(grant)) {
+      changed.add(grant.contract())
+    }
+  }
+
+  changed
+}
+
+fn Register.records_of(self, grant: Grant) -> [Scope] { @grants.get(grant) else [] }
 
 // ## Changes
 

@@ -177,8 +177,13 @@ test "the register agrees with a plain list of rights" (
 ) {
   var register = Register(Grants()), model = Model {}
   for step in if is_nested { nested_start + steps } else { steps } {
+    (before, old_entries) = (copy register, Set.of(model.entries))
     expect apply(edit register, step) == model.apply(step)
     expect_entries(register.grants, model.entries)
+
+    entries = Set.of(model.entries)
+    moved = entries.difference(old_entries).union(old_entries.difference(entries))
+    expect changed_contracts(before, register) == Set.of(moved.map(entry => Int(entry.contract)))
   }
 
   offer = Offer { grantor: chain_of(grantor), exclusive: deal != :open, scope: area.scope() }

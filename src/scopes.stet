@@ -64,6 +64,19 @@ pub fn clip(scopes: [Scope], limit: Scope) -> List<Scope> {
   pieces
 }
 
+// Whether these are the same records in the same order. Tidy records are, if their rights are.
+pub fn are_same(a: [Scope], b: [Scope]) -> Bool {
+  claim if result {
+    every right: Right { covers(a, right) == covers(b, right) }
+  }
+
+  a.size == b.size and every at in 0..a.size {
+    is_same(a[at].languages, b[at].languages)
+      and is_same(a[at].territories, b[at].territories)
+      and is_same(a[at].formats, b[at].formats)
+  }
+}
+
 pub fn overlap(a: [Scope], b: [Scope]) -> Bool {
   claim result == any right: Right { covers(a, right) and covers(b, right) }
 

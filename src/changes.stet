@@ -1,0 +1,71 @@
+// The routes by which a rights manager reads and changes what contracts hold.
+import error
+import json { Json }
+import server/db { Tx }
+import server/http { Created }
+import server/row_ids { Id }
+import server/verbs { Verbs }
+import ./access { Contracts, Manager }
+import ./codes { Rights }
+import ./contracts
+import ./register { Grant, Refusal, Register, Terms }
+import ./storage
+
+pub fn add_routes(edit router: http.Router<Text>) {
+  router.query("GET /contracts/:id/grants", show_grants)
+  router.change("POST /contracts/:id/grants", grant)
+}
+
+// All that a contract holds, with an entry for each set of terms.
+data Holdings is Json { contract: Id<Contracts>, grants: List<GrantView> }
+Holdings is row_ids.Searchable { skip grants }
+
+data GrantView is Json { terms: Terms, records: List<Rights> }
+
+fn holdings_of(book: Register, contract: Int) -> Holdings {
+  var grants = List<GrantView>()
+  for held, records in book.grants {
+    if held.contract() != contract or records.is_empty() { continue }
+    grants.push(GrantView { terms: copy held.terms, records: records.map(codes.abbreviate) })
+  }
+
+  Holdings { contract: Id<Contracts>(contract), grants }
+}
+
+fn show_grants(manager: Manager, edit tx: Tx, id: Int) -> Holdings {
+  place = error.found(contracts.place_of(manager.caller, edit tx, id))
+  holdings_of(storage.load(manager.caller, edit tx, place.book_id), id)
+}
+
+// The reply to a change: what each contract that it touched now holds.
+data Changed is Json { changed: List<Holdings> }
+
+fn reply(outcome: storage.Outcome) -> Created<Changed> {
+  Created(Changed { changed: outcome.changed.map(id => holdings_of(outcome.register, id)) })
+}
+
+fn explain(refusal: Refusal) -> error.Error {
+  match refusal {
+    :already_held =>
+      error.conflict("The contract already holds some of those rights.", code: "already_held")
+    :not_held => error.conflict("The contract holds none of those rights.", code: "not_held")
+    :not_side_by_side => error.conflict(
+      "The buyer has to be another contract with the same grantor.",
+      code: "not_side_by_side",
+    )
+    :beyond_grantor =>
+      error.conflict("That's more than the contract above has to give.", code: "beyond_grantor")
+    :blocked(contract) =>
+      error.conflict("Contract {contract} holds some of those rights.", code: "blocked")
+  }
+}
+
+data NewGrant is Json { rights: Rights, terms: Terms }
+
+fn grant(manager: Manager, edit tx: Tx, id: Int, new: NewGrant) -> Created<Changed> {
+  scope = new.rights.scope()
+  place = error.found(contracts.place_of(manager.caller, edit tx, id))
+  reply(storage.change(manager, edit tx, place.book_id, book => {
+    book.grant(Grant { chain: place.chain, terms: new.terms }, scope) catch e { fail explain(e) }
+  }))
+}

@@ -1,0 +1,78 @@
+// Loads and saves a book's register. Nothing else reads or writes its records.
+import error
+import sql { Row }
+import server/db { Tx }
+import ./access { Agent, Manager }
+import ./codes { Rights }
+import ./register { Chain, Grant, Grants, Register, Terms }
+
+// Each request loads all of a book's records, so this bounds its work.
+const max_records = 5_000
+
+data StoredRecord is Row { chain: Chain, terms: Terms, rights: Rights }
+data NewRecord is Row { contract_id: Int, terms: Terms, rights: Rights }
+
+pub fn load(agent: Agent, edit tx: Tx, book_id: Int) -> Register {
+  stored = tx.all<StoredRecord>("""
+    select contract.above || contract.id as chain,
+      exclusive, royalty_percent, conditions, languages, territories, formats
+    from {access.records(agent)} join {access.contracts(agent)} on contract.id = contract_id
+    where contract.book_id = {book_id} order by grant_record.id
+    """)
+
+  var grants = Grants()
+  for record in take stored {
+    // Leaving such a record out would show its rights as free.
+    scope = record.rights.scope() catch _ {
+      fail error.other("book {book_id} has a record with an unknown code")
+    }
+
+    grants.get_or_insert(Grant { chain: record.chain, terms: record.terms }, []).push(scope)
+  }
+
+  Register(grants)
+}
+
+// The register after a change, and the contracts whose rights it changed.
+pub data Outcome { register: Register, changed: List<Int> }
+
+// Makes one change to a book's register. The book stays locked until the transaction ends, so each
+// change sees all those before it.
+pub fn change(
+  manager: Manager,
+  edit tx: Tx,
+  book_id: Int,
+  apply: fn(edit Register) fails error.Error,
+) -> Outcome {
+  books = access.books_to_change(manager)
+  _ = error.found(tx.one<Int>("select id from {books} where id = {book_id} for no key update"))
+
+  before = load(manager.caller, edit tx, book_id)
+  var after = copy before
+  apply(edit after)
+  if after.record_count() > max(max_records, before.record_count()) {
+    fail error.conflict("A book has at most {max_records} records.", code: "too_many_records")
+  }
+
+  changed = register.changed_contracts(before, after).keys().sorted()
+  save(manager, edit tx, after, changed)
+  Outcome { register: after, changed }
+}
+
+fn save(manager: Manager, edit tx: Tx, after: Register, changed: [Int]) {
+  var rows = List<NewRecord>()
+  for grant, records in after.grants {
+    if not changed.has(grant.contract()) { continue }
+    for scope in records {
+      rows.push(NewRecord {
+        contract_id: grant.contract(),
+        terms: copy grant.terms,
+        rights: codes.spell(scope),
+      })
+    }
+  }
+
+  records = access.records_to_change(manager)
+  tx.execute("delete from {records} where contract_id = any({changed})")
+  _ = tx.insert_all(records, rows)
+}
