@@ -14,6 +14,8 @@ import ./storage
 pub fn add_routes(edit router: http.Router<Text>) {
   router.query("GET /contracts/:id/grants", show_grants)
   router.change("POST /contracts/:id/grants", grant)
+  router.change("POST /contracts/:id/returns", take_back)
+  router.change("POST /contracts/:id/resales", resell)
 }
 
 // All that a contract holds, with an entry for each set of terms.
@@ -67,5 +69,26 @@ fn grant(manager: Manager, edit tx: Tx, id: Int, new: NewGrant) -> Created<Chang
   place = error.found(contracts.place_of(manager.caller, edit tx, id))
   reply(storage.change(manager, edit tx, place.book_id, book => {
     book.grant(Grant { chain: place.chain, terms: new.terms }, scope) catch e { fail explain(e) }
+  }))
+}
+
+data NewReturn is Json { rights: Rights }
+
+fn take_back(manager: Manager, edit tx: Tx, id: Int, new: NewReturn) -> Created<Changed> {
+  scope = new.rights.scope()
+  place = error.found(contracts.place_of(manager.caller, edit tx, id))
+  reply(storage.change(manager, edit tx, place.book_id, book => {
+    book.take_back(place.chain, scope) catch e { fail explain(e) }
+  }))
+}
+
+data NewResale is Json { rights: Rights, buyer: Int }
+
+fn resell(manager: Manager, edit tx: Tx, id: Int, new: NewResale) -> Created<Changed> {
+  scope = new.rights.scope()
+  seller = error.found(contracts.place_of(manager.caller, edit tx, id))
+  buyer = contracts.chain_in_book(manager.caller, edit tx, seller.book_id, new.buyer, "buyer")
+  reply(storage.change(manager, edit tx, seller.book_id, book => {
+    book.resell(seller.chain, buyer, scope) catch e { fail explain(e) }
   }))
 }
