@@ -24,6 +24,10 @@ pub data Contract { id: Id<Contracts>, book_id: Int, reference: Text, licensee: 
 pub Contract is Json { writes_null = true }
 pub Contract is Row
 
+pub fn with_ids(agent: Agent, edit tx: Tx, ids: [Int]) -> List<Contract> {
+  tx.all<Contract>("select * from {access.contracts(agent)} where id = any({ids}) order by id")
+}
+
 // Where a contract stands in its book's register.
 pub data Place is Row { book_id: Int, chain: Chain }
 

@@ -16,12 +16,14 @@ import ./changes
 import ./codes
 import ./contracts
 import ./database
+import ./questions
 
 fn add_routes(edit router: http.Router<Text>) {
   accounts.add_routes(edit router)
   books.add_routes(edit router)
   contracts.add_routes(edit router)
   changes.add_routes(edit router)
+  questions.add_routes(edit router)
   router.read("GET /codes", (_: Agent) => codes.all())
   router.health("/healthz", () => true)
 }

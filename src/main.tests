@@ -353,3 +353,69 @@ test "a resale is saved whole or not at all, and a retry completes it, whatever 
     expect [adler, audio, biene].map(contract => desk.held(contract).join("")) == after
   })
 }
+
+// ## Agents' questions
+
+fn records_at(reply: Reply, path: Str) -> Text {
+  shown(json.decode<List<Rights>>(reply.json_at(path)))
+}
+
+fn Desk.free(self, query: Str) -> Text {
+  records_at(@agent.get("/books/{@book}/free?{query}"), "free")
+}
+
+fn Desk.blockers(self, query: Str) -> Reply { @agent.get("/books/{@book}/blockers?{query}") }
+
+test "an agent sees what remains free, from the publisher or from a licensee" {
+  with_desk(desk => {
+    expect desk.free("") == "* / * / *"
+
+    adler = desk.license("Adler", "de / * / *")
+    _ = desk.license("Audio", "de / DE / audio", under: adler)
+    _ = desk.license("Belin", "fr / FR / ebook", open)
+    expect desk.free("languages=de") == ""
+
+    _ = desk.take_back(adler, "* / AT CH / audio")
+    expect desk.free("languages=de") == "de / AT CH / audio"
+    expect desk.free("languages=fr&territories=BE,FR&formats=ebook") == "fr / BE / ebook"
+    expect desk.free("languages=fr&exclusive=false") == "fr / * / *"
+    expect desk.free("under={adler}&territories=AT&territories=DE,LU&formats=audio")
+      == "de / LU / audio"
+  })
+}
+
+test "an agent is told each contract that blocks an offer, and just where" {
+  with_desk(desk => {
+    adler = desk.license("Adler", "de / DE / *")
+    _ = desk.grant(adler, "de / AT / *", Terms { ..sole, royalty_percent: 25 })
+    audio = desk.license("Audio", "de / DE / audio", under: adler)
+    _ = desk.license("Belin", "fr / CH / *", open)
+
+    verdict = desk.blockers("territories=AT,CH,DE&formats=audio")
+    expect verdict.json_at("can_be_granted") == "false" and verdict.int_at("blockers.size") == 3
+    expect verdict.text_at("blockers.0.contract.reference") == "Adler"
+    expect records_at(verdict, "blockers.0.records") == "de / AT DE / audio"
+    expect verdict.int_at("blockers.1.contract.under") == adler
+    expect records_at(verdict, "blockers.2.records") == "fr / CH / audio"
+    expect not verdict.contains("royalty")
+
+    expect desk.blockers("languages=fr&exclusive=false").json_at("can_be_granted") == "true"
+
+    sublicense = desk.blockers("under={adler}&languages=de&territories=CH,DE&formats=audio")
+    expect sublicense.int_at("blockers.size") == 1
+    expect sublicense.int_at("blockers.0.contract.id") == audio
+    expect records_at(sublicense, "beyond_grantor") == "de / CH / audio"
+    expect desk.blockers("under={adler}&languages=it").json_at("can_be_granted") == "false"
+  })
+}
+
+test "a question about an unknown book, code or contract is refused" {
+  with_desk(desk => {
+    for route in ["free", "blockers"] {
+      expect desk.agent.get("/books/99/{route}").status() == 404
+      for query in ["territories=UK", "languages=de,", "under=99", "exclusive=maybe"] {
+        expect desk.agent.get("/books/{desk.book}/{route}?{query}").status() == 400
+      }
+    }
+  })
+}

@@ -1,0 +1,78 @@
+// What agents ask about a book: which rights are free, and which contracts block an offer. The
+// replies never have a contract's terms.
+import json { Json }
+import server/db { Tx }
+import server/http
+import server/verbs { Verbs }
+import ./access { Agent }
+import ./codes { Rights }
+import ./contracts { Contract }
+import ./register { Offer }
+import ./scopes { Scope }
+import ./storage
+
+pub fn add_routes(edit router: http.Router<Text>) {
+  router.query("GET /books/:book_id/free", show_free)
+  router.query("GET /books/:book_id/blockers", show_blockers)
+}
+
+// Reads a query such as ?languages=de&territories=AT,CH. A list that's left out means all codes.
+data Question {
+  languages: List<Text> = [],
+  territories: List<Text> = [],
+  formats: List<Text> = [],
+  exclusive: Bool = true,
+  under: Int? = none,
+}
+
+Question is http.Query
+
+fn split_codes(values: [Text]) -> List<Text> {
+  if values.is_empty() { return [codes.wildcard] }
+  values.flat_map(value => value.split(',').map(code => Text(code)))
+}
+
+fn Question.offer(self, agent: Agent, edit tx: Tx, book_id: Int) -> Offer {
+  rights = Rights {
+    languages: split_codes(@languages),
+    territories: split_codes(@territories),
+    formats: split_codes(@formats),
+  }
+
+  grantor = contracts.grantor_chain(agent, edit tx, book_id, @under)
+  Offer { grantor, exclusive: @exclusive, scope: rights.scope() }
+}
+
+data Free is Json { free: List<Rights> }
+
+fn show_free(agent: Agent, edit tx: Tx, book_id: Int, question: Question) -> Free {
+  offer = question.offer(agent, edit tx, book_id)
+  Free { free: storage.load(agent, edit tx, book_id).free(offer).map(codes.abbreviate) }
+}
+
+data Blocker is Json { contract: Contract, records: List<Rights> }
+data Verdict is Json { can_be_granted: Bool, blockers: List<Blocker>, beyond_grantor: List<Rights> }
+
+fn show_blockers(agent: Agent, edit tx: Tx, book_id: Int, question: Question) -> Verdict {
+  offer = question.offer(agent, edit tx, book_id)
+  book = storage.load(agent, edit tx, book_id)
+
+  // Each contract's records are joined across its terms, so that they don't show where those
+  // differ.
+  var blocked = Map<Int, List<Scope>>()
+  for grant, records in book.blockers(offer) {
+    blocked.get_or_insert(grant.contract(), []).extend(records)
+  }
+
+  blockers = contracts.with_ids(agent, edit tx, blocked.keys()).map(contract => Blocker {
+    contract,
+    records: scopes.tidy(blocked[contract.id.value]).map(codes.abbreviate),
+  })
+
+  beyond_grantor = book.beyond_grantor(offer).map(codes.abbreviate)
+  Verdict {
+    can_be_granted: blocked.is_empty() and beyond_grantor.is_empty(),
+    blockers,
+    beyond_grantor,
+  }
+}
