@@ -46,6 +46,10 @@ pub fn sign_in(request: http.SignInRequest, admin_token: keys.Key) -> auth.SignI
   })
 }
 
+pub fn account_id(manager: Manager) -> Int {
+  manager.caller.id.to_int() else panic("sign_in gives each caller their account's id")
+}
+
 // ## Tables
 // The register is one publisher's, so a caller's role decides what they reach, and no row has an
 // owner but an account's own.
@@ -77,6 +81,9 @@ pub Contracts is row_ids.Table {
 pub type Records {}
 Records is tables.Shared { name = "grant_record" }
 
+pub type History {}
+History is tables.Shared { name = "history" }
+
 pub fn accounts(admin: Admin) -> sql.Writable<Accounts, sql.Everyone> {
   Accounts.whole().for_staff(admin)
 }
@@ -93,3 +100,5 @@ pub fn contracts_to_add(_: Manager) -> sql.Writable<Contracts, sql.Everyone> { C
 pub fn records(_: Agent) -> sql.Rows<Records> { Records.rows().read_only() }
 
 pub fn records_to_change(_: Manager) -> sql.Writable<Records, sql.Everyone> { Records.rows() }
+
+pub fn history(_: Manager) -> sql.Writable<History, sql.Everyone> { History.rows() }

@@ -8,6 +8,7 @@ import server/verbs { Verbs }
 import ./access { Contracts, Manager }
 import ./codes { Rights }
 import ./contracts
+import ./history { Request }
 import ./register { Grant, Refusal, Register, Terms }
 import ./storage
 
@@ -67,7 +68,14 @@ data NewGrant is Json { rights: Rights, terms: Terms }
 fn grant(manager: Manager, edit tx: Tx, id: Int, new: NewGrant) -> Created<Changed> {
   scope = new.rights.scope()
   place = error.found(contracts.place_of(manager.caller, edit tx, id))
-  reply(storage.change(manager, edit tx, place.book_id, book => {
+  request = Request {
+    kind: :grant,
+    contract: id,
+    rights: codes.abbreviate(scope),
+    terms: new.terms,
+  }
+
+  reply(storage.change(manager, edit tx, place.book_id, request, book => {
     book.grant(Grant { chain: place.chain, terms: new.terms }, scope) catch e { fail explain(e) }
   }))
 }
@@ -77,7 +85,8 @@ data NewReturn is Json { rights: Rights }
 fn take_back(manager: Manager, edit tx: Tx, id: Int, new: NewReturn) -> Created<Changed> {
   scope = new.rights.scope()
   place = error.found(contracts.place_of(manager.caller, edit tx, id))
-  reply(storage.change(manager, edit tx, place.book_id, book => {
+  request = Request { kind: :take_back, contract: id, rights: codes.abbreviate(scope) }
+  reply(storage.change(manager, edit tx, place.book_id, request, book => {
     book.take_back(place.chain, scope) catch e { fail explain(e) }
   }))
 }
@@ -88,7 +97,14 @@ fn resell(manager: Manager, edit tx: Tx, id: Int, new: NewResale) -> Created<Cha
   scope = new.rights.scope()
   seller = error.found(contracts.place_of(manager.caller, edit tx, id))
   buyer = contracts.chain_in_book(manager.caller, edit tx, seller.book_id, new.buyer, "buyer")
-  reply(storage.change(manager, edit tx, seller.book_id, book => {
+  request = Request {
+    kind: :resale,
+    contract: id,
+    rights: codes.abbreviate(scope),
+    buyer: new.buyer,
+  }
+
+  reply(storage.change(manager, edit tx, seller.book_id, request, book => {
     book.resell(seller.chain, buyer, scope) catch e { fail explain(e) }
   }))
 }

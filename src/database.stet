@@ -58,5 +58,22 @@ pub Migrations is db.Schema {
         create index grant_record_by_contract on grant_record (contract_id)
         """,
     ),
+    db.step(
+      "create_history",
+      """
+        create table history (
+          id bigserial primary key,
+          book_id bigint not null references book,
+          recorded_at timestamptz not null default clock_timestamp(),
+          account_id bigint not null references account,
+          kind text not null,
+          contract bigint not null references contract,
+          rights jsonb not null,
+          terms jsonb,
+          buyer bigint references contract,
+          changed bigint[] not null);
+        create index history_by_book on history (book_id, id)
+        """,
+    ),
   ]
 }

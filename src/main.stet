@@ -16,6 +16,7 @@ import ./changes
 import ./codes
 import ./contracts
 import ./database
+import ./history
 import ./questions
 
 fn add_routes(edit router: http.Router<Text>) {
@@ -23,6 +24,7 @@ fn add_routes(edit router: http.Router<Text>) {
   books.add_routes(edit router)
   contracts.add_routes(edit router)
   changes.add_routes(edit router)
+  history.add_routes(edit router)
   questions.add_routes(edit router)
   router.read("GET /codes", (_: Agent) => codes.all())
   router.health("/healthz", () => true)

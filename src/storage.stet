@@ -4,6 +4,7 @@ import sql { Row }
 import server/db { Tx }
 import ./access { Agent, Manager }
 import ./codes { Rights }
+import ./history
 import ./register { Chain, Grant, Grants, Register, Terms }
 
 // Each request loads all of a book's records, so this bounds its work.
@@ -36,12 +37,13 @@ pub fn load(agent: Agent, edit tx: Tx, book_id: Int) -> Register {
 // The register after a change, and the contracts whose rights it changed.
 pub data Outcome { register: Register, changed: List<Int> }
 
-// Makes one change to a book's register. The book stays locked until the transaction ends, so each
-// change sees all those before it.
+// Makes one change to a book's register, and adds `request` to its history. The book stays locked
+// until the transaction ends, so each change sees all those before it.
 pub fn change(
   manager: Manager,
   edit tx: Tx,
   book_id: Int,
+  request: history.Request,
   apply: fn(edit Register) fails error.Error,
 ) -> Outcome {
   books = access.books_to_change(manager)
@@ -56,6 +58,7 @@ pub fn change(
 
   changed = register.changed_contracts(before, after).keys().sorted()
   save(manager, edit tx, after, changed)
+  history.add(manager, edit tx, book_id, request, changed)
   Outcome { register: after, changed }
 }
 
