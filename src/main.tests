@@ -2,6 +2,7 @@
 import json
 import keys { FakeKeys }
 import tasks
+import server/access_test { Customer }
 import server/db { Schema }
 import server/scenarios {
   Reply, Reply, TestClient, anonymous, as_user, becomes_true, day, kill, start, wait,
@@ -441,4 +442,32 @@ test "a question about an unknown book, code or contract is refused" {
       }
     }
   })
+}
+
+// ## Roles
+
+fn set_up_desk(name: Str) -> Customer {
+  manager = add_user("{name} manager", "manager")
+  desk = Desk { manager, agent: add_user("{name} agent", "agent"), book: add_book(manager, name) }
+  terms = Terms { ..sole, conditions: "Private conditions of {name}" }
+  (adler, biene) = (desk.license("{name} A", "de / * / *", terms), desk.contract("{name} B"))
+  _ = desk.take_back(adler, "de / AT / audio")
+  _ = desk.resell(adler, biene, "de / CH / audio")
+  Customer {
+    people: [admin(), manager, desk.agent],
+    never_sees: [([desk.agent], "select conditions from grant_record")],
+    refused: [
+      (desk.agent, "POST PUT PATCH DELETE /*"),
+      (desk.agent, "/accounts/*"),
+      (desk.agent, "/contracts/*"),
+      (desk.agent, "GET /books/:book_id/history"),
+      (manager, "/accounts/*"),
+    ],
+  }
+}
+
+// This finds each route by itself, including any that are added later.
+test "agents change nothing and see no terms, and only admins manage accounts" {
+  set_time_limit(5m)
+  access_test.run(with_server, set_up_desk, [:shared("/*")], read_rows: test_db.rows)
 }
