@@ -197,7 +197,14 @@ pub fn changed_contracts(before: Register, after: Register) -> Set<Int> {
   }
 
   var changed = Set<Int>()
-  for grant in before.grants.keys() + after.grants.keys() {
+  grants = before.grants.keys() + after.grants.keys()
+  for at, grant in grants {
+    invariant every done in grants[..at] {
+      changed.has(done.contract()) or every right: Right {
+        holds(before.grants, done, right) == holds(after.grants, done, right)
+      }
+    }
+
     if not scopes.are_same(before.records_of(grant), after.records_of(grant)) {
       changed.add(grant.contract())
     }
@@ -206,7 +213,11 @@ pub fn changed_contracts(before: Register, after: Register) -> Set<Int> {
   changed
 }
 
-fn Register.records_of(self, grant: Grant) -> [Scope] { @grants.get(grant) else [] }
+fn Register.records_of(self, grant: Grant) -> [Scope] {
+  claim every right: Right { covers(result, right) == holds(@grants, grant, right) }
+
+  @grants.get(grant) else []
+}
 
 // ## Changes
 
