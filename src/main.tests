@@ -451,8 +451,11 @@ fn set_up_desk(name: Str) -> Customer {
   desk = Desk { manager, agent: add_user("{name} agent", "agent"), book: add_book(manager, name) }
   terms = Terms { ..sole, conditions: "Private conditions of {name}" }
   (adler, biene) = (desk.license("{name} A", "de / * / *", terms), desk.contract("{name} B"))
-  _ = desk.take_back(adler, "de / AT / audio")
-  _ = desk.resell(adler, biene, "de / CH / audio")
+  _ = desk.grant(biene, "fr it / CH LU / ebook audio", open)
+  _ = desk.take_back(adler, "de fr / AT LI / ebook audio")
+  _ = desk.resell(adler, biene, "de fr / CH LU / ebook audio")
+  query = "languages=de&languages=fr&territories=AT&territories=CH&formats=ebook&formats=audio"
+  for route in ["free", "blockers"] { _ = desk.agent.get("/books/{desk.book}/{route}?{query}") }
   Customer {
     people: [admin(), manager, desk.agent],
     never_sees: [([desk.agent], "select conditions from grant_record")],
