@@ -23,9 +23,15 @@ fn add_routes(edit router: http.Router<Text>) {
   accounts.add_routes(edit router)
   books.add_routes(edit router)
   contracts.add_routes(edit router)
-  changes.add_routes(edit router)
   history.add_routes(edit router)
-  questions.add_routes(edit router)
+
+  // These work through a whole book, which can take over a second if it has all the records that it
+  // may.
+  router.with(http.Options { cpu: 10s }, group => {
+    changes.add_routes(edit group)
+    questions.add_routes(edit group)
+  })
+
   router.read("GET /codes", (_: Agent) => codes.all())
   router.health("/healthz", () => true)
 }

@@ -1,0 +1,173 @@
+#!/usr/bin/env python3
+"""Races two copies of the built server, and sends each route the largest book that it allows."""
+import json
+import os
+import random
+import subprocess
+import time
+import urllib.error
+import urllib.request
+from concurrent.futures import ThreadPoolExecutor
+
+TOKEN = "the-admin-token-for-this-script"
+PORTS = [int(os.environ["PORT"]), int(os.environ["PORT"]) + 1]
+MAX_RECORDS = 5000
+http = urllib.request.build_opener(urllib.request.ProxyHandler({}))
+
+
+def call(path, body=None, port=PORTS[0]):
+    request = urllib.request.Request(
+        f"http://127.0.0.1:{port}{path}",
+        None if body is None else json.dumps(body).encode(),
+        {"authorization": f"Bearer {TOKEN}", "content-type": "application/json"},
+    )
+    try:
+        with http.open(request, timeout=60) as reply:
+            return reply.status, json.load(reply)
+    except urllib.error.HTTPError as refusal:
+        return refusal.code, json.load(refusal)
+
+
+def timed(expected, path, body=None):
+    began = time.monotonic()
+    status, reply = call(path, body)
+    print(f"{time.monotonic() - began:5.2f} s  {status} {path}", flush=True)
+    assert status == expected, reply
+    return reply
+
+
+def wait_until_ready(port):
+    for _ in range(300):
+        try:
+            if call("/codes", port=port)[0] == 200:
+                return
+        except OSError:
+            pass
+        time.sleep(0.1)
+    raise AssertionError("the server didn't start")
+
+
+def add_book():
+    return call("/books", {"title": "The Salt Road", "author": "Ida Marsh"})[1]["id"]
+
+
+def add_contract(book, name, under=None):
+    body = {"reference": name, "licensee": name, "under": under}
+    return call(f"/books/{book}/contracts", body)[1]["id"]
+
+
+def rights(languages="*", territories="*", formats="*"):
+    return {"languages": [languages], "territories": [territories], "formats": [formats]}
+
+
+def grant_of(scope, exclusive):
+    return {"rights": scope, "terms": {"exclusive": exclusive, "royalty_percent": 8}}
+
+
+def psql(statement):
+    command = ["psql", "-q", "-v", "ON_ERROR_STOP=1", os.environ["DATABASE_URL"]]
+    subprocess.run(command, input=statement, text=True, check=True)
+
+
+def array(codes):
+    return "'{" + ",".join(codes) + "}'"
+
+
+def race_two_copies(codes):
+    book = add_book()
+    rivals = [add_contract(book, f"Rival {n}") for n in range(8)]
+
+    def bid(n, territory):
+        body = grant_of(rights("de", territory), True)
+        return call(f"/contracts/{rivals[n]}/grants", body, PORTS[n % 2])[0]
+
+    with ThreadPoolExecutor(8) as pool:
+        for territory in codes["territories"][:25]:
+            statuses = sorted(pool.map(bid, range(8), [territory] * 8))
+            assert statuses == [201] + [409] * 7, statuses
+
+
+def full_book():
+    """Returns a book with one exclusive grant of everything, and an empty contract beside it."""
+    book = add_book()
+    head, buyer = add_contract(book, "Head"), add_contract(book, "Buyer")
+    timed(201, f"/contracts/{head}/grants", grant_of(rights(), True))
+    return book, head, buyer
+
+
+def widest_records(codes):
+    """Every record is a sublicense of everything, with the longest conditions."""
+    book, head, buyer = full_book()
+    psql(f"""
+        with added as (
+          insert into contract (book_id, reference, licensee, above)
+          select {book}, n, repeat('📖', 200), '{{{head}}}' from generate_series(3, {MAX_RECORDS}) n
+          returning id)
+        insert into grant_record
+          (contract_id, exclusive, royalty_percent, conditions, languages, territories, formats)
+        select id, false, 8, repeat('📖', 500), {array(codes["languages"])},
+          {array(codes["territories"])}, {array(codes["formats"])} from added""")
+    last = add_contract(book, "Last", head)
+    timed(201, f"/contracts/{last}/grants", grant_of(rights("de"), False))
+    refusal = timed(409, f"/contracts/{head}/returns", {"rights": rights("de", "AT", "audio")})
+    assert refusal["code"] == "too_many_records"
+
+    assert timed(200, f"/books/{book}/free")["free"] == []
+    assert len(timed(200, f"/books/{book}/blockers")["blockers"]) == MAX_RECORDS
+    assert len(timed(200, f"/contracts/{last}/grants")["grants"]) == 1
+    reply = timed(201, f"/contracts/{head}/returns", {"rights": rights(territories="AT")})
+    assert len(reply["changed"]) == MAX_RECORDS
+    assert timed(200, f"/books/{book}/free")["free"] == [rights(territories="AT")]
+
+    timed(201, f"/contracts/{last}/returns", {"rights": rights()})
+    body = {"rights": rights(territories="CH"), "buyer": buyer}
+    assert len(timed(201, f"/contracts/{head}/resales", body)["changed"]) == MAX_RECORDS
+    timed(200, f"/books/{book}/history")
+
+
+def most_divided_records(codes):
+    """Each sublicense has other territories in every language and format, so nothing rejoins."""
+    book, head, _ = full_book()
+    choose = random.Random(1).sample
+    subs = [add_contract(book, f"Sub {n}", head) for n in range(6)]
+    rows = [
+        f"({sub}, false, 8, '', {array([language])}, "
+        f"{array(choose(codes['territories'], 245))}, {array([format])})"
+        for sub in subs[:5]
+        for format in codes["formats"]
+        for language in codes["languages"]
+    ]
+    psql(f"""
+        insert into grant_record
+          (contract_id, exclusive, royalty_percent, conditions, languages, territories, formats)
+        values {",".join(rows)}""")
+
+    timed(200, f"/books/{book}/free?under={head}")
+    assert len(timed(200, f"/books/{book}/blockers")["blockers"]) == 6
+    timed(201, f"/contracts/{subs[0]}/resales", {"rights": rights(), "buyer": subs[5]})
+    reply = timed(201, f"/contracts/{head}/returns", {"rights": rights(territories="AT")})
+    assert len(reply["changed"]) == 6
+
+
+servers = [
+    subprocess.Popen(
+        [os.environ["PROGRAM"]],
+        env={**os.environ, "ADMIN_TOKEN": TOKEN, "PORT": str(port)},
+        stderr=open(f"server-{port}.log", "w"),
+    )
+    for port in PORTS
+]
+try:
+    for port in PORTS:
+        wait_until_ready(port)
+    all_codes = call("/codes")[1]
+    race_two_copies(all_codes)
+    widest_records(all_codes)
+    most_divided_records(all_codes)
+except BaseException:
+    print("".join(open(f"server-{PORTS[0]}.log").readlines()[-10:]))
+    raise
+finally:
+    for server in servers:
+        server.terminate()
+        server.wait()
