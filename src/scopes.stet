@@ -52,11 +52,7 @@ pub fn clip(scopes: [Scope], limit: Scope) -> List<Scope> {
   }
 
   var pieces = List<Scope>()
-  for at, scope in scopes {
-    invariant every right: Right {
-      covers(pieces, right) == (covers(scopes[..at], right) and limit.covers(right))
-    }
-
+  for scope in scopes {
     piece = scope.intersection(limit)
     if not piece.is_empty() { pieces.push(piece) }
   }
@@ -128,15 +124,7 @@ fn subtract_in_format(
   }
 
   var records = List<Scope>()
-  for at, language in languages {
-    invariant every right: Right {
-      covers(records, right)
-        == (right.format == format
-          and languages[..at].has(right.language)
-          and covers(wanted, right)
-          and not covers(taken, right))
-    }
-
+  for language in languages {
     var territories = territories_in(wanted, language, format)
     territories.remove_all(territories_in(taken, language, format))
     if territories.is_empty() { continue }
@@ -157,11 +145,7 @@ fn bounds_of(scopes: [Scope]) -> Scope {
   }
 
   var bounds = Scope { languages: BitSet.new(), territories: BitSet.new(), formats: BitSet.new() }
-  for at, scope in scopes {
-    invariant every right: Right {
-      if covers(scopes[..at], right) { bounds.covers(right) }
-    }
-
+  for scope in scopes {
     bounds.languages.add_all(scope.languages)
     bounds.territories.add_all(scope.territories)
     bounds.formats.add_all(scope.formats)
@@ -176,11 +160,7 @@ fn territories_in(scopes: [Scope], language: Size, format: Size) -> BitSet {
   }
 
   var territories = BitSet.new()
-  for at, scope in scopes {
-    invariant every territory: Size {
-      territories.has(territory) == covers(scopes[..at], Right { language, territory, format })
-    }
-
+  for scope in scopes {
     if scope.languages.has(language) and scope.formats.has(format) {
       territories.add_all(scope.territories)
     }
@@ -194,13 +174,7 @@ fn join_all(edit records: List<Scope>, pieces: [Scope]) {
     covers(records, right) == (covers(old records, right) or covers(pieces, right))
   }
 
-  for at, piece in pieces {
-    invariant every right: Right {
-      covers(records, right) == (covers(old records, right) or covers(pieces[..at], right))
-    }
-
-    join(edit records, piece)
-  }
+  for piece in pieces { join(edit records, piece) }
 }
 
 // Adds `piece` to a record that differs from it only in its languages or only in its formats, or
