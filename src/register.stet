@@ -36,11 +36,12 @@ pub type Register { pub readonly grants: Grants }
   }
 
 // Every book starts with no grants, so the claim above holds after any series of changes.
-proof fn starts_sound(grants: Grants) {
+pub proof fn starts_sound(grants: Grants) {
   require grants.is_empty()
   claim is_sound(grants)
 }
 
+// This trusts that `grants` is as an earlier Register left it.
 pub fn Register.new(take grants: Grants) -> Register { Register { grants } }
 
 pub fn Grant.contract(self) -> Int { @chain[@chain.size - 1] }
