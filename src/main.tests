@@ -444,6 +444,18 @@ test "a question about an unknown book, code or contract is refused" {
   })
 }
 
+test "a stored record that can't be read is an error, and never shows its rights as free" {
+  with_desk(desk => {
+    _ = desk.license("Adler", "en / GB / audio")
+    with db.Pool = db.new_pool(), db.Db = test_db.of_scene() {
+      _ = db.execute("update grant_record set territories = array['UK']")
+    }
+
+    expect desk.agent.get("/books/{desk.book}/free").status() == 500
+    expect desk.grant(desk.contract("Biene"), "en / GB / audio").status() == 500
+  })
+}
+
 // ## Roles
 
 fn set_up_desk(name: Str) -> Customer {
