@@ -14,3 +14,19 @@ A *right* is one book in one language, territory and format.
 5. A contract's records are tidy: none is empty, no two overlap, and no two with identical terms could be written as one.
 6. A change is saved whole or not at all, and only once, even if others are made at the same moment.
 7. Only a rights manager changes the register or sees a contract's royalties.
+
+## Other rules
+- A return or a resale may name more than the contract holds, and moves the part that it does hold. It's refused if that's nothing.
+- Returned rights go back to whoever granted them: the contract above, or the publisher.
+- Granting rights again doesn't restore the sublicenses that were trimmed.
+- A grant is all or nothing, and is refused if the contract already holds any of it, even on the same terms. To change terms, return the rights and grant them again.
+- A resale's buyer is another contract for the same book with the same grantor. It's refused if the buyer already holds any of what's sold.
+- Non-exclusive licenses may overlap each other, and may be sublicensed non-exclusively. An offer that's exclusive is blocked by them.
+- Pieces rejoin only within one contract, and only if exclusivity, royalty and the exact text of the conditions all match.
+- A contract stays listed when it has no rights left. Books and contracts can't be edited or deleted, and a contract's reference is unique within its book.
+- Codes have one spelling, and case matters. Languages are ISO 639-1, with `zh-Hans` and `zh-Hant` in place of `zh`, `nb` and `nn` but not `no`, and no `bh`. Territories are ISO 3166-1, with `XK`. There are no regions.
+- `*` means the codes that exist when the request is made. A code that's added later isn't part of an older grant.
+- A chain of title has at most 20 contracts.
+- A book has at most 5,000 records. Any change that would go past that is refused, even a return that divides records.
+- A royalty is 0 to 100 percent, with two decimal places. Conditions have up to 500 characters, a title or an author 300, a reference or a licensee 200, and an account's name 100.
+- `ADMIN_TOKEN` always signs in as account 1, and is only revoked by changing that setting.
