@@ -345,6 +345,9 @@ test "a resale is saved whole or not at all, and a retry completes it, whatever 
     keyed = Desk { ..copy desk, manager: desk.manager.with_header("idempotency-key", "k") }
     first = simulate(() => keyed.resell(adler, biene, "de / AT / audio"))
 
+    // A write goes on after its client is cut off, and mustn't commit between the three reads
+    // below.
+    wait(1m)
     found = [adler, audio, biene].map(contract => desk.held(contract).join(""))
     before: List<Text> = ["sole 8.00: de / AT DE / audio", "sole 8.00: de / AT / audio", ""]
     after: List<Text> = ["sole 8.00: de / DE / audio", "", "sole 8.00: de / AT / audio"]
