@@ -1,0 +1,121 @@
+// What a register should do, as a plain list that has an entry for each right of each contract. It
+// calls none of the code that it's compared with.
+import ./register { Terms }
+import ./scopes { Right }
+
+// ## A small world
+
+// The publisher has two contracts, a and b. The others are sublicenses, as `parent_of` says.
+pub type Contract = a | b | a1 | a2 | a1x | b1
+
+pub table parent_of(contract: Contract) -> Contract? {
+  :a or :b   => none
+  :a1 or :a2 => :a
+  :a1x       => :a1
+  :b1        => :b
+}
+
+pub type Deal = sole | sole_and_dear | open
+
+pub table terms_of(deal: Deal) -> Terms {
+  :sole          => Terms { exclusive: true, royalty_percent: 8 }
+  :sole_and_dear => Terms { exclusive: true, royalty_percent: 25 }
+  :open          => Terms { exclusive: false, royalty_percent: 8 }
+}
+
+pub type Pick = both | first | second
+
+pub table codes_of(pick: Pick) -> List<Size> {
+  :both   => [0, 1]
+  :first  => [0]
+  :second => [1]
+}
+
+pub data Area { languages: Pick = :both, territories: Pick = :both, formats: Pick = :both }
+
+pub fn Area.rights(self) -> List<Right> {
+  var rights = List<Right>()
+  for language in codes_of(@languages) {
+    for territory in codes_of(@territories) {
+      for format in codes_of(@formats) { rights.push(Right { language, territory, format }) }
+    }
+  }
+
+  rights
+}
+
+// ## The model
+
+pub data Entry { contract: Contract, deal: Deal, right: Right }
+pub data Model { entries: List<Entry> = [] }
+
+fn descends_from(contract: Contract?, top: Contract) -> Bool {
+  known = contract else return false
+  known == top or descends_from(parent_of(known), top)
+}
+
+fn Model.has(self, contract: Contract, right: Right) -> Bool {
+  @entries.any(entry => entry.contract == contract and entry.right == right)
+}
+
+pub fn Model.rivals(self, grantor: Contract?, deal: Deal, right: Right) -> List<Entry> {
+  @entries.filter(entry => {
+    can_share = entry.deal == :open and deal == :open
+    entry.right == right and not can_share and not descends_from(grantor, entry.contract)
+  })
+}
+
+pub fn Model.is_free(self, grantor: Contract?, deal: Deal, right: Right) -> Bool {
+  if not @rivals(grantor, deal, right).is_empty() { return false }
+  giver = grantor else return true
+  own = @entries.first_where(entry => entry.contract == giver and entry.right == right)
+  own is some(entry) and (entry.deal != :open or deal == :open)
+}
+
+// Each change returns whether it was made.
+fn Model.grant(edit self, contract: Contract, deal: Deal, area: Area) -> Bool {
+  for right in area.rights() {
+    if @has(contract, right) or not @is_free(parent_of(contract), deal, right) { return false }
+  }
+
+  for right in area.rights() { @entries.push(Entry { contract, deal, right }) }
+  true
+}
+
+fn Model.take_back(edit self, contract: Contract, area: Area) -> Bool {
+  named = area.rights()
+  if not named.any(right => @has(contract, right)) { return false }
+  @entries.retain(entry => not (named.has(entry.right) and descends_from(entry.contract, contract)))
+  true
+}
+
+fn Model.resell(edit self, seller: Contract, buyer: Contract, area: Area) -> Bool {
+  if seller == buyer or parent_of(seller) != parent_of(buyer) { return false }
+  sold = @entries.filter(entry => entry.contract == seller and area.rights().has(entry.right))
+  if sold.any(entry => @has(buyer, entry.right)) { return false }
+  for entry in sold { @entries.push(Entry { ..entry, contract: buyer }) }
+  @take_back(seller, area)
+}
+
+pub type Step =
+  | grant(Contract, Deal, Area)
+  | take_back(Contract, Area)
+  | resell(Contract, Contract, Area)
+
+pub fn Model.apply(edit self, step: Step) -> Bool {
+  match step {
+    :grant(contract, deal, area) => @grant(contract, deal, area)
+    :take_back(contract, area) => @take_back(contract, area)
+    :resell(seller, buyer, area) => @resell(seller, buyer, area)
+  }
+}
+
+// Random grants are mostly refused, so some runs begin with sublicenses already in place.
+pub const nested_start: List<Step> = [
+  :grant(:a, :sole, Area { languages: :first }),
+  :grant(:a1, :sole_and_dear, Area { languages: :first, formats: :first }),
+  :grant(:a1x, :open, Area { languages: :first, formats: :first }),
+  :grant(:a, :open, Area { languages: :second }),
+  :grant(:b, :open, Area { languages: :second, territories: :first }),
+  :grant(:b1, :open, Area { languages: :second, territories: :first }),
+]
