@@ -9,7 +9,9 @@ import server/scenarios {
 }
 import server/test_db
 import ./codes { Rights }
+import ./model { Area, Contract, Deal, Model, Step, nested_start, parent_of, terms_of }
 import ./register { Terms }
+import ./scopes { Right }
 
 with scenarios
 
@@ -456,6 +458,139 @@ test "a stored record that can't be read is an error, and never shows its rights
 
     expect desk.agent.get("/books/{desk.book}/free").status() == 500
     expect desk.grant(desk.contract("Biene"), "en / GB / audio").status() == 500
+  })
+}
+
+// ## The server against a plain list
+
+// The codes that the model's numbers stand for.
+const small_world = Rights {
+  languages: ["de", "zh-Hant"],
+  territories: ["AT", "ZW"],
+  formats: ["ebook", "audio"],
+}
+
+fn names_in(area: Area) -> Rights {
+  Rights {
+    languages: model.codes_of(area.languages).map(at => copy small_world.languages[at]),
+    territories: model.codes_of(area.territories).map(at => copy small_world.territories[at]),
+    formats: model.codes_of(area.formats).map(at => copy small_world.formats[at]),
+  }
+}
+
+fn numbers_of(names: [Text], known: [Text]) -> List<Size> {
+  names.map(name => known.find(name) else panic("no request named {name}"))
+}
+
+// Returns the rights in some records of a reply, and expects the records to be tidy.
+fn tidy_rights(node: json.Node) -> Set<Right> {
+  records = node.decode<List<Rights>>()
+  var found = Set<Right>()
+  for at, record in records {
+    axes = [record.languages, record.territories, record.formats]
+    expect axes.all(names => not names.is_empty())
+    for other in records[..at] {
+      other_axes = [other.languages, other.territories, other.formats]
+      expect [0, 1, 2].count(axis => axes[axis] == other_axes[axis]) < 2
+    }
+
+    for language in numbers_of(record.languages, small_world.languages) {
+      for territory in numbers_of(record.territories, small_world.territories) {
+        for format in numbers_of(record.formats, small_world.formats) {
+          expect not found.has(Right { language, territory, format })
+          found.add(Right { language, territory, format })
+        }
+      }
+    }
+  }
+
+  found
+}
+
+fn rights_and_terms(holdings: json.Node) -> Set<(Terms, Right)> {
+  var found = Set<(Terms, Right)>()
+  for grant in holdings.at("grants").items() {
+    terms = grant.at("terms").decode<Terms>()
+    expect not found.any(((earlier, _)) => earlier == terms)
+    for right in tidy_rights(grant.at("records")) { found.add((terms, right)) }
+  }
+
+  found
+}
+
+// A book that has the model's contracts, and their ids.
+data SmallBook { desk: Desk, ids: Map<Contract, Int> }
+
+fn Desk.small_book(self) -> SmallBook {
+  var book = SmallBook { desk: Desk { ..copy self, book: add_book(@manager) }, ids: Map() }
+  for contract in Contract.all {
+    id = book.desk.contract(contract.name, under: book.id_of(parent_of(contract)))
+    book.ids[contract] = id
+  }
+
+  book
+}
+
+fn SmallBook.id_of(self, contract: Contract?) -> Int? { @ids[try contract] }
+
+fn SmallBook.send(self, step: Step) -> Reply {
+  match step {
+    :grant(contract, deal, area) =>
+      @desk.grant(@ids[contract], shown([names_in(area)]), terms_of(deal))
+    :take_back(contract, area) => @desk.take_back(@ids[contract], shown([names_in(area)]))
+    :resell(seller, buyer, area) => @desk.resell(@ids[seller], @ids[buyer], shown([names_in(area)]))
+  }
+}
+
+// Makes changes that are all valid, and returns the model that they lead to.
+fn SmallBook.begin_with(self, steps: [Step]) -> Model {
+  var plain = Model {}
+  for step in steps { expect plain.apply(step) and @send(step).status() == 201 }
+  plain
+}
+
+fn SmallBook.expect_saved(self, plain: Model) {
+  for contract, id in @ids {
+    reply = json.parse(@desk.manager.get("/contracts/{id}/grants").body)
+    expect rights_and_terms(reply.root()) == plain.held_by(contract)
+  }
+}
+
+fn SmallBook.history_size(self) -> Int {
+  @desk.manager.get("/books/{@desk.book}/history").int_at("items.size")
+}
+
+type Steps = List<Step> where it.size <= 16
+
+test "the routes and the database agree with a plain list of rights" (
+  is_nested: Bool,
+  steps: Steps,
+) {
+  set_time_limit(2m)
+  with_desk(desk => {
+    (book, bystander) = (desk.small_book(), desk.small_book())
+    untouched = bystander.begin_with(nested_start)
+    var plain = book.begin_with(if is_nested { nested_start } else { [] })
+    var entries = book.history_size()
+    for step in steps {
+      before = copy plain
+      reply = book.send(step)
+      if plain.apply(step) {
+        expect reply.status() == 201
+        entries += 1
+        changed = model.changed_between(before, plain)
+        expect changed_by(reply) == changed.map(contract => book.ids[contract])
+        expect json.parse(reply.body).at("changed").items().map(item => rights_and_terms(item))
+          == changed.map(contract => plain.held_by(contract))
+      } else {
+        expect reply.status() == 409
+      }
+
+      book.expect_saved(plain)
+    }
+
+    expect book.history_size() == entries
+    bystander.expect_saved(untouched)
   })
 }
 

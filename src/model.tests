@@ -15,12 +15,13 @@ pub table parent_of(contract: Contract) -> Contract? {
   :b1        => :b
 }
 
-pub type Deal = sole | sole_and_dear | open
+pub type Deal = sole | sole_and_dear | sole_unabridged | open
 
 pub table terms_of(deal: Deal) -> Terms {
-  :sole          => Terms { exclusive: true, royalty_percent: 8 }
-  :sole_and_dear => Terms { exclusive: true, royalty_percent: 25 }
-  :open          => Terms { exclusive: false, royalty_percent: 8 }
+  :sole            => Terms { exclusive: true, royalty_percent: 8 }
+  :sole_and_dear   => Terms { exclusive: true, royalty_percent: 25 }
+  :sole_unabridged => Terms { exclusive: true, royalty_percent: 8, conditions: "Unabridged only" }
+  :open            => Terms { exclusive: false, royalty_percent: 8 }
 }
 
 pub type Pick = both | first | second
@@ -56,6 +57,11 @@ fn descends_from(contract: Contract?, top: Contract) -> Bool {
 
 fn Model.has(self, contract: Contract, right: Right) -> Bool {
   @entries.any(entry => entry.contract == contract and entry.right == right)
+}
+
+pub fn Model.held_by(self, contract: Contract) -> Set<(Terms, Right)> {
+  own = @entries.filter(entry => entry.contract == contract)
+  Set.of(own.map(entry => (terms_of(entry.deal), entry.right)))
 }
 
 pub fn Model.rivals(self, grantor: Contract?, deal: Deal, right: Right) -> List<Entry> {
@@ -108,6 +114,11 @@ pub fn Model.apply(edit self, step: Step) -> Bool {
     :take_back(contract, area) => @take_back(contract, area)
     :resell(seller, buyer, area) => @resell(seller, buyer, area)
   }
+}
+
+// The contracts whose rights or terms differ between two models.
+pub fn changed_between(before: Model, after: Model) -> List<Contract> {
+  Contract.all.filter(contract => before.held_by(contract) != after.held_by(contract))
 }
 
 // Random grants are mostly refused, so some runs begin with sublicenses already in place.
