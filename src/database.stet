@@ -1,5 +1,6 @@
-// The tables.
+// The tables, and the rules that the database checks before each commit.
 import server/db
+import server/db_rules
 import server/idempotency_sql
 
 pub type Migrations {}
@@ -74,6 +75,23 @@ pub Migrations is db.Schema {
           changed bigint[] not null);
         create index history_by_book on history (book_id, id)
         """,
+    ),
+    // `above` decides who may share an exclusive right, and which sublicenses a return trims.
+    db_rules.always(
+      "chain_follows_parent",
+      "contract",
+      """
+        above = coalesce(
+          (select parent.above || parent.id from contract parent where parent.id = contract.under),
+          array[]::bigint[])
+        """,
+    ),
+    db.step("index_contract_by_parent", "create index contract_by_parent on contract (under)"),
+    // A change reads its contracts' chains before it locks their book.
+    db_rules.on_update(
+      "contract_never_moves",
+      "contract",
+      "new.id = old.id and new.book_id = old.book_id and new.above = old.above",
     ),
   ]
 }
