@@ -93,5 +93,114 @@ pub Migrations is db.Schema {
       "contract",
       "new.id = old.id and new.book_id = old.book_id and new.above = old.above",
     ),
+    // The rules below read these columns, which the database fills in whoever writes a record.
+    // `grantor` is the contract above, or 0 for the publisher. Each list of codes becomes a set of
+    // bits, since comparing the lists themselves is too slow for a large book. A code's bit comes
+    // from its first and last letters, and a test checks that no two codes of a list share one.
+    db.step(
+      "add_grant_record_bits",
+      """
+        create function code_bits(codes text[]) returns bit(676) language plpgsql immutable as $$
+        declare bits bit(676) := 0::bit(676); code text;
+        begin
+          foreach code in array codes loop
+            bits := set_bit(bits, (ascii(code) % 32 - 1) * 26 + ascii(right(code, 1)) % 32 - 1, 1);
+          end loop;
+          return bits;
+        end $$;
+
+        alter table grant_record
+          add column book_id bigint,
+          add column grantor bigint,
+          add column language_bits bit(676),
+          add column territory_bits bit(676),
+          add column format_bits bit(676);
+
+        create function fill_grant_record() returns trigger language plpgsql as $$
+        begin
+          select book_id, coalesce(under, 0) into strict new.book_id, new.grantor
+            from contract where id = new.contract_id;
+          new.language_bits := code_bits(new.languages);
+          new.territory_bits := code_bits(new.territories);
+          new.format_bits := code_bits(new.formats);
+          return new;
+        end $$;
+
+        create trigger fill before insert or update on grant_record
+          for each row execute function fill_grant_record();
+        update grant_record set contract_id = contract_id;
+        create index grant_record_by_book on grant_record (book_id)
+        """,
+    ),
+    // Each of these three rules is checked once for each book that a transaction writes to, by
+    // comparing pairs. To leave fewer pairs, it first pools records that differ only in their
+    // territories. A pool's own records overlap if they add up to more territories than it has.
+    db_rules.always(
+      "contract_holds_right_once",
+      "book",
+      """
+        not exists (
+          with pool as materialized (
+            select min(r.id) as id, r.contract_id, r.language_bits, r.format_bits,
+              bit_or(r.territory_bits) as territory_bits,
+              sum(bit_count(r.territory_bits)) > bit_count(bit_or(r.territory_bits)) as has_overlap
+            from grant_record r where r.book_id = book.id
+            group by r.contract_id, r.language_bits, r.format_bits)
+          select 1 from pool where pool.has_overlap
+          union all
+          select 1 from pool a join pool b on a.contract_id = b.contract_id and a.id < b.id
+          where bit_count(a.language_bits & b.language_bits) > 0
+            and bit_count(a.territory_bits & b.territory_bits) > 0
+            and bit_count(a.format_bits & b.format_bits) > 0)
+        """,
+    ),
+    // By the rule above, a grantor's pools don't overlap. So a sublicense is inside them if the
+    // rights that it shares with each add up to all that it has.
+    db_rules.always(
+      "sublicense_stays_inside",
+      "book",
+      """
+        not exists (
+          with pool as materialized (
+            select min(r.id) as id, r.contract_id, r.grantor, r.exclusive,
+              r.language_bits, r.format_bits, bit_or(r.territory_bits) as territory_bits,
+              bit_count(r.language_bits) * bit_count(bit_or(r.territory_bits))
+                * bit_count(r.format_bits) as size
+            from grant_record r where r.book_id = book.id
+            group by r.contract_id, r.grantor, r.exclusive, r.language_bits, r.format_bits)
+          select 1 from pool sub
+          left join pool held on held.contract_id = sub.grantor
+            and (held.exclusive or not sub.exclusive)
+            and bit_count(sub.language_bits & held.language_bits) > 0
+          where sub.grantor <> 0
+          group by sub.id, sub.size
+          having sub.size is distinct from sum(
+            bit_count(sub.language_bits & held.language_bits)
+            * bit_count(sub.territory_bits & held.territory_bits)
+            * bit_count(sub.format_bits & held.format_bits)))
+        """,
+    ),
+    // If two unrelated contracts shared an exclusive right, then by the rule above so would two
+    // that have the same grantor. So only those are compared.
+    db_rules.always(
+      "exclusive_is_not_shared",
+      "book",
+      """
+        not exists (
+          with pool as materialized (
+            select min(r.id) as id, r.grantor, r.exclusive, r.language_bits, r.format_bits,
+              bit_or(r.territory_bits) as territory_bits,
+              sum(bit_count(r.territory_bits)) > bit_count(bit_or(r.territory_bits)) as has_overlap
+            from grant_record r where r.book_id = book.id
+            group by r.grantor, r.exclusive, r.language_bits, r.format_bits)
+          select 1 from pool where pool.exclusive and pool.has_overlap
+          union all
+          select 1 from pool a join pool b on a.grantor = b.grantor
+          where a.exclusive and (a.id < b.id or not b.exclusive)
+            and bit_count(a.language_bits & b.language_bits) > 0
+            and bit_count(a.territory_bits & b.territory_bits) > 0
+            and bit_count(a.format_bits & b.format_bits) > 0)
+        """,
+    ),
   ]
 }

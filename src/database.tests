@@ -2,8 +2,11 @@
 import error
 import fake_net
 import sql
+import tasks
 import server/db { Db, Schema }
 import server/test_db
+import ./codes
+import ./model { Area, Contract, Deal, Entry, Model, chain_of, parent_of }
 
 with fake_net.Network = test_db.network(),
   Net = fake_net.FakeNet {},
@@ -52,5 +55,131 @@ test "a chain of title is its parent's, followed by that parent, and never chang
       == "contract_never_moves"
     expect broken_rule(() => send("update contract set book_id = 2 where id = 3"))
       == "contract_never_moves"
+  })
+}
+
+// ## The rules about rights
+
+data Record { contract: Contract, deal: Deal, area: Area }
+
+fn add_small_book() {
+  add_books()
+  for contract in Contract.all { add_contract(contract.id(), chain_of(parent_of(contract))) }
+}
+
+fn insert(edit tx: db.Tx, record: Record) {
+  rights = record.area.names()
+  tx.execute("""
+    insert into grant_record
+      (contract_id, exclusive, royalty_percent, conditions, languages, territories, formats)
+    values ({record.contract.id()}, {record.deal != :open}, 8, '',
+      {rights.languages}::text[], {rights.territories}::text[], {rights.formats}::text[])
+    """)
+}
+
+fn add(records: [Record]) {
+  db.transaction(tx => for record in records { insert(edit tx, record) })
+}
+
+fn is_sound(records: [Record]) -> Bool {
+  entries = records.flat_map(Record { contract, deal, area } => {
+    area.rights().map(right => Entry { contract, deal, right })
+  })
+
+  Model { entries }.is_sound()
+}
+
+// `a` holds one language exclusively, in two records, and shares the other with `b`.
+const nested: List<Record> = [
+  Record { contract: :a, deal: :sole, area: Area { languages: :first, territories: :first } },
+  Record { contract: :a, deal: :sole, area: Area { languages: :first, territories: :second } },
+  Record { contract: :a1, deal: :sole, area: Area { languages: :first, formats: :first } },
+  Record { contract: :a, deal: :open, area: Area { languages: :second } },
+  Record { contract: :b, deal: :open, area: Area { languages: :second, territories: :first } },
+]
+
+test "each rule about rights refuses the insert, update or delete that would break it" {
+  test_db.connect(db.all_read_committed(), opened => with db.Pool = db.new_pool(), Db = opened {
+    add_small_book()
+    add(nested)
+
+    (first, second) = (Area { languages: :first }, Area { languages: :second })
+    cases = [
+      (Record { contract: :b, deal: :sole, area: first }, "exclusive_is_not_shared"),
+      (Record { contract: :b, deal: :open, area: first }, "exclusive_is_not_shared"),
+      (Record { contract: :a2, deal: :open, area: first }, "exclusive_is_not_shared"),
+      (Record { contract: :b1, deal: :open, area: second }, "sublicense_stays_inside"),
+      (Record { contract: :a2, deal: :sole, area: second }, "sublicense_stays_inside"),
+      (Record { contract: :b, deal: :open, area: second }, "contract_holds_right_once"),
+    ]
+
+    for (record, rule) in cases { expect broken_rule(() => add([record])) == rule }
+
+    expect broken_rule(() => send("update grant_record set exclusive = true where id = 5"))
+      == "exclusive_is_not_shared"
+    expect broken_rule(() => send("update grant_record set languages = array['de'] where id = 5"))
+      == "exclusive_is_not_shared"
+    expect broken_rule(() => send("update grant_record set exclusive = false where id = 1"))
+      == "sublicense_stays_inside"
+    expect broken_rule(() => send("delete from grant_record where id = 2"))
+      == "sublicense_stays_inside"
+
+    // Another book's rights are its own.
+    add_contract(99, [], book: 2)
+    send("update grant_record set contract_id = 99, languages = array['de'] where id = 5")
+  })
+}
+
+// Rewrites all that a contract has, as a change does, or adds to it.
+type Write = add(Record) | replace(Record) | clear(Contract)
+type Writes = List<Write> where it.size <= 16
+
+test "the database accepts exactly the writes that keep the rules" (
+  is_nested: Bool,
+  writes: Writes,
+) {
+  test_db.connect(db.all_read_committed(), opened => with db.Pool = db.new_pool(), Db = opened {
+    add_small_book()
+    var saved: List<Record> = if is_nested { nested } else { [] }
+    add(saved)
+    for write in writes {
+      (cleared, added): (Contract?, Record?) = match write {
+        :add(record) => (none, record)
+        :replace(record) => (record.contract, record)
+        :clear(contract) => (contract, none)
+      }
+
+      broken = broken_rule(() => db.transaction(tx => {
+        if cleared is some(contract) {
+          tx.execute("delete from grant_record where contract_id = {contract.id()}")
+        }
+
+        if added is some(record) { insert(edit tx, record) }
+      }))
+
+      var wanted = saved.filter(record => record.contract != cleared)
+      if added is some(record) { wanted.push(record) }
+      expect (broken is none) == is_sound(wanted)
+      if broken is none { saved = wanted }
+    }
+  })
+}
+
+test "of two writers who take no lock and sell one right at once, only one commits" {
+  test_db.connect(db.all_read_committed(), opened => with db.Pool = db.new_pool(), Db = opened {
+    add_small_book()
+    broken = simulate(only: [], () => tasks.map([Contract.a, :b], contract => {
+      broken_rule(() => add([Record { contract, deal: :sole, area: Area {} }]))
+    }))
+
+    expect broken.filter_map(rule => rule) == ["exclusive_is_not_shared"]
+  })
+}
+
+test "each code of a list has a bit of its own" {
+  test_db.connect(db.all_read_committed(), opened => with db.Pool = db.new_pool(), Db = opened {
+    for list in [codes.all().languages, codes.all().territories, codes.all().formats] {
+      expect db.one<Int>("select bit_count(code_bits({list}::text[]))") == list.size
+    }
   })
 }

@@ -1,6 +1,7 @@
 // These tests run the real server beside an empty database, on a simulated network and clock.
 import json
 import keys { FakeKeys }
+import sql
 import tasks
 import server/access_test { Customer }
 import server/db { Schema }
@@ -9,7 +10,7 @@ import server/scenarios {
 }
 import server/test_db
 import ./codes { Rights }
-import ./model { Area, Contract, Deal, Model, Step, nested_start, parent_of, terms_of }
+import ./model { Area, Contract, Deal, Model, Step, nested_start, parent_of, small_world, terms_of }
 import ./register { Terms }
 import ./scopes { Right }
 
@@ -461,22 +462,29 @@ test "a stored record that can't be read is an error, and never shows its rights
   })
 }
 
+test "records that were saved before the database had rules are covered by them" {
+  before_rules = database.Migrations.steps[..7]
+  inserts: List<Sql> = [
+    "insert into book (title, author) values ('The Salt Road', 'Ida Marsh')",
+    "insert into contract (book_id, reference, licensee, above) values (1, 'A', 'Adler', array[]::bigint[])",
+    """
+      insert into grant_record
+        (contract_id, exclusive, royalty_percent, conditions, languages, territories, formats)
+      values (1, true, 8, '', array['de'], array['AT', 'DE'], array['audio'])
+      """,
+  ]
+
+  test_db.run(main, before_rules, inserts: inserts, () => {
+    desk = Desk { manager: admin(), agent: admin(), book: 1 }
+
+    // The database would refuse this if it didn't see the old record.
+    audio = desk.license("Audio", "de / AT / audio", under: 1)
+    expect changed_by(desk.take_back(1, "de / AT / audio")) == [1, audio]
+    expect desk.held(1) == ["sole 8.00: de / DE / audio"]
+  })
+}
+
 // ## The server against a plain list
-
-// The codes that the model's numbers stand for.
-const small_world = Rights {
-  languages: ["de", "zh-Hant"],
-  territories: ["AT", "ZW"],
-  formats: ["ebook", "audio"],
-}
-
-fn names_in(area: Area) -> Rights {
-  Rights {
-    languages: model.codes_of(area.languages).map(at => copy small_world.languages[at]),
-    territories: model.codes_of(area.territories).map(at => copy small_world.territories[at]),
-    formats: model.codes_of(area.formats).map(at => copy small_world.formats[at]),
-  }
-}
 
 fn numbers_of(names: [Text], known: [Text]) -> List<Size> {
   names.map(name => known.find(name) else panic("no request named {name}"))
@@ -536,9 +544,9 @@ fn SmallBook.id_of(self, contract: Contract?) -> Int? { @ids[try contract] }
 fn SmallBook.send(self, step: Step) -> Reply {
   match step {
     :grant(contract, deal, area) =>
-      @desk.grant(@ids[contract], shown([names_in(area)]), terms_of(deal))
-    :take_back(contract, area) => @desk.take_back(@ids[contract], shown([names_in(area)]))
-    :resell(seller, buyer, area) => @desk.resell(@ids[seller], @ids[buyer], shown([names_in(area)]))
+      @desk.grant(@ids[contract], shown([area.names()]), terms_of(deal))
+    :take_back(contract, area) => @desk.take_back(@ids[contract], shown([area.names()]))
+    :resell(seller, buyer, area) => @desk.resell(@ids[seller], @ids[buyer], shown([area.names()]))
   }
 }
 

@@ -1,5 +1,6 @@
 // What a register should do, as a plain list that has an entry for each right of each contract. It
 // calls none of the code that it's compared with.
+import ./codes { Rights }
 import ./register { Terms }
 import ./scopes { Right }
 
@@ -8,11 +9,18 @@ import ./scopes { Right }
 // The publisher has two contracts, a and b. The others are sublicenses, as `parent_of` says.
 pub type Contract = a | b | a1 | a2 | a1x | b1
 
+pub fn Contract.id(self) -> Int { Int(self) + 1 }
+
 pub table parent_of(contract: Contract) -> Contract? {
   :a or :b   => none
   :a1 or :a2 => :a
   :a1x       => :a1
   :b1        => :b
+}
+
+pub fn chain_of(contract: Contract?) -> List<Int> {
+  known = contract else return []
+  chain_of(parent_of(known)) + [known.id()]
 }
 
 pub type Deal = sole | sole_and_dear | sole_unabridged | open
@@ -43,6 +51,21 @@ pub fn Area.rights(self) -> List<Right> {
   }
 
   rights
+}
+
+// The codes that the numbers stand for, outside the register.
+pub const small_world = Rights {
+  languages: ["de", "zh-Hant"],
+  territories: ["AT", "ZW"],
+  formats: ["ebook", "audio"],
+}
+
+pub fn Area.names(self) -> Rights {
+  Rights {
+    languages: codes_of(@languages).map(at => copy small_world.languages[at]),
+    territories: codes_of(@territories).map(at => copy small_world.territories[at]),
+    formats: codes_of(@formats).map(at => copy small_world.formats[at]),
+  }
 }
 
 // ## The model
@@ -76,6 +99,27 @@ pub fn Model.is_free(self, grantor: Contract?, deal: Deal, right: Right) -> Bool
   giver = grantor else return true
   own = @entries.first_where(entry => entry.contract == giver and entry.right == right)
   own is some(entry) and (entry.deal != :open or deal == :open)
+}
+
+// Whether the entries keep the rules, however they got here.
+pub fn Model.is_sound(self) -> Bool {
+  for at, entry in @entries {
+    is_exclusive = entry.deal != :open
+    for other_at, other in @entries {
+      if other_at == at or other.right != entry.right { continue }
+      if other.contract == entry.contract { return false }
+      are_related = descends_from(other.contract, entry.contract)
+        or descends_from(entry.contract, other.contract)
+      if is_exclusive and not are_related { return false }
+    }
+
+    giver = parent_of(entry.contract) else continue
+    above =
+      @entries.first_where(it => it.contract == giver and it.right == entry.right) else return false
+    if is_exclusive and above.deal == :open { return false }
+  }
+
+  true
 }
 
 // Each change returns whether it was made.

@@ -1,12 +1,7 @@
 // Compares the register with a plain list that has an entry for each right of each contract.
 import bitset { BitSet }
 import ./model {
-  Area, Contract, Deal, Entry, Model, Step, codes_of, nested_start, parent_of, terms_of,
-}
-
-fn chain_of(contract: Contract?) -> Chain {
-  known = contract else return []
-  chain_of(parent_of(known)) + [Int(known)]
+  Area, Contract, Deal, Entry, Model, Step, chain_of, codes_of, nested_start, terms_of,
 }
 
 fn grant_of(contract: Contract, deal: Deal) -> Grant {
@@ -76,7 +71,7 @@ test "the register agrees with a plain list of rights" (
 
     entries = Set.of(plain.entries)
     moved = entries.difference(old_entries).union(old_entries.difference(entries))
-    expect changed_contracts(before, register) == Set.of(moved.map(entry => Int(entry.contract)))
+    expect changed_contracts(before, register) == Set.of(moved.map(entry => entry.contract.id()))
   }
 
   offer = Offer { grantor: chain_of(grantor), exclusive: deal != :open, scope: scope_of(area) }
@@ -93,9 +88,10 @@ test "a refused grant says why" {
 
   first = scope_of(Area { languages: :first })
   second = scope_of(Area { languages: :second })
+  (a, a1) = (Contract.a.id(), Contract.a1.id())
   expect register.grant(grant_of(:a, :open), first) fails :already_held
-  expect register.grant(grant_of(:b, :open), first) fails :blocked(Int(Contract.a))
-  expect register.grant(grant_of(:a2, :open), first) fails :blocked(Int(Contract.a1))
+  expect register.grant(grant_of(:b, :open), first) fails :blocked(a)
+  expect register.grant(grant_of(:a2, :open), first) fails :blocked(a1)
   expect register.grant(grant_of(:b1, :open), first) fails :beyond_grantor
   expect register.grant(grant_of(:a2, :sole), second) fails :beyond_grantor
 }

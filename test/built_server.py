@@ -149,6 +149,27 @@ def most_divided_records(codes):
     assert len(reply["changed"]) == 6
 
 
+def most_compared_records(codes):
+    """The database compares pairs of records, and can't pool these, whose languages all differ."""
+    book = add_book()
+    head = add_contract(book, "Head")
+    languages = f"({array(codes['languages'])}::text[])"
+    territories = f"({array(codes['territories'])}::text[])"
+    scope = f"""array[{languages}[n % 90 + 1], {languages}[n / 90 + 91]],
+        array[{territories}[(n % 90 + n / 90) + 1]], '{{audio}}'::text[]"""
+    psql(f"""
+        with added as (
+          insert into contract (book_id, reference, licensee, above)
+          select {book}, n, n, '{{{head}}}' from generate_series(1, {MAX_RECORDS // 2 - 1}) n
+          returning id, reference::int as n)
+        insert into grant_record
+          (contract_id, exclusive, royalty_percent, conditions, languages, territories, formats)
+        select {head}, true, 8, n, {scope} from added
+        union all select id, true, 8, 0, {scope} from added""")
+
+    timed(201, f"/contracts/{head}/grants", grant_of(rights(formats="ebook"), True))
+
+
 servers = [
     subprocess.Popen(
         [os.environ["PROGRAM"]],
@@ -164,6 +185,7 @@ try:
     race_two_copies(all_codes)
     widest_records(all_codes)
     most_divided_records(all_codes)
+    most_compared_records(all_codes)
 except BaseException:
     print("".join(open(f"server-{PORTS[0]}.log").readlines()[-10:]))
     raise
