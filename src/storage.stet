@@ -5,7 +5,8 @@ import server/db { Tx }
 import ./access { Agent, Manager }
 import ./codes { Rights }
 import ./history
-import ./register { Chain, Grant, Grants, Register, Terms }
+import ./register { Chain, Grant, Grants, Register, Terms, holds }
+import ./scopes { Right }
 
 // Each request loads all of a book's records, so this bounds its work.
 const max_records = 5_000
@@ -46,9 +47,18 @@ pub fn change(
   request: history.Request,
   apply: fn(edit Register) fails error.Error,
 ) -> Outcome {
-  books = access.books_to_change(manager)
-  _ = error.found(tx.one<Int>("select id from {books} where id = {book_id} for no key update"))
+  // The book is read only once it's locked.
+  claim before load(_, _, loaded_id) { lock(_, _, loaded_id) returned _ }
 
+  // After it's saved, it's read again, and has exactly the rights and terms that it should.
+  claim after save(_, _, _, _) returned _ { load(_, _, book_id) called }
+  claim if succeeds {
+    last load(_, _, book_id) returned saved and every grant: Grant, right: Right {
+      holds(saved.grants, grant, right) == holds(result.register.grants, grant, right)
+    }
+  }
+
+  lock(manager, edit tx, book_id)
   before = load(manager.caller, edit tx, book_id)
   var after = copy before
   apply(edit after)
@@ -58,8 +68,19 @@ pub fn change(
 
   changed = register.changed_contracts(before, after).keys().sorted()
   save(manager, edit tx, after, changed)
+
+  // The database's rules can't tell that a right was lost, and it would then be sold again.
+  if not register.changed_contracts(after, load(manager.caller, edit tx, book_id)).is_empty() {
+    fail error.other("book {book_id} didn't read back as it was saved")
+  }
+
   history.add(manager, edit tx, book_id, request, changed)
   Outcome { register: after, changed }
+}
+
+fn lock(manager: Manager, edit tx: Tx, book_id: Int) {
+  books = access.books_to_change(manager)
+  _ = error.found(tx.one<Int>("select id from {books} where id = {book_id} for no key update"))
 }
 
 fn save(manager: Manager, edit tx: Tx, after: Register, changed: [Int]) {
