@@ -632,6 +632,68 @@ test "the routes and the database agree with a plain list of rights" (
   })
 }
 
+// Asks both of an agent's questions, and returns `can_be_granted`.
+fn SmallBook.expect_answers(
+  self,
+  plain: Model,
+  grantor: Contract?,
+  deal: Deal,
+  area: Area,
+) -> Bool {
+  Rights { languages, territories, formats } = area.names()
+  var query = "languages={languages.join(",")}&territories={territories.join(",")}"
+  query += "&formats={formats.join(",")}&exclusive={deal != :open}"
+  if @id_of(grantor) is some(id) { query += "&under={id}" }
+
+  free = area.rights().filter(right => plain.is_free(grantor, deal, right))
+  reply = json.parse(@desk.agent.get("/books/{@desk.book}/free?{query}").body)
+  expect tidy_rights(reply.at("free")) == Set.of(free)
+
+  var rivals = List<(Int, Set<Right>)>()
+  for contract, id in @ids {
+    disputed = area.rights().filter(right => {
+      plain.rivals(grantor, deal, right).any(entry => entry.contract == contract)
+    })
+
+    if not disputed.is_empty() { rivals.push((id, Set.of(disputed))) }
+  }
+
+  verdict = json.parse(@desk.blockers(query).body)
+  blockers = verdict.at("blockers").items()
+  expect blockers.map(it => (it.at("contract").at("id").int(), tidy_rights(it.at("records"))))
+    == rivals
+  expect tidy_rights(verdict.at("beyond_grantor"))
+    == Set.of(area.rights().filter(right => not plain.can_give(grantor, deal, right)))
+  expect verdict.at("can_be_granted").bool() == (free == area.rights())
+  verdict.at("can_be_granted").bool()
+}
+
+type Offers = List<(Contract?, Deal, Area)> where 1 <= it.size <= 8
+
+test "agents' answers agree with a plain list, and foretell whether a grant is accepted" (
+  steps: Steps,
+  offers: Offers,
+) {
+  set_time_limit(2m)
+  with_desk(desk => {
+    book = desk.small_book()
+    var plain = book.begin_with(nested_start)
+    for step in steps {
+      expect (book.send(step).status() == 201) == plain.apply(step)
+    }
+
+    for at, (grantor, deal, area) in offers {
+      can_be_granted = book.expect_answers(plain, grantor, deal, area)
+      new = book.desk.contract("Offer {at}", under: book.id_of(grantor))
+      status = book.desk.grant(new, shown([area.names()]), terms_of(deal)).status()
+      expect status == if can_be_granted { 201 } else { 409 }
+
+      // The model doesn't have this contract.
+      if can_be_granted { expect book.desk.take_back(new, "* / * / *").status() == 201 }
+    }
+  })
+}
+
 // ## Roles
 
 fn set_up_desk(name: Str) -> Customer {

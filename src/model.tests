@@ -95,7 +95,10 @@ pub fn Model.rivals(self, grantor: Contract?, deal: Deal, right: Right) -> List<
 }
 
 pub fn Model.is_free(self, grantor: Contract?, deal: Deal, right: Right) -> Bool {
-  if not @rivals(grantor, deal, right).is_empty() { return false }
+  @rivals(grantor, deal, right).is_empty() and @can_give(grantor, deal, right)
+}
+
+pub fn Model.can_give(self, grantor: Contract?, deal: Deal, right: Right) -> Bool {
   giver = grantor else return true
   own = @entries.first_where(entry => entry.contract == giver and entry.right == right)
   own is some(entry) and (entry.deal != :open or deal == :open)

@@ -8,7 +8,6 @@ import ./access { Agent }
 import ./codes { Rights }
 import ./contracts { Contract }
 import ./register { Offer }
-import ./scopes { Scope }
 import ./storage
 
 pub fn add_routes(edit router: http.Router<Text>) {
@@ -55,24 +54,13 @@ data Verdict is Json { can_be_granted: Bool, blockers: List<Blocker>, beyond_gra
 
 fn show_blockers(agent: Agent, edit tx: Tx, book_id: Int, question: Question) -> Verdict {
   offer = question.offer(agent, edit tx, book_id)
-  book = storage.load(agent, edit tx, book_id)
-
-  // Each contract's records are joined across its terms, so that they don't show where those
-  // differ.
-  var blocked = Map<Int, List<Scope>>()
-  for grant, records in book.blockers(offer) {
-    blocked.get_or_insert(grant.contract(), []).extend(records)
-  }
-
-  blockers = contracts.with_ids(agent, edit tx, blocked.keys()).map(contract => Blocker {
-    contract,
-    records: scopes.tidy(blocked[contract.id.value]).map(codes.abbreviate),
-  })
-
-  beyond_grantor = book.beyond_grantor(offer).map(codes.abbreviate)
+  verdict = storage.load(agent, edit tx, book_id).verdict(offer)
   Verdict {
-    can_be_granted: blocked.is_empty() and beyond_grantor.is_empty(),
-    blockers,
-    beyond_grantor,
+    can_be_granted: verdict.can_be_granted,
+    blockers: contracts.with_ids(agent, edit tx, verdict.blockers.keys()).map(contract => Blocker {
+      contract,
+      records: verdict.blockers[contract.id.value].map(codes.abbreviate),
+    }),
+    beyond_grantor: verdict.beyond_grantor.map(codes.abbreviate),
   }
 }

@@ -113,6 +113,76 @@ pub spec fn is_free(grants: Grants, offer: Offer, right: Right) -> Bool {
 
 // ## Questions
 
+// Whether a new contract could be granted a whole offer, and if not, what's in the way. `blockers`
+// has the rights in dispute for each contract's id.
+pub data Verdict {
+  can_be_granted: Bool,
+  blockers: Map<Int, List<Scope>>,
+  beyond_grantor: List<Scope>,
+}
+
+spec fn lists(blockers: Map<Int, List<Scope>>, contract: Int, right: Right) -> Bool {
+  blockers.get(contract) is some(records) and covers(records, right)
+}
+
+pub fn Register.verdict(self, offer: Offer) -> Verdict {
+  claim result.can_be_granted == every right: Right {
+    if offer.scope.covers(right) { is_free(@grants, offer, right) }
+  }
+
+  claim every contract: Int, right: Right {
+    lists(result.blockers, contract, right) == any grant: Grant {
+      grant.contract() == contract and blocks(@grants, grant, offer, right)
+    }
+  }
+
+  claim every right: Right {
+    covers(result.beyond_grantor, right)
+      == (offer.scope.covers(right)
+        and not can_give(@grants, offer.grantor, offer.exclusive, right))
+  }
+
+  // No contract is blamed for nothing, and no offer is turned down without a reason.
+  claim every _, records in result.blockers { not scopes.are_empty(records) }
+  claim result.can_be_granted
+    == (result.blockers.is_empty() and scopes.are_empty(result.beyond_grantor))
+
+  blockers = by_contract(@blockers(offer))
+  prove every grant: Grant, right: Right {
+    if blocks(@grants, grant, offer, right) { lists(blockers, grant.contract(), right) }
+  }
+
+  beyond_grantor = @beyond_grantor(offer)
+  can_be_granted = blockers.is_empty() and scopes.are_empty(beyond_grantor)
+  Verdict { can_be_granted, blockers, beyond_grantor }
+}
+
+// Joins each contract's records across its terms, so that they don't show where those differ.
+fn by_contract(grants: Grants) -> Map<Int, List<Scope>> {
+  claim every contract: Int, right: Right {
+    lists(result, contract, right)
+      == any grant: Grant { grant.contract() == contract and holds(grants, grant, right) }
+  }
+
+  claim every contract, _ in result {
+    any grant, _ in grants { grant.contract() == contract }
+  }
+
+  var joined = Map<Int, List<Scope>>()
+  for grant, records in grants {
+    invariant every contract: Int, right: Right {
+      lists(joined, contract, right) == any done: Grant {
+        not _rest.has(done) and done.contract() == contract and holds(grants, done, right)
+      }
+    }
+
+    joined.get_or_insert(grant.contract(), []).extend(records)
+  }
+
+  for _, edit records in joined { records = scopes.tidy(records) }
+  joined
+}
+
 // Returns each grant that stands in the offer's way, with the rights that they both name.
 pub fn Register.blockers(self, offer: Offer) -> Grants {
   claim every grant: Grant, right: Right {
@@ -359,4 +429,18 @@ fn add(edit grants: Grants, to: Grant, pieces: [Scope]) {
 
   edit records = grants.get_or_insert(to, [])
   records = scopes.tidy(records + pieces)
+}
+
+// ## What an agent can rely on
+
+// A contract that has nothing yet is granted an offer exactly when the verdict said it could be.
+pub fn verdict_foretells_grant(edit book: Register, new: Grant, scope: Scope) -> Bool
+    fails nothing {
+  proved require every right: Right { not contract_holds(book.grants, new.chain, right) }
+  claim result
+
+  offer = Offer { grantor: new.chain[..new.chain.size - 1], exclusive: new.terms.exclusive, scope }
+  promised = book.verdict(offer).can_be_granted
+  book.grant(new, scope) catch _ { return not promised }
+  promised
 }
