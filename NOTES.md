@@ -4,6 +4,7 @@
 - **Do licenses expire?** The spec's rights have a language, a territory and a format, but no dates. So a grant lasts until it's returned or resold, and a manager records a lapse as a return.
 - **Do sublicenses survive a resale?** The spec says that the service "trims any sublicenses beneath" a divided grant. So a resale trims them just as a return does, and the buyer gets the rights free of them.
 - **May one licensee hold an exclusive right under two contracts?** Here it may not. Contracts are related only if one is beneath the other, whatever names are on them. Otherwise each could sublicense the same right to someone else.
+- **Should an agent be told that a book is full?** `free` and `can_be_granted` go by the rights alone, so in a book that has all its 5,000 records, a grant that they allow is refused with `too_many_records`. How many records a book has depends on which royalties are equal, so telling agents would weaken rule 7.
 
 ## Rules that must always hold
 A *right* is one book in one language, territory and format.
@@ -26,7 +27,7 @@ A *right* is one book in one language, territory and format.
 - A contract stays listed when it has no rights left. Books and contracts can't be edited or deleted, and a contract's reference is unique within its book.
 - Codes have one spelling, and case matters. Languages are ISO 639-1, with `zh-Hans` and `zh-Hant` in place of `zh`, `nb` and `nn` but not `no`, and no `bh`. Territories are ISO 3166-1, with `XK`. There are no regions.
 - `*` means the codes that exist when the request is made. A code that's added later isn't part of an older grant.
-- A chain of title has at most 20 contracts.
+- A chain of title has at most 20 contracts. Asking `free` or `blockers` about a 21st gets the same 409, `too_deep`, as adding it would.
 - A book has at most 5,000 records. Any change that would go past that is refused, even a return that divides records.
 - A royalty is 0 to 100 percent, with two decimal places. Conditions have up to 500 characters, a title or an author 300, a reference or a licensee 200, and an account's name 100.
 - `ADMIN_TOKEN` always signs in as account 1, and is only revoked by changing that setting.

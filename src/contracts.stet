@@ -44,9 +44,15 @@ pub fn chain_in_book(agent: Agent, edit tx: Tx, book_id: Int, id: Int, field: St
 }
 
 // Returns the chain of whoever would grant a new contract: the one it's `under`, or the publisher.
+// Fails if there can be no such contract, so that agents aren't offered rights under it.
 pub fn grantor_chain(agent: Agent, edit tx: Tx, book_id: Int, under: Int?) -> Chain {
   books.must_exist(agent, edit tx, book_id)
-  chain_in_book(agent, edit tx, book_id, under else return [], "under")
+  above = chain_in_book(agent, edit tx, book_id, under else return [], "under")
+  if above.size >= max_chain {
+    fail error.conflict("A chain of title has at most {max_chain} contracts.", code: "too_deep")
+  }
+
+  above
 }
 
 type Name = Text where 1 <= it.char_count() <= 200
@@ -59,10 +65,6 @@ fn add_contract(
   new: NewContract,
 ) -> Created<Contract> {
   above = grantor_chain(manager.caller, edit tx, book_id, new.under)
-  if above.size >= max_chain {
-    fail error.conflict("A chain of title has at most {max_chain} contracts.", code: "too_deep")
-  }
-
   Created(
     tx.execute_one<Contract>("""
       insert into {access.contracts_to_add(manager)} (book_id, reference, licensee, above)

@@ -439,6 +439,23 @@ test "an agent is told each contract that blocks an offer, and just where" {
   })
 }
 
+test "an agent is never offered a sublicense that would make the chain of title too long" {
+  with_desk(desk => {
+    var last = desk.license("Level 1", "de / DE / audio")
+    for level in 2..=20 {
+      query = "under={last}&languages=de&territories=DE&formats=audio"
+      expect desk.blockers(query).json_at("can_be_granted") == "true"
+      last = desk.license("Level {level}", "de / DE / audio", under: last)
+    }
+
+    for route in ["free", "blockers"] {
+      query = "under={last}&languages=de&territories=DE&formats=audio"
+      refused = desk.agent.get("/books/{desk.book}/{route}?{query}")
+      expect refused.status() == 409 and refused.text_at("code") == "too_deep"
+    }
+  })
+}
+
 test "a question about an unknown book, code or contract is refused" {
   with_desk(desk => {
     for route in ["free", "blockers"] {
