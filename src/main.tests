@@ -9,9 +9,10 @@ import server/scenarios {
   Reply, Reply, TestClient, anonymous, as_user, becomes_true, day, kill, start, wait,
 }
 import server/test_db
+import server/two_worlds
 import ./codes { Rights }
 import ./model { Area, Contract, Deal, Model, Step, nested_start, parent_of, small_world, terms_of }
-import ./register { Terms }
+import ./register { Percent, Terms }
 import ./scopes { Right }
 
 with scenarios
@@ -740,4 +741,51 @@ fn set_up_desk(name: Str) -> Customer {
 test "agents change nothing and see no terms, and only admins manage accounts" {
   set_time_limit(5m)
   access_test.run(with_server, set_up_desk, [:shared("/*")], read_rows: test_db.rows)
+}
+
+// Grants and moves the same rights whatever the royalties are. Where those are equal, records
+// rejoin.
+fn Desk.trade(self, contracts: [Int], royalties: [Percent]) -> Reply {
+  [adler, audio, belin, corvo] = contracts else panic("there are four contracts")
+  grants = [
+    (adler, "de / DE / ebook audio", true),
+    (adler, "de / AT CH / ebook audio", true),
+    (audio, "de / AT DE / audio", true),
+    (belin, "fr / FR / ebook", false),
+    (belin, "fr / CH / ebook", false),
+  ]
+
+  for at, (contract, scope, exclusive) in grants {
+    terms = Terms { exclusive, royalty_percent: royalties[at] }
+    expect @grant(contract, scope, terms).status() == 201
+  }
+
+  expect @take_back(adler, "de / CH / audio").status() == 201
+  @resell(adler, corvo, "de / AT DE / ebook")
+}
+
+// This finds each route by itself, and compares whole replies, including refusals. So it also sees
+// a royalty that shows only in an order, a count or the way that records are divided.
+test "nothing that an agent is sent depends on a royalty" {
+  set_time_limit(10m)
+  two_worlds.run(with_server, worlds => {
+    manager = add_user("mia", "manager")
+    desk = Desk { manager, agent: add_user("abe", "agent"), book: add_book(manager) }
+    adler = desk.contract("Adler")
+    others = [desk.contract("Audio", under: adler), desk.contract("Belin"), desk.contract("Corvo")]
+    _ = worlds.secretly_either(
+      owner: manager,
+      outsiders: [desk.agent, anonymous()],
+      () => desk.trade([adler] + others, [8, 8, 12, 5, 5]),
+      () => desk.trade([adler] + others, [100, 17.25, 0, 61, 33.33]),
+    )
+
+    for route in ["free", "blockers"] {
+      for grantor in ["", "&under={adler}", "&under={others[1]}"] {
+        for query in ["exclusive=true", "exclusive=false", "languages=de,fr&territories=AT,CH,DE"] {
+          worlds.also_get(["/books/{desk.book}/{route}?{query}{grantor}"])
+        }
+      }
+    }
+  })
 }
