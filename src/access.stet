@@ -9,6 +9,8 @@ import server/http { SignedIn, Staff }
 import server/row_ids { Id }
 import server/tables
 import server/verbs
+import ./codes { Rights }
+import ./register { Terms }
 
 // ## Callers
 
@@ -96,8 +98,20 @@ pub fn contracts(_: Agent) -> sql.Rows<Contracts> { Contracts.rows().read_only()
 
 pub fn contracts_to_add(_: Manager) -> sql.Writable<Contracts, sql.Everyone> { Contracts.rows() }
 
-// These have royalties in them, which an agent's routes have to leave out of their replies.
-pub fn records(_: Agent) -> sql.Rows<Records> { Records.rows().read_only() }
+pub data Record { id: Int, contract_id: Int, terms: Terms, rights: Rights }
+
+pub Record is Row
+
+pub fn records(_: Manager) -> sql.Rows<Record> { "select * from {Records.rows()}" }
+
+// An agent's routes get blanks for royalties and conditions, so they have none to give away.
+pub fn masked_records(_: Agent) -> sql.Rows<Record> {
+  """
+    select id, contract_id, exclusive, 0::numeric as royalty_percent, ''::text as conditions,
+      languages, territories, formats
+    from {Records.rows()}
+    """
+}
 
 pub fn records_to_change(_: Manager) -> sql.Writable<Records, sql.Everyone> { Records.rows() }
 

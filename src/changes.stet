@@ -37,7 +37,7 @@ fn holdings_of(book: Register, contract: Int) -> Holdings {
 
 fn show_grants(manager: Manager, edit tx: Tx, id: Int) -> Holdings {
   place = error.found(contracts.place_of(manager.caller, edit tx, id))
-  holdings_of(storage.load(manager.caller, edit tx, place.book_id), id)
+  holdings_of(storage.load(manager, edit tx, place.book_id), id)
 }
 
 // The reply to a change: what each contract that it touched now holds.

@@ -46,7 +46,7 @@ data Free is Json { free: List<Rights> }
 
 fn show_free(agent: Agent, edit tx: Tx, book_id: Int, question: Question) -> Free {
   offer = question.offer(agent, edit tx, book_id)
-  Free { free: storage.load(agent, edit tx, book_id).free(offer).map(codes.abbreviate) }
+  Free { free: storage.load_masked(agent, edit tx, book_id).free(offer).map(codes.abbreviate) }
 }
 
 data Blocker is Json { contract: Contract, records: List<Rights> }
@@ -54,7 +54,7 @@ data Verdict is Json { can_be_granted: Bool, blockers: List<Blocker>, beyond_gra
 
 fn show_blockers(agent: Agent, edit tx: Tx, book_id: Int, question: Question) -> Verdict {
   offer = question.offer(agent, edit tx, book_id)
-  verdict = storage.load(agent, edit tx, book_id).verdict(offer)
+  verdict = storage.load_masked(agent, edit tx, book_id).verdict(offer)
   Verdict {
     can_be_granted: verdict.can_be_granted,
     blockers: contracts.with_ids(agent, edit tx, verdict.blockers.keys()).map(contract => Blocker {

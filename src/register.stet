@@ -105,6 +105,12 @@ pub spec fn blocks(grants: Grants, grant: Grant, offer: Offer, right: Right) -> 
     and not grant.chain.is_prefix_of(offer.grantor)
 }
 
+pub spec fn contract_blocks(grants: Grants, contract: Int, offer: Offer, right: Right) -> Bool {
+  any grant: Grant {
+    grant.contract() == contract and blocks(grants, grant, offer, right)
+  }
+}
+
 pub spec fn is_free(grants: Grants, offer: Offer, right: Right) -> Bool {
   offer.scope.covers(right)
     and can_give(grants, offer.grantor, offer.exclusive, right)
@@ -443,4 +449,30 @@ pub fn verdict_foretells_grant(edit book: Register, new: Grant, scope: Scope) ->
   promised = book.verdict(offer).can_be_granted
   book.grant(new, scope) catch _ { return not promised }
   promised
+}
+
+// Whether each right in `a` is in `b` too, under the same contract and just as exclusively.
+pub spec fn is_within_but_for_royalties(a: Grants, b: Grants) -> Bool {
+  every grant: Grant, right: Right {
+    if holds(a, grant, right) {
+      any twin: Grant {
+        twin.chain == grant.chain
+          and twin.terms.exclusive == grant.terms.exclusive
+          and holds(b, twin, right)
+      }
+    }
+  }
+}
+
+// The claims of `free` and `verdict` give their rights in these three terms, and none of them
+// depends on royalties or conditions.
+pub proof fn answers_ignore_royalties(a: Grants, b: Grants, offer: Offer, right: Right) {
+  require is_within_but_for_royalties(a, b), is_within_but_for_royalties(b, a)
+  claim is_free(a, offer, right) == is_free(b, offer, right)
+  claim can_give(a, offer.grantor, offer.exclusive, right)
+    == can_give(b, offer.grantor, offer.exclusive, right)
+
+  claim every contract: Int {
+    contract_blocks(a, contract, offer, right) == contract_blocks(b, contract, offer, right)
+  }
 }

@@ -14,12 +14,27 @@ const max_records = 5_000
 data StoredRecord is Row { chain: Chain, terms: Terms, rights: Rights }
 data NewRecord is Row { contract_id: Int, terms: Terms, rights: Rights }
 
-pub fn load(agent: Agent, edit tx: Tx, book_id: Int) -> Register {
+pub fn load(manager: Manager, edit tx: Tx, book_id: Int) -> Register {
+  load_from(access.records(manager), manager.caller, edit tx, book_id)
+}
+
+// Has every right and whether it's exclusive, but no royalties or conditions. That's enough for an
+// agent's questions (register.answers_ignore_royalties).
+pub fn load_masked(agent: Agent, edit tx: Tx, book_id: Int) -> Register {
+  load_from(access.masked_records(agent), agent, edit tx, book_id)
+}
+
+fn load_from(
+  records: sql.Rows<access.Record>,
+  agent: Agent,
+  edit tx: Tx,
+  book_id: Int,
+) -> Register {
   stored = tx.all<StoredRecord>("""
     select contract.above || contract.id as chain,
       exclusive, royalty_percent, conditions, languages, territories, formats
-    from {access.records(agent)} join {access.contracts(agent)} on contract.id = contract_id
-    where contract.book_id = {book_id} order by grant_record.id
+    from {records} record join {access.contracts(agent)} on contract.id = contract_id
+    where contract.book_id = {book_id} order by record.id
     """)
 
   var grants = Grants()
@@ -59,7 +74,7 @@ pub fn change(
   }
 
   lock(manager, edit tx, book_id)
-  before = load(manager.caller, edit tx, book_id)
+  before = load(manager, edit tx, book_id)
   var after = copy before
   apply(edit after)
   if after.record_count() > max(max_records, before.record_count()) {
@@ -70,7 +85,7 @@ pub fn change(
   save(manager, edit tx, after, changed)
 
   // The database's rules can't tell that a right was lost, and it would then be sold again.
-  if not register.changed_contracts(after, load(manager.caller, edit tx, book_id)).is_empty() {
+  if not register.changed_contracts(after, load(manager, edit tx, book_id)).is_empty() {
     fail error.other("book {book_id} didn't read back as it was saved")
   }
 
