@@ -121,6 +121,15 @@ fn Desk.held(self, contract: Int) -> List<Text> {
   lines
 }
 
+// Sends some requests at once, in many orders. It first has the server open enough connections to
+// its database, or one request would usually end while the next was still connecting.
+fn Desk.race(self, count: Size, send: concurrent fn(Int) -> Reply) -> List<Reply> {
+  _ = tasks.map_index(2 * count, _ => @manager.get("/books/{@book}/history"))
+  simulate(only: [], () => tasks.map_index(count, send))
+}
+
+fn statuses_of(replies: [Reply]) -> List<Int> { replies.map(reply => reply.status()) }
+
 // ## Accounts and books
 
 test "only admins hand out tokens, and a token ends when it's replaced or revoked" {
@@ -258,9 +267,7 @@ test "a grant with bad rights or terms is refused" {
 test "when several managers grant one right at once, only one succeeds" {
   with_desk(desk => {
     rivals = ["Adler", "Biene", "Corvo"].map(reference => desk.contract(reference))
-    statuses = simulate(only: [], () => {
-      tasks.map_index(3, at => desk.grant(rivals[at], "de / DE / audio").status())
-    })
+    statuses = statuses_of(desk.race(3, at => desk.grant(rivals[at], "de / DE / audio")))
 
     expect statuses.sorted() == [201, 409, 409]
     expect rivals.count(contract => not desk.held(contract).is_empty()) == 1
@@ -326,18 +333,30 @@ test "a sublicense that races with a return never outlasts it" {
   with_desk(desk => {
     adler = desk.license("Adler", "de / AT CH DE / audio")
     audio = desk.contract("Audio", under: adler)
-    statuses = simulate(only: [], () => {
-      tasks.map_index(3, at => match at {
-        0 => desk.grant(audio, "de / AT DE / audio").status()
-        1 => desk.take_back(adler, "de / AT / audio").status()
-        else => desk.take_back(adler, "de / CH / audio").status()
-      })
-    })
+    statuses = statuses_of(desk.race(3, at => match at {
+      0 => desk.grant(audio, "de / AT DE / audio")
+      1 => desk.take_back(adler, "de / AT / audio")
+      else => desk.take_back(adler, "de / CH / audio")
+    }))
 
     expect statuses[0] is 201 | 409 and statuses[1..] == [201, 201]
     left: List<Text> = ["sole 8.00: de / DE / audio"]
     expect desk.held(adler) == left
     expect desk.held(audio) == if statuses[0] == 201 { left } else { [] }
+  })
+}
+
+test "when one right is resold to two buyers at once, only one gets it" {
+  with_desk(desk => {
+    adler = desk.license("Adler", "de / AT DE / audio")
+    buyers = [desk.contract("Biene"), desk.contract("Corvo")]
+    replies = desk.race(2, at => desk.resell(adler, buyers[at], "de / AT / audio"))
+
+    (winner, loser) = if replies[0].status() == 201 { (0, 1) } else { (1, 0) }
+    expect replies[winner].status() == 201 and replies[loser].text_at("code") == "not_held"
+    expect desk.held(buyers[winner]) == ["sole 8.00: de / AT / audio"]
+    expect desk.held(buyers[loser]) == []
+    expect desk.held(adler) == ["sole 8.00: de / DE / audio"]
   })
 }
 
@@ -605,11 +624,12 @@ fn SmallBook.begin_with(self, steps: [Step]) -> Model {
   plain
 }
 
-fn SmallBook.expect_saved(self, plain: Model) {
-  for contract, id in @ids {
-    reply = json.parse(@desk.manager.get("/contracts/{id}/grants").body)
-    expect rights_and_terms(reply.root()) == plain.held_by(contract)
-  }
+// What each contract holds, in the order of `Contract.all`.
+fn SmallBook.holdings(self) -> List<Set<(Terms, Right)>> {
+  Contract.all.map(contract => {
+    reply = @desk.manager.get("/contracts/{@ids[contract]}/grants")
+    rights_and_terms(json.parse(reply.body).root())
+  })
 }
 
 fn SmallBook.history_size(self) -> Int {
@@ -642,11 +662,48 @@ test "the routes and the database agree with a plain list of rights" (
         expect reply.status() == 409
       }
 
-      book.expect_saved(plain)
+      expect book.holdings() == plain.holdings()
     }
 
     expect book.history_size() == entries
-    bystander.expect_saved(untouched)
+    expect bystander.holdings() == untouched.holdings()
+  })
+}
+
+const first_language = Area { languages: :first }
+const first_corner = Area { languages: :first, territories: :first }
+
+// Each of these touches rights that `a` is reselling to `b`.
+const rivals_of_resale: List<Step> = [
+  :take_back(:a, first_corner),
+  :take_back(:a1, first_corner),
+  :take_back(:b, first_corner),
+  :grant(:a2, :sole, Area { languages: :first, formats: :second }),
+  :grant(:b1, :sole, first_corner),
+  :resell(:a, :b, first_corner),
+  :resell(:b, :a, first_corner),
+  :resell(:a1, :a2, first_corner),
+]
+
+test "a resale that races with another change ends as if one of them came first" {
+  set_time_limit(5m)
+  steps = [Step.resell(:a, :b, first_language), each(rivals_of_resale)]
+  with_desk(desk => {
+    book = desk.small_book()
+    begun = book.begin_with(nested_start[..3])
+    statuses = statuses_of(desk.race(2, at => book.send(steps[at])))
+
+    outcomes = [[0, 1], [1, 0]].map(order => {
+      var plain = copy begun, expected: List<Int> = [0, 0]
+      for at in order {
+        expected[at] = if plain.apply(steps[at]) { 201 } else { 409 }
+      }
+
+      (expected, plain.holdings())
+    })
+
+    expect outcomes.has((statuses, book.holdings()))
+    expect book.history_size() == 3 + statuses.count(status => status == 201)
   })
 }
 

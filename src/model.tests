@@ -87,6 +87,10 @@ pub fn Model.held_by(self, contract: Contract) -> Set<(Terms, Right)> {
   Set.of(own.map(entry => (terms_of(entry.deal), entry.right)))
 }
 
+pub fn Model.holdings(self) -> List<Set<(Terms, Right)>> {
+  Contract.all.map(contract => @held_by(contract))
+}
+
 pub fn Model.rivals(self, grantor: Contract?, deal: Deal, right: Right) -> List<Entry> {
   @entries.filter(entry => {
     can_share = entry.deal == :open and deal == :open

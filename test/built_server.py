@@ -87,6 +87,28 @@ def race_two_copies(codes):
             assert statuses == [201] + [409] * 7, statuses
 
 
+def race_resales(codes):
+    """Six buyers and two returns all go for one right, which only one of them can get."""
+    book = add_book()
+    seller = add_contract(book, "Seller")
+    buyers = [add_contract(book, f"Buyer {n}") for n in range(6)]
+    assert call(f"/contracts/{seller}/grants", grant_of(rights("de"), True))[0] == 201
+
+    def claim(n, territory):
+        body = {"rights": rights("de", territory)}
+        if n >= len(buyers):
+            return call(f"/contracts/{seller}/returns", body, PORTS[n % 2])[0]
+        return call(f"/contracts/{seller}/resales", {**body, "buyer": buyers[n]}, PORTS[n % 2])[0]
+
+    with ThreadPoolExecutor(8) as pool:
+        for territory in codes["territories"][:25]:
+            statuses = list(pool.map(claim, range(8), [territory] * 8))
+            assert sorted(statuses) == [201] + [409] * 7, statuses
+            verdict = call(f"/books/{book}/blockers?languages=de&territories={territory}")[1]
+            holders = [blocker["contract"]["id"] for blocker in verdict["blockers"]]
+            assert holders == [buyer for buyer, status in zip(buyers, statuses) if status == 201]
+
+
 def full_book():
     """Returns a book with one exclusive grant of everything, and an empty contract beside it."""
     book = add_book()
@@ -183,6 +205,7 @@ try:
         wait_until_ready(port)
     all_codes = call("/codes")[1]
     race_two_copies(all_codes)
+    race_resales(all_codes)
     widest_records(all_codes)
     most_divided_records(all_codes)
     most_compared_records(all_codes)
