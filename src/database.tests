@@ -168,6 +168,9 @@ test "the database accepts exactly the writes that keep the rules" (
 test "of two writers who take no lock and sell one right at once, only one commits" {
   test_db.connect(db.all_read_committed(), opened => with db.Pool = db.new_pool(), Db = opened {
     add_small_book()
+
+    // This opens a connection for each, so that their transactions overlap.
+    _ = tasks.map_index(2, _ => db.one<Int>("select count(*) from book"))
     broken = simulate(only: [], () => tasks.map([Contract.a, :b], contract => {
       broken_rule(() => add([Record { contract, deal: :sole, area: Area {} }]))
     }))
