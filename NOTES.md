@@ -14,7 +14,8 @@ A *right* is one book in one language, territory and format.
 4. What I'm told is free can be granted, and if an offer is blocked I'm told each contract that blocks it.
 5. A contract's records are tidy: none is empty, no two overlap, and no two with identical terms could be written as one.
 6. A change is saved whole or not at all, and only once, even if others are made at the same moment.
-7. Only a rights manager changes the register or sees a contract's royalties.
+7. Only a rights manager changes the register or sees a contract's royalties. Nothing that an agent is sent depends on one.
+8. A contract's chain of title is that of the contract above it, followed by that contract, and never changes.
 
 ## Other rules
 - A return or a resale may name more than the contract holds, and moves the part that it does hold. It's refused if that's nothing.

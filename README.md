@@ -10,6 +10,8 @@ It needs Postgres 14 or later. Build it with `stet build`, and then:
 
 That serves http://127.0.0.1:8080 on a development database. To use your own, set `DATABASE_URL` and run `tmp/main` directly. `HOST` and `PORT` say where it listens, and `HOSTS` lists the names that it answers to. Several copies can share a database.
 
+When it adds its rules to an older database, it checks the saved rows against them, and doesn't start if any breaks one.
+
 ## An example
 Adler licenses German in three countries, sublicenses the audio, and then hands back audio in two of them.
 
@@ -59,18 +61,38 @@ Send a token as `Authorization: Bearer …`. A manager may do all that an agent 
 - **To retry a write safely,** send it with an `Idempotency-Key` header.
 - **A list** has up to 100 `items`. For more, pass its `next` as `after`.
 
-## What's proved, and what's only tested
-These are proved of one book's register in memory (src/register.stet and src/scopes.stet), for any series of changes that starts from an empty one:
+## What's proved, what's checked and what's only tested
+### Proved
+These are proved of one book's register in memory (src/register.stet and src/scopes.stet). The first three hold after any series of changes that starts from an empty one.
 - An exclusive right is never held by two contracts unless one is beneath the other.
 - A sublicense never covers more than the contract above it, and is exclusive only where that is.
 - No contract holds a right on two sets of terms.
 - A grant adds exactly the named rights. A return removes exactly those, from the contract and all beneath it. A resale does the same, and gives them to the buyer on the terms that they had. Nothing else changes, however records are divided or rejoined, and a refusal changes nobody's rights.
-- A grant is accepted exactly when its rights are free and the contract has none of them yet. The rights found free, and the grants found to block an offer, are exactly those that are.
+- A grant is accepted exactly when its rights are free and the contract has none of them yet.
+- The rights found free, the contracts found to block an offer, the rights in dispute with each, and those `beyond_grantor` are exactly those that are.
+- `can_be_granted` is true exactly when the register would accept that grant to a contract that has no rights yet. If it's false, the answer has a blocker or something `beyond_grantor`.
+- Which rights and contracts those answers name doesn't depend on royalties or conditions.
 
-These are only tested:
-- That records are tidy, and are the same however their rights were divided before.
-- Reading codes and requests, finding which contract is under which, and writing the replies, including `can_be_granted`.
-- Loading and saving a register, and that a change is saved whole and once despite races, crashes and retries. The database doesn't check the rules above itself, so don't edit its rows by hand.
-- What each role may see and do.
+It's also proved that a change asks for its book's lock before it reads the book (src/storage.stet).
 
-In a book with the most records allowed, the slowest request that test/built_server.py sends takes about 1.5 s.
+The proofs stop at the register. They don't cover what a SQL statement does, or the code that reads a request and writes its reply. Nor do they cover the limits on a chain's length and a book's records, so a full book can still refuse a grant that `can_be_granted` allowed (NOTES.md).
+
+### Checked at run time
+The database checks these before each commit, whoever writes to it, and rolls back a transaction that breaks one (src/database.stet). A request would then get 500.
+- The first three rules above, of the saved records.
+- A contract's stored chain of title is its parent's, followed by that parent. It never changes, and nor does the contract's book.
+
+Before it commits, each change also reads its book back, and is undone unless that has exactly the rights and terms that were worked out. It's proved that no change succeeds without that check. A hand edit doesn't get it, so the database would let one add or remove rights within the rules, with no entry in the history.
+
+The compiler checks that a route reaches records only through src/storage.stet, which needs a manager to load their royalties and conditions. An agent's routes get blanks.
+
+### Only tested
+- **The routes, loading and saving.** Drawn series of changes and offers go through the server and its database, and are compared with a plain list of rights (src/model.tests). Each offer is then sent as a grant, which has to be accepted exactly if `can_be_granted` was true.
+- **That the database's checks are right.** It has to accept exactly the drawn writes that the plain list says keep the rules.
+- **That records are tidy,** and are the same however their rights were divided before.
+- **That a change is saved whole and once.** A resale is tried with crashes, lost replies and retries. Grants, returns and resales are raced against each other, in simulation and on two real servers.
+- **That no reply to an agent depends on a royalty,** even in how its records are divided. Every route is called in two worlds whose royalties differ, and the replies have to be the same. How long a reply takes isn't compared.
+- **What else each role may see and do,** and reading codes.
+
+## Speed
+A change to a book of 60 records takes about 15 ms, and half of that is the run-time checks. In the books that test/built_server.py fills with the most records allowed, a question takes up to about 1 s, and a change that rewrites every record about 4 s. Its worst book for the database's checks has 2,500 sublicenses under 2,500 records, in 2,500 different sets of languages, and a change there takes about 8 s.
