@@ -145,6 +145,19 @@ test "only admins hand out tokens, and a token ends when it's replaced or revoke
   })
 }
 
+test "an admin can't outlast a revocation by replacing their own token at that moment" {
+  with_desk(desk => {
+    eve = add_user("eve", "admin")
+    [revoked, replaced] = desk.race(2, at => {
+      if at == 0 { admin().delete("/accounts/4/token") } else { eve.post("/accounts/4/token", "") }
+    }) else panic("there are two replies")
+
+    expect revoked.status() == 204 and replaced.status() is 201 | 401
+    last = if replaced.status() == 201 { with_token("eve", replaced.text_at("token")) } else { eve }
+    expect last.get("/accounts").status() == 401
+  })
+}
+
 test "managers add books, and agents find them by title" {
   with_server(() => {
     (mia, abe) = (add_user("mia", "manager"), add_user("abe", "agent"))
