@@ -121,10 +121,15 @@ fn Desk.held(self, contract: Int) -> List<Text> {
   lines
 }
 
-// Sends some requests at once, in many orders. It first has the server open enough connections to
-// its database, or one request would usually end while the next was still connecting.
-fn Desk.race(self, count: Size, send: concurrent fn(Int) -> Reply) -> List<Reply> {
+// Has the server open enough connections to its database for a race between `count` requests, or
+// one would usually end while the next was still connecting.
+fn Desk.open_connections(self, count: Size) {
   _ = tasks.map_index(2 * count, _ => @manager.get("/books/{@book}/history"))
+}
+
+// Sends some requests at once, in many orders.
+fn Desk.race(self, count: Size, send: concurrent fn(Int) -> Reply) -> List<Reply> {
+  @open_connections(count)
   simulate(only: [], () => tasks.map_index(count, send))
 }
 
@@ -811,6 +816,55 @@ fn set_up_desk(name: Str) -> Customer {
 test "agents change nothing and see no terms, and only admins manage accounts" {
   set_time_limit(5m)
   access_test.run(with_server, set_up_desk, [:shared("/*")], read_rows: test_db.rows)
+}
+
+fn saved_rows() -> List<List<Text?>> {
+  test_db.rows("""
+    select account::text from account union all select book::text from book
+    union all select contract::text from contract union all select record::text from grant_record record
+    union all select history::text from history order by 1
+    """)
+}
+
+const audio_in_austria: Str =
+  `"rights":{"languages":["de"],"territories":["AT"],"formats":["audio"]}`
+
+// A request for each route that writes, as its least role, method, path and body.
+const writes: List<(Text, Text, Text, Text)> = [
+  ("admin", "POST", "/accounts", `{"name":"Eve again","role":"admin"}`),
+  ("admin", "POST", "/accounts/2/token", `{}`),
+  ("admin", "DELETE", "/accounts/2/token", `{}`),
+  ("manager", "POST", "/books", `{"title":"Another","author":"Ida Marsh"}`),
+  ("manager", "POST", "/books/1/contracts", `{"reference":"Corvo","licensee":"Corvo"}`),
+  ("manager", "POST", "/contracts/2/grants", "\{{audio_in_austria},\"terms\":{json.encode(open)}}"),
+  ("manager", "POST", "/contracts/1/returns", "\{{audio_in_austria}}"),
+  ("manager", "POST", "/contracts/1/resales", "\{{audio_in_austria},\"buyer\":2}"),
+]
+
+test "once an admin is told that a token has ended, nothing more is saved with it" {
+  set_time_limit(5m)
+  (role, method, path, body) = each(writes)
+  ending = each("DELETE", "POST")
+
+  // A body that's held back puts the revocation between the sign-in and the write.
+  delay = each(0s, 1s)
+  with_desk(desk => {
+    _ = (desk.license("Adler", "de / AT DE / audio", open), desk.contract("Biene"))
+    eve = add_user("eve", role).with_slow_body(delay)
+    desk.open_connections(2)
+    outcomes = simulate(only: [], () => tasks.map_index(2, at => {
+      reply = if at == 0 {
+        admin().call(ending, "/accounts/4/token", "")
+      } else {
+        eve.call(method, path, body)
+      }
+
+      (reply.status(), saved_rows())
+    }))
+
+    expect outcomes[0].0 is 201 | 204 and outcomes[1].0 is 201 | 204 | 401
+    expect outcomes[0].1 == saved_rows()
+  })
 }
 
 // Grants and moves the same rights whatever the royalties are. Where those are equal, records
