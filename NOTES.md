@@ -16,6 +16,7 @@ A *right* is one book in one language, territory and format.
 6. A change is saved whole or not at all, and only once, even if others are made at the same moment.
 7. Only a rights manager changes the register or sees a contract's royalties. Nothing that an agent is sent depends on one.
 8. A contract's chain of title is that of the contract above it, followed by that contract, and never changes.
+9. Once I'm told that a token is revoked or replaced, nothing more is saved with it.
 
 ## Other rules
 - A return or a resale may name more than the contract holds, and moves the part that it does hold. It's refused if that's nothing.
@@ -32,3 +33,4 @@ A *right* is one book in one language, territory and format.
 - A book has at most 5,000 records. Any change that would go past that is refused, even a return that divides records.
 - A royalty is 0 to 100 percent, with two decimal places. Conditions have up to 500 characters, a title or an author 300, a reference or a licensee 200, and an account's name 100.
 - `ADMIN_TOKEN` always signs in as account 1, and is only revoked by changing that setting.
+- Revoking or replacing a token waits for the changes that its account has begun. A read that had already arrived may still be answered.

@@ -92,6 +92,7 @@ The compiler checks that a route reaches records only through src/storage.stet, 
 - **That records are tidy,** and are the same however their rights were divided before.
 - **That a change is saved whole and once.** A resale is tried with crashes, lost replies and retries. Grants, returns and resales are raced against each other, in simulation and on two real servers.
 - **That no reply to an agent depends on a royalty,** even in how its records are divided. Every route is called in two worlds whose royalties differ, and the replies have to be the same. How long a reply takes isn't compared.
+- **That nothing is saved with a token that has ended.** Each route that writes is raced against a revocation and a replacement.
 - **What else each role may see and do,** and reading codes.
 
 ## Speed

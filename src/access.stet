@@ -1,10 +1,12 @@
 // Who is calling, and which rows they may reach. A statement can only take a table from one of
 // these functions, and each asks for a caller who may use it.
 
+import error
 import json { Json }
 import keys
 import sql { Row }
 import server/auth
+import server/db { Tx }
 import server/http { SignedIn, Staff }
 import server/row_ids { Id }
 import server/tables
@@ -19,37 +21,83 @@ pub type Role = agent | manager | admin
 pub Role is Json
 pub Role is Row
 
-// Each kind of caller includes those of higher rank.
-pub type Agent = SignedIn<Text>
-pub type Manager = verbs.HasRole<Text, manager_rank>
-pub type Admin = Staff<Text>
+// An account, and the stored token that it signed in with. That's none for ADMIN_TOKEN.
+pub type Identity { account_id: Int, token_hash: [u8; 32]? }
 
-const manager_rank = 1
-expect manager_rank == Int(Role.manager)
+// The library keeps idempotency keys under this, so they outlast a token.
+fn id_text(identity: Identity) -> Text { "{identity.account_id}" }
+
+// Each kind of caller includes those of higher rank. Only a Manager or an Admin can write, and
+// their token can't end until their transaction has.
+pub type Agent = SignedIn<Identity>
+pub check Manager { pub caller: Agent }
+pub check Admin { staff: Staff<Identity> }
+
+pub Manager is verbs.Caller<Identity> {
+  checks = ["current token"]
+  role = Int(Role.manager)
+
+  fn admit(take by: Agent, _given: (), edit tx: Tx) -> Manager {
+    hold_token(by, edit tx)
+    Manager { caller: by }
+  }
+}
+
+pub Admin is verbs.Caller<Identity> {
+  checks = ["current token"]
+
+  fn admit(take by: Staff<Identity>, _given: (), edit tx: Tx) -> Admin {
+    hold_token(http.caller_of_staff(by), edit tx)
+    Admin { staff: by }
+  }
+}
 
 // The first migration adds this account, which is an admin.
-const admin_id: Str = "1"
+const admin_id = 1
 
 data TokenOwner is Row { id: Int, role: Role }
 
 // The admin's token is a setting. Every other is stored, as its hash.
-pub fn sign_in(request: http.SignInRequest, admin_token: keys.Key) -> auth.SignIn<Text> {
+pub fn sign_in(request: http.SignInRequest, admin_token: keys.Key) -> auth.SignIn<Identity> {
   proof = auth.verify_key("ADMIN_TOKEN", request.bearer(), admin_token) catch e {
     return auth.key_unavailable(e)
   }
 
   if proof is not none {
-    return auth.by_proof_lookup(proof, _ => :found(copy admin_id, Int(Role.admin)))
+    admin = Identity { account_id: admin_id, token_hash: none }
+    return auth.by_proof_lookup_with_id(proof, _ => :found(admin, Int(Role.admin)), id_text)
   }
 
-  auth.by_hash(request.bearer(), hash => {
-    owner = Accounts.whole().find_by_token<TokenOwner>("token_hash", hash) else return :unknown
-    :found("{owner.id}", Int(owner.role))
-  })
+  auth.by_hash_with_id(request.bearer(), hash => find_owner(hash), id_text)
 }
 
-pub fn account_id(manager: Manager) -> Int {
-  manager.caller.id.to_int() else panic("sign_in gives each caller their account's id")
+fn find_owner(hash: [u8; 32]) -> auth.LookupResult<Identity> {
+  owner = Accounts.whole().find_by_token<TokenOwner>("token_hash", hash) else return :unknown
+  :found(Identity { account_id: owner.id, token_hash: hash }, Int(owner.role))
+}
+
+pub fn account_id(manager: Manager) -> Int { manager.caller.id.account_id }
+
+// ## Ending a token
+// `sign_in` runs before a request's body arrives and its transaction begins. So that transaction
+// checks the token again, and shares a lock with the account's others, which `set_token` waits for.
+// It's an advisory lock, since a row's lets new sharers go ahead of a writer who's waiting.
+
+fn hold_token(caller: Agent, edit tx: Tx) {
+  hash = caller.id.token_hash else return
+  id = caller.id.account_id
+  _ = tx.one<Int>("select 1 from pg_advisory_xact_lock_shared(hashtextextended('token', {id}))")
+  own = Accounts.readable(caller.owner())
+  if tx.one<Int>("select id from {own} where token_hash = {hash}") is none {
+    fail error.new(401, code: "token_ended")
+  }
+}
+
+// Ends an account's token, and gives it another unless `hash` is none. Fails with 404 if there's no
+// such account.
+pub fn set_token(admin: Admin, edit tx: Tx, id: Int, hash: [u8; 32]?) {
+  _ = tx.one<Int>("select 1 from pg_advisory_xact_lock(hashtextextended('token', {id}))")
+  tx.must_change("update {accounts(admin)} set token_hash = {hash} where id = {id}")
 }
 
 // ## Tables
@@ -87,7 +135,7 @@ pub type History {}
 History is tables.Shared { name = "history" }
 
 pub fn accounts(admin: Admin) -> sql.Writable<Accounts, sql.Everyone> {
-  Accounts.whole().for_staff(admin)
+  Accounts.whole().for_staff(admin.staff)
 }
 
 pub fn books(_: Agent) -> sql.Rows<Books> { Books.rows().read_only() }

@@ -8,9 +8,9 @@ import server/owned
 import server/row
 import server/row_ids { Id }
 import server/verbs { Verbs }
-import ./access { Agent, Books, Manager }
+import ./access { Agent, Books, Identity, Manager }
 
-pub fn add_routes(edit router: http.Router<Text>) {
+pub fn add_routes(edit router: http.Router<Identity>) {
   router.read("GET /books", list_books)
   router.change("POST /books", add_book)
   router.read("GET /books/:book_id", show_book)

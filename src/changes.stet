@@ -5,14 +5,14 @@ import server/db { Tx }
 import server/http { Created }
 import server/row_ids { Id }
 import server/verbs { Verbs }
-import ./access { Contracts, Manager }
+import ./access { Contracts, Identity, Manager }
 import ./codes { Rights }
 import ./contracts
 import ./history { Request }
 import ./register { Grant, Refusal, Register, Terms }
 import ./storage
 
-pub fn add_routes(edit router: http.Router<Text>) {
+pub fn add_routes(edit router: http.Router<Identity>) {
   router.query("GET /contracts/:id/grants", show_grants)
   router.change("POST /contracts/:id/grants", grant)
   router.change("POST /contracts/:id/returns", take_back)

@@ -7,11 +7,11 @@ import server/http { Created }
 import server/owned
 import server/row_ids { Id }
 import server/verbs { Verbs }
-import ./access { Agent, Contracts, Manager }
+import ./access { Agent, Contracts, Identity, Manager }
 import ./books
 import ./register { Chain }
 
-pub fn add_routes(edit router: http.Router<Text>) {
+pub fn add_routes(edit router: http.Router<Identity>) {
   router.query("GET /books/:book_id/contracts", list_contracts)
   router.change("POST /books/:book_id/contracts", add_contract)
 }

@@ -5,12 +5,12 @@ import server/db { Page, Tx }
 import server/http
 import server/owned
 import server/verbs { Verbs }
-import ./access { Manager }
+import ./access { Identity, Manager }
 import ./books
 import ./codes { Rights }
 import ./register { Terms }
 
-pub fn add_routes(edit router: http.Router<Text>) {
+pub fn add_routes(edit router: http.Router<Identity>) {
   router.query("GET /books/:book_id/history", list_entries)
 }
 

@@ -9,7 +9,7 @@ import server/config
 import server/db { Db, Tx }
 import server/http
 import server/verbs { Verbs }
-import ./access { Agent, Role }
+import ./access { Agent, Identity, Role }
 import ./accounts
 import ./books
 import ./changes
@@ -19,7 +19,7 @@ import ./database
 import ./history
 import ./questions
 
-fn add_routes(edit router: http.Router<Text>) {
+fn add_routes(edit router: http.Router<Identity>) {
   accounts.add_routes(edit router)
   books.add_routes(edit router)
   contracts.add_routes(edit router)

@@ -163,6 +163,15 @@ test "an admin can't outlast a revocation by replacing their own token at that m
   })
 }
 
+test "of two admins who revoke each other at once, only one succeeds" {
+  with_desk(desk => {
+    admins = [add_user("eve", "admin"), add_user("ivo", "admin")]
+    statuses = statuses_of(desk.race(2, at => admins[at].delete("/accounts/{5 - at}/token")))
+    expect statuses.sorted() == [204, 401]
+    expect admins.map(it => it.get("/accounts").status() == 200) == statuses.map(it => it == 204)
+  })
+}
+
 test "managers add books, and agents find them by title" {
   with_server(() => {
     (mia, abe) = (add_user("mia", "manager"), add_user("abe", "agent"))
@@ -864,6 +873,30 @@ test "once an admin is told that a token has ended, nothing more is saved with i
 
     expect outcomes[0].0 is 201 | 204 and outcomes[1].0 is 201 | 204 | 401
     expect outcomes[0].1 == saved_rows()
+  })
+}
+
+test "a revocation isn't answered before a change that's waiting for its book" {
+  with_desk(desk => {
+    adler = desk.license("Adler", "de / DE / audio")
+    desk.open_connections(2)
+    _ = tasks.map_index(3, at => match at {
+      0 => with db.Pool = db.new_pool(), db.Db = test_db.of_scene() {
+        db.transaction_no_retry(tx => {
+          _ = tx.one<Int>("select id from book for update")
+          wait(2s)
+        })
+      }
+      1 => {
+        wait(500ms)
+        expect desk.take_back(adler, "* / * / *").status() == 201
+      }
+      else => {
+        wait(1s)
+        expect admin().delete("/accounts/2/token").status() == 204
+        expect test_db.rows("select id from grant_record").is_empty()
+      }
+    })
   })
 }
 

@@ -4,13 +4,13 @@ import json { Json }
 import server/db { Tx }
 import server/http
 import server/verbs { Verbs }
-import ./access { Agent }
+import ./access { Agent, Identity }
 import ./codes { Rights }
 import ./contracts { Contract }
 import ./register { Offer }
 import ./storage
 
-pub fn add_routes(edit router: http.Router<Text>) {
+pub fn add_routes(edit router: http.Router<Identity>) {
   router.query("GET /books/:book_id/free", show_free)
   router.query("GET /books/:book_id/blockers", show_blockers)
 }
