@@ -130,6 +130,22 @@ test "each rule about rights refuses the insert, update or delete that would bre
   })
 }
 
+test "a wildcard or a null in a hand edit doesn't get a right past the rules" {
+  test_db.connect(db.all_read_committed(), opened => with db.Pool = db.new_pool(), Db = opened {
+    add_small_book()
+    add([Record { contract: :a, deal: :sole, area: Area {} }])
+    for territories in [`{*}`, `{AT,NULL}`] {
+      expect send("""
+        insert into grant_record
+          (contract_id, exclusive, royalty_percent, conditions, languages, territories, formats)
+        values ({Contract.b.id()}, true, 8, '', array['de'], {territories}::text::text[], array['audio'])
+        """) fails error.Error { .. }
+    }
+
+    expect db.one<Int>("select count(*) from grant_record") == 1
+  })
+}
+
 // Rewrites all that a contract has, as a change does, or adds to it.
 type Write = add(Record) | replace(Record) | clear(Contract)
 type Writes = List<Write> where it.size <= 16
