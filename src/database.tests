@@ -5,7 +5,7 @@ import sql
 import tasks
 import server/db { Db, Schema }
 import server/test_db
-import ./codes
+import ./codes { Rights }
 import ./model { Area, Contract, Deal, Entry, Model, chain_of, parent_of }
 
 with fake_net.Network = test_db.network(),
@@ -67,8 +67,9 @@ fn add_small_book() {
   for contract in Contract.all { add_contract(contract.id(), chain_of(parent_of(contract))) }
 }
 
-fn insert(edit tx: db.Tx, record: Record) {
-  rights = record.area.names()
+fn insert(edit tx: db.Tx, record: Record) { insert_as(edit tx, record, record.area.names()) }
+
+fn insert_as(edit tx: db.Tx, record: Record, rights: Rights) {
   tx.execute("""
     insert into grant_record
       (contract_id, exclusive, royalty_percent, conditions, languages, territories, formats)
@@ -199,6 +200,50 @@ test "each code of a list has a bit of its own" {
   test_db.connect(db.all_read_committed(), opened => with db.Pool = db.new_pool(), Db = opened {
     for list in [codes.all().languages, codes.all().territories, codes.all().formats] {
       expect db.one<Int>("select bit_count(code_bits({list}::text[]))") == list.size
+    }
+  })
+}
+
+// Every code, and every word of one or two printable characters.
+fn spellings() -> List<Text> {
+  var words = codes.all().languages + codes.all().territories + codes.all().formats
+  for first in ' '..='~' {
+    words.push("{Char(first)}")
+    for second in ' '..='~' { words.push("{Char(first)}{Char(second)}") }
+  }
+
+  Set.of(words).keys()
+}
+
+test "the database's rules see the same rights in a saved record as the server does" {
+  test_db.connect(db.all_read_committed(), opened => with db.Pool = db.new_pool(), Db = opened {
+    add_small_book()
+    record = Record { contract: :a, deal: :open, area: Area {} }
+    names = record.area.names()
+    for word in spellings() {
+      for written in [
+        Rights { ..copy names, languages: [word] },
+        Rights { ..copy names, territories: [word] },
+        Rights { ..copy names, formats: [word] },
+      ] {
+        // It does no harm if either of them refuses the record.
+        meant = codes.spell(written.scope() catch _ { continue })
+        db.transaction(tx => {
+          tx.execute("delete from grant_record")
+          insert_as(edit tx, record, written)
+        }) catch error.Error { cause: :constraint(_), .. } {
+          expect written != meant
+          continue
+        }
+
+        expect db.one<Bool>("""
+          select language_bits = code_bits({meant.languages}::text[])
+            and territory_bits = code_bits({meant.territories}::text[])
+            and format_bits = code_bits({meant.formats}::text[])
+          from grant_record
+          """)
+          == true
+      }
     }
   })
 }
