@@ -80,6 +80,7 @@ The proofs stop at the register. They don't cover what a SQL statement does, or 
 ### Checked at run time
 The database checks these before each commit, whoever writes to it, and rolls back a transaction that breaks one (src/database.stet). A request would then get 500.
 - The first three rules above, of the saved records.
+- A saved record spells its codes out, with no `*`. The database doesn't know which codes exist, so a hand edit can still misspell one. Every request for that book's rights then gets 500 until it's mended.
 - A contract's stored chain of title is its parent's, followed by that parent. It never changes, and nor does the contract's book.
 
 Before it commits, each change also reads its book back, and is undone unless that has exactly the rights and terms that were worked out. It's proved that no change succeeds without that check. A hand edit doesn't get it, so the database would let one add or remove rights within the rules, with no entry in the history.

@@ -202,5 +202,17 @@ pub Migrations is db.Schema {
             and bit_count(a.format_bits & b.format_bits) > 0)
         """,
     ),
+    // The rules above would miss the rights of a list that had a wildcard or a null.
+    db.step(
+      "add_codes_are_spelled_out",
+      """
+        alter table grant_record add constraint codes_are_spelled_out
+          check (('*' <> all(languages || territories || formats)) is true) not valid
+        """,
+    ),
+    db.step(
+      "validate_codes_are_spelled_out",
+      "alter table grant_record validate constraint codes_are_spelled_out",
+    ),
   ]
 }

@@ -140,7 +140,7 @@ test "a wildcard or a null in a hand edit doesn't get a right past the rules" {
         insert into grant_record
           (contract_id, exclusive, royalty_percent, conditions, languages, territories, formats)
         values ({Contract.b.id()}, true, 8, '', array['de'], {territories}::text::text[], array['audio'])
-        """) fails error.Error { .. }
+        """) fails error.Error { cause: :constraint("codes_are_spelled_out"), .. }
     }
 
     expect db.one<Int>("select count(*) from grant_record") == 1
