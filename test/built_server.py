@@ -3,6 +3,7 @@
 import json
 import os
 import random
+import signal
 import subprocess
 import time
 import urllib.error
@@ -109,6 +110,36 @@ def race_resales(codes):
             assert holders == [buyer for buyer, status in zip(buyers, statuses) if status == 201]
 
 
+def change_on_a_busy_core(server):
+    """Other requests can keep a core busy between a change's statements. A pause stands for them."""
+    book = add_book()
+    contract = add_contract(book, "Patient")
+    command = ["psql", "-qAt", "-v", "ON_ERROR_STOP=1", os.environ["DATABASE_URL"]]
+    with (
+        subprocess.Popen(command, stdin=subprocess.PIPE, stdout=subprocess.PIPE, text=True) as holder,
+        ThreadPoolExecutor(1) as pool,
+    ):
+
+        def ask(statement):
+            print(statement, file=holder.stdin, flush=True)
+            return holder.stdout.readline().strip()
+
+        # The change waits for this lock, so the pause falls inside its transaction.
+        ask(f"begin; select id from book where id = {book} for update;")
+        change = pool.submit(call, f"/contracts/{contract}/grants", grant_of(rights(), True))
+        waiters = "select count(*) from pg_locks where pg_backend_pid() = any(pg_blocking_pids(pid));"
+        while ask(waiters) == "0" and not change.done():
+            time.sleep(0.05)
+
+        server.send_signal(signal.SIGSTOP)
+        try:
+            ask("commit; select 1;")
+            time.sleep(5)
+        finally:
+            server.send_signal(signal.SIGCONT)
+        assert change.result()[0] == 201, change.result()
+
+
 def full_book():
     """Returns a book with one exclusive grant of everything, and an empty contract beside it."""
     book = add_book()
@@ -206,6 +237,7 @@ try:
     all_codes = call("/codes")[1]
     race_two_copies(all_codes)
     race_resales(all_codes)
+    change_on_a_busy_core(servers[0])
     widest_records(all_codes)
     most_divided_records(all_codes)
     most_compared_records(all_codes)
