@@ -34,3 +34,4 @@ A *right* is one book in one language, territory and format.
 - A royalty is 0 to 100 percent, with two decimal places. Conditions have up to 500 characters, a title or an author 300, a reference or a licensee 200, and an account's name 100.
 - `ADMIN_TOKEN` always signs in as account 1, and is only revoked by changing that setting.
 - Revoking or replacing a token waits for the changes that its account has begun. A read that had already arrived may still be answered.
+- A request has 30 s. If a copy of the server freezes during a change, other changes to that book wait for up to that long.

@@ -54,6 +54,10 @@ fn main() {
   // Changes to one book take turns by locking it (storage.change). At this level, one that has
   // waited sees what the last one saved, where a serializable one would have to start again.
   var opened = db.open_from_settings(db.all_read_committed())
+
+  // A transaction is idle while any request on its core works through a book, so it may be for as
+  // long as a request may take.
+  opened.idle_transaction_timeout = http_config.time_limit
   opened.migrate<database.Migrations>()
 
   // Up to four cores serve requests. They share what's created above, and the database's
