@@ -68,7 +68,7 @@ These are proved of one book's register in memory (src/register.stet and src/sco
 - A sublicense never covers more than the contract above it, and is exclusive only where that is.
 - No contract holds a right on two sets of terms.
 - A grant adds exactly the named rights. A return removes exactly those, from the contract and all beneath it. A resale does the same, and gives them to the buyer on the terms that they had. Nothing else changes, however records are divided or rejoined, and a refusal changes nobody's rights.
-- A grant is accepted exactly when its rights are free and the contract has none of them yet.
+- A grant is accepted exactly when its rights are free and the contract has none of them yet. If it's refused, the reason is true, and a contract that's blamed does block it.
 - The rights found free, the contracts found to block an offer, the rights in dispute with each, and those `beyond_grantor` are exactly those that are.
 - `can_be_granted` is true exactly when the register would accept that grant to a contract that has no rights yet. If it's false, the answer has a blocker or something `beyond_grantor`.
 - Which rights and contracts those answers name doesn't depend on royalties or conditions.

@@ -318,6 +318,28 @@ pub fn Register.grant(edit self, new: Grant, scope: Scope) {
       == (holds(old @grants, grant, right) or (succeeds and grant == new and scope.covers(right)))
   }
 
+  // A refusal gives a reason that's true, and blames only a contract that's in the way.
+  claim if fails :already_held {
+    any right: Right {
+      scope.covers(right) and contract_holds(old @grants, new.chain, right)
+    }
+  }
+
+  claim if fails :beyond_grantor {
+    any right: Right {
+      scope.covers(right)
+        and not can_give(old @grants, new.offer_of(scope).grantor, new.terms.exclusive, right)
+    }
+  }
+
+  claim if fails :blocked(contract) {
+    any right: Right {
+      contract_blocks(old @grants, contract, new.offer_of(scope), right)
+    }
+  }
+
+  claim not (fails :not_held or fails :not_side_by_side)
+
   offer = new.offer_of(scope)
   if not scopes.are_empty(held_within(@grants, new.chain, scope)) { fail Refusal.already_held }
   if not scopes.are_empty(@beyond_grantor(offer)) { fail Refusal.beyond_grantor }
