@@ -1,17 +1,20 @@
 # Notes
 
 ## Open questions about the spec
+- **May a book be entered twice?** It may, since two editions can share a title and an author. But each entry has rights of its own, so a book that's entered again by mistake can be sold exclusively twice. The alternative is to require a unique ISBN or catalog number.
 - **Do licenses expire?** The spec's rights have a language, a territory and a format, but no dates. So a grant lasts until it's returned or resold, and a manager records a lapse as a return.
 - **Do sublicenses survive a resale?** The spec says that the service "trims any sublicenses beneath" a divided grant. So a resale trims them just as a return does, and the buyer gets the rights free of them.
 - **May one licensee hold an exclusive right under two contracts?** Here it may not. Contracts are related only if one is beneath the other, whatever names are on them. Otherwise each could sublicense the same right to someone else.
 - **Should an agent be told that a book is full?** `free` and `can_be_granted` go by the rights alone, so in a book that has all its 5,000 records, a grant that they allow is refused with `too_many_records`. How many records a book has depends on which royalties are equal, so telling agents would weaken rule 7.
+- **Should a full book refuse a return?** It does if the return would divide its records into more than 5,000, and those rights then stay shown as taken. The spec has no such limit. Without it, nothing would bound a request's time or memory.
+- **Does "tidy" mean the fewest records?** Here it doesn't. Records are divided by language and format, so that the same rights always look the same. So `de fr` in CH and `fr nl` in BE become three records, and at worst 11 grants become 915. The alternative is to keep grants as they were entered, and join only those that line up.
 
 ## Rules that must always hold
 A *right* is one book in one language, territory and format.
 1. If I hold a right exclusively, nobody else holds it, apart from those above me and my own sublicensees.
 2. A sublicense never covers more than the contract above it, and is exclusive only where that is.
 3. A change touches only the rights that I named, under the contracts that I named and the sublicenses beneath them. Dividing and rejoining records changes nobody's rights or terms.
-4. What I'm told is free can be granted, and if an offer is blocked I'm told each contract that blocks it.
+4. What I'm told is free can be granted, unless the book is full, and if an offer is blocked I'm told each contract that blocks it.
 5. A contract's records are tidy: none is empty, no two overlap, and no two with identical terms could be written as one.
 6. A change is saved whole or not at all, and only once, even if others are made at the same moment.
 7. Only a rights manager changes the register or sees a contract's royalties. Nothing that an agent is sent depends on one.
@@ -32,6 +35,6 @@ A *right* is one book in one language, territory and format.
 - A chain of title has at most 20 contracts. Asking `free` or `blockers` about a 21st gets the same 409, `too_deep`, as adding it would.
 - A book has at most 5,000 records. Any change that would go past that is refused, even a return that divides records.
 - A royalty is 0 to 100 percent, with two decimal places. Conditions have up to 500 characters, a title or an author 300, a reference or a licensee 200, and an account's name 100.
-- `ADMIN_TOKEN` always signs in as account 1, and is only revoked by changing that setting.
+- `ADMIN_TOKEN` always signs in as account 1, and is only revoked by changing that setting. Account 1 can have a stored token as well, which has to be revoked separately.
 - Revoking or replacing a token waits for the changes that its account has begun. A read that had already arrived may still be answered.
 - A request has 30 s. If a copy of the server freezes during a change, other changes to that book wait for up to that long.

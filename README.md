@@ -58,7 +58,7 @@ Send a token as `Authorization: Bearer …`. A manager may do all that an agent 
 - **`terms`** is `{exclusive, royalty_percent}`, and optionally `conditions`, which is free text.
 - **`free` and `blockers`** take `languages`, `territories` and `formats`, with commas between codes. A list that's left out means all. They ask about an exclusive license from the publisher, unless you add `exclusive=false`, or `under=ID` for a sublicense.
 - **A refused change** gets 409 and changes nothing. Its `code` is `blocked`, `beyond_grantor`, `already_held`, `not_held`, `not_side_by_side` or `too_many_records`.
-- **To retry a write safely,** send it with an `Idempotency-Key` header.
+- **To retry a write safely,** send it with an `Idempotency-Key` header, within a day. If the first reply was over 1 MiB, the retry gets 409 `already_done`, which means that the change was saved.
 - **A list** has up to 100 `items`. For more, pass its `next` as `after`.
 
 ## What's proved, what's checked and what's only tested
@@ -89,6 +89,7 @@ The compiler checks that a route reaches records only through src/storage.stet, 
 
 ### Only tested
 - **The routes, loading and saving.** Drawn series of changes and offers go through the server and its database, and are compared with a plain list of rights (src/model.tests). Each offer is then sent as a grant, which has to be accepted exactly if `can_be_granted` was true.
+- **Which contracts may buy in a resale.** The proof uses the code's own test of that, so it would still hold if every buyer were refused.
 - **That the database's checks are right.** It has to accept exactly the drawn writes that the plain list says keep the rules.
 - **That records are tidy,** and are the same however their rights were divided before.
 - **That a change is saved whole and once.** A resale is tried with crashes, lost replies and retries. Grants, returns and resales are raced against each other, in simulation and on two real servers.
@@ -97,4 +98,8 @@ The compiler checks that a route reaches records only through src/storage.stet, 
 - **What else each role may see and do,** and reading codes.
 
 ## Speed
-A change to a book of 60 records takes about 15 ms, and half of that is the run-time checks. In the books that test/built_server.py fills with the most records allowed, a question takes up to about 1 s, and a change that rewrites every record about 4 s. Its worst book for the database's checks has 2,500 sublicenses under 2,500 records, in 2,500 different sets of languages, and a change there takes about 8 s.
+A change to a book of 60 records takes about 15 ms, and half of that is the run-time checks. In the books that test/built_server.py fills with the most records allowed, a question takes up to about 1.5 s, and a change that rewrites every record about 5 s. A question holds its core meanwhile, so 16 agents asking about such a book delay other requests by seconds, and that change to over 20 s.
+
+Two contrived kinds of book are worse:
+- The database's checks compare pairs of records that have different sets of languages. With 2,500 such sublicenses under 2,500 records, a change takes about 8 s. With 5,000 exclusive records in one contract it takes up to 22 s, of the 30 s that a request has.
+- `blockers` joins each contract's records across its terms, which can make far more of them. With 60 contracts of 11 crosswise grants each, a question about all rights runs out of memory and gets 507. Ask about fewer at a time.
