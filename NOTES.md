@@ -2,12 +2,6 @@
 
 ## Open questions about the spec
 - **May a book be entered twice?** It may, since two editions can share a title and an author. But each entry has rights of its own, so a book that's entered again by mistake can be sold exclusively twice. The alternative is to require a unique ISBN or catalog number.
-- **Do licenses expire?** The spec's rights have a language, a territory and a format, but no dates. So a grant lasts until it's returned or resold, and a manager records a lapse as a return.
-- **Do sublicenses survive a resale?** The spec says that the service "trims any sublicenses beneath" a divided grant. So a resale trims them just as a return does, and the buyer gets the rights free of them.
-- **May one licensee hold an exclusive right under two contracts?** Here it may not. Contracts are related only if one is beneath the other, whatever names are on them. Otherwise each could sublicense the same right to someone else.
-- **Should an agent be told that a book is full?** `free` and `can_be_granted` go by the rights alone, so in a book that has all its 5,000 records, a grant that they allow is refused with `too_many_records`. How many records a book has depends on which royalties are equal, so telling agents would weaken rule 7.
-- **Should a full book refuse a return?** It does if the return would divide its records into more than 5,000, and those rights then stay shown as taken. The spec has no such limit. Without it, nothing would bound a request's time or memory.
-- **Does "tidy" mean the fewest records?** Here it doesn't. Records are divided by language and format, so that the same rights always look the same. So `de fr` in CH and `fr nl` in BE become three records, and at worst 11 grants become 915. The alternative is to keep grants as they were entered, and join only those that line up.
 
 ## Rules that must always hold
 A *right* is one book in one language, territory and format.
@@ -23,17 +17,21 @@ A *right* is one book in one language, territory and format.
 
 ## Other rules
 - A return or a resale may name more than the contract holds, and moves the part that it does hold. It's refused if that's nothing.
+- A license has no dates. It lasts until it's returned or resold, and a manager records a lapse as a return.
+- A resale trims the seller's sublicenses just as a return does, so the buyer gets the rights free of them.
+- Contracts are related only if one is beneath the other, whatever names are on them. So one licensee can't hold an exclusive right under two contracts side by side.
 - Returned rights go back to whoever granted them: the contract above, or the publisher.
 - Granting rights again doesn't restore the sublicenses that were trimmed.
 - A grant is all or nothing, and is refused if the contract already holds any of it, even on the same terms. To change terms, return the rights and grant them again.
 - A resale's buyer is another contract for the same book with the same grantor. It's refused if the buyer already holds any of what's sold.
 - Non-exclusive licenses may overlap each other, and may be sublicensed non-exclusively. An offer that's exclusive is blocked by them.
 - Pieces rejoin only within one contract, and only if exclusivity, royalty and the exact text of the conditions all match.
+- Tidy means that the same rights always look the same, and not that the records are fewest. They're divided by language and format, so `de fr` in CH and `fr nl` in BE become three records.
 - A contract stays listed when it has no rights left. Books and contracts can't be edited or deleted, and a contract's reference is unique within its book.
 - Codes have one spelling, and case matters. Languages are ISO 639-1, with `zh-Hans` and `zh-Hant` in place of `zh`, `nb` and `nn` but not `no`, and no `bh`. Territories are ISO 3166-1, with `XK`. There are no regions.
 - `*` means the codes that exist when the request is made. A code that's added later isn't part of an older grant.
 - A chain of title has at most 20 contracts. Asking `free` or `blockers` about a 21st gets the same 409, `too_deep`, as adding it would.
-- A book has at most 5,000 records. Any change that would go past that is refused, even a return that divides records.
+- A book has at most 5,000 records. Any change that would go past that is refused, even a return that divides records. Agents aren't told of the limit: `free` and `can_be_granted` go by the rights alone.
 - A royalty is 0 to 100 percent, with two decimal places. Conditions have up to 500 characters, a title or an author 300, a reference or a licensee 200, and an account's name 100.
 - `ADMIN_TOKEN` always signs in as account 1, and is only revoked by changing that setting. Account 1 can have a stored token as well, which has to be revoked separately.
 - Revoking or replacing a token waits for the changes that its account has begun. A read that had already arrived may still be answered.
