@@ -37,9 +37,12 @@ fn add_user(name: Str, role: Str) -> TestClient {
   with_token(name, admin().post("/accounts/{id}/token", "").text_at("token"))
 }
 
+fn post_book(manager: TestClient, title: Str, author: Str = "Ida Marsh") -> Reply {
+  manager.post("/books", json.object().text("title", title).text("author", author).finish())
+}
+
 fn add_book(manager: TestClient, title: Str = "The Salt Road") -> Int {
-  body = json.object().text("title", title).text("author", "Ida Marsh").finish()
-  manager.post("/books", body).int_at("id")
+  post_book(manager, title).int_at("id")
 }
 
 // A new book, and a manager and an agent to work on it.
@@ -186,6 +189,86 @@ test "managers add books, and agents find them by title" {
     expect abe.get("/books/99").status() == 404
     expect abe.get("/books?title=salt").int_at("items.size") == 2
     expect abe.get("/books?title=%25").int_at("items.size") == 1
+  })
+}
+
+fn expect_exists(reply: Reply, book: Int) {
+  expect reply.status() == 409 and reply.text_at("code") == "book_exists"
+  expect reply.text_at("error") == "Book {book} has that title and author."
+}
+
+test "a book can't be entered again, in any case or spacing" {
+  with_desk(desk => {
+    expect_exists(post_book(desk.manager, "The Salt Road"), desk.book)
+    expect_exists(post_book(desk.manager, "  the SALT   road ", "ida marsh"), desk.book)
+    expect_exists(post_book(desk.manager, "The Salt\u{a0}Road"), desk.book)
+    listed = desk.agent.get("/books?title=salt")
+    expect listed.int_at("items.size") == 1 and listed.text_at("items.0.title") == "The Salt Road"
+
+    summer = post_book(desk.manager, "Été", "Zoë Roux").int_at("id")
+    expect_exists(post_book(desk.manager, "ÉTÉ", "ZOË ROUX"), summer)
+    for (title, author) in [
+      ("The Salt Road", "Jon Marsh"),
+      ("The Salt Road (revised edition)", "Ida Marsh"),
+      ("The Saltroad", "Ida Marsh"),
+      ("Ete", "Zoë Roux"),
+      ("Tom Sawyer", "Jones"),
+      ("Tom", "Sawyer Jones"),
+    ] {
+      expect post_book(desk.manager, title, author).status() == 201
+    }
+  })
+}
+
+test "when several managers enter one book at once, only one succeeds, and may retry" {
+  with_desk(desk => {
+    managers = ["ada", "ben", "cy"].map(
+      name => add_user(name, "manager").with_header("idempotency-key", "k")
+    )
+    titles = ["Night Ferry", "NIGHT FERRY", "Night  Ferry"]
+    replies = desk.race(3, at => post_book(managers[at], titles[at], "Ann Cole"))
+    expect statuses_of(replies).sorted() == [201, 409, 409]
+
+    book = desk.agent.get("/books?title=ferry").int_at("items.0.id")
+    for at, reply in replies {
+      if reply.status() == 409 { expect_exists(reply, book) }
+      retry = post_book(managers[at], titles[at], "Ann Cole")
+      expect retry.status() == reply.status() and retry.body == reply.body
+    }
+
+    expect desk.agent.get("/books?title=ferry").int_at("items.size") == 1
+  })
+}
+
+test "books that were saved before duplicates were refused go on working, and count" {
+  before_refusing = database.Migrations.steps[..16]
+  inserts: List<Sql> = [
+    """
+      insert into book (title, author)
+      values ('Été', 'Zoë Roux'), ('Été', 'Zoë Roux'), (' ', 'Ida Marsh')
+      """,
+    """
+      insert into contract (book_id, reference, licensee, above)
+      values (1, 'A', 'Adler', array[]::bigint[]), (2, 'B', 'Biene', array[]::bigint[])
+      """,
+    """
+      insert into grant_record
+        (contract_id, exclusive, royalty_percent, conditions, languages, territories, formats)
+      select id, true, 8, '', array['de'], array['AT', 'DE'], array['audio'] from contract
+      """,
+  ]
+
+  test_db.run(main, before_refusing, inserts: inserts, () => {
+    desk = Desk { manager: admin(), agent: admin(), book: 2 }
+    listed = desk.agent.get("/books")
+    expect listed.int_at("items.size") == 3
+    expect [0, 1, 2].map(at => listed.text_at("items.{at}.title")) == ["Été", "Été", " "]
+
+    held: List<Text> = ["sole 8.00: de / AT DE / audio"]
+    expect desk.held(1) == held and desk.held(2) == held
+    expect desk.take_back(2, "de / AT / audio").status() == 201
+    expect desk.held(1) == held and desk.held(2) == ["sole 8.00: de / DE / audio"]
+    expect_exists(post_book(desk.manager, "ÉTÉ", "Zoë Roux"), 1)
   })
 }
 
