@@ -1,10 +1,12 @@
 // These tests run the real server beside an empty database, on a simulated network and clock.
 import json
 import keys { FakeKeys }
+import sim
 import sql
 import tasks
 import server/access_test { Customer }
 import server/db { Schema }
+import server/row
 import server/scenarios {
   Reply, Reply, TestClient, anonymous, as_user, becomes_true, day, kill, start, wait,
 }
@@ -269,6 +271,83 @@ test "books that were saved before duplicates were refused go on working, and co
     expect desk.take_back(2, "de / AT / audio").status() == 201
     expect desk.held(1) == held and desk.held(2) == ["sole 8.00: de / DE / audio"]
     expect_exists(post_book(desk.manager, "ÉTÉ", "Zoë Roux"), 1)
+  })
+}
+
+// The ways to write each word, which differ only in case or in how an accent is encoded.
+table Word   | spellings: List<Text> {
+  summer     | ["été", "Été", "ÉTÉ", "e\u{301}te\u{301}"]
+  unaccented | ["ete", "ETE"]
+  joined     | ["étéété", "ÉtéÉté"]
+  street     | ["straße", "STRASSE"]
+  road       | ["οδός", "ΟΔΌΣ"]
+}
+
+const gaps: List<Text> = [" ", "  ", "\t", "\u{a0}", " \r\n", "\u{2009}\u{3000}"]
+
+type Phrase = List<Word> where 1 <= it.size <= 2
+
+// Writes the words in a drawn case, with drawn white space between and around them.
+fn spell(phrase: Phrase) -> Text {
+  var text = sim.one_of(gaps + [""])
+  for at, word in phrase {
+    text += sim.one_of(word.spellings)
+    text += sim.one_of(if at + 1 < phrase.size { gaps } else { gaps + [""] })
+  }
+
+  text
+}
+
+// An older copy of the server saves any book, as a hand edit does.
+type BookStep = enter | save_by_hand | rename_first_by_hand | restart
+type Catalog = List<(Phrase, Phrase)> where 1 <= it.size <= 4
+type BookSteps = List<BookStep> where it.size <= 12
+
+test "a book is refused exactly if the register has one with the same words" (
+  catalog: Catalog,
+  steps: BookSteps,
+) {
+  set_time_limit(2m)
+  with_server(() => {
+    var saved = List<(Int, (Phrase, Phrase))>()
+    for step in steps + [:enter, :enter] {
+      words = sim.one_of(catalog)
+      (title, author) = (spell(words.0), spell(words.1))
+      match step {
+        :enter => {
+          reply = post_book(admin(), title, author)
+          if saved.first_where(book => book.1 == words) is some((earliest, _)) {
+            expect_exists(reply, earliest)
+          } else {
+            expect reply.text_at("title") == title and reply.text_at("author") == author
+            saved.push((reply.int_at("id"), words))
+          }
+        }
+        :save_by_hand => with db.Pool = db.new_pool(), db.Db = test_db.of_scene() {
+          saved.push(
+            (
+              row.required(
+                db.execute_one<Int>(
+                  "insert into book (title, author) values ({title}, {author}) returning id"
+                )
+              ),
+              words,
+            )
+          )
+        }
+        :rename_first_by_hand => with db.Pool = db.new_pool(), db.Db = test_db.of_scene() {
+          edit first = saved.first() else continue
+          _ = db.execute("update book set title = {title}, author = {author} where id = {first.0}")
+          first.1 = words
+        }
+        :restart => {
+          kill()
+          start([])
+        }
+      }
+
+      expect admin().get("/books").int_at("items.size") == saved.size
+    }
   })
 }
 
