@@ -1,7 +1,7 @@
 # Notes
 
 ## Open questions about the spec
-- **May a book be entered twice?** It may, since two editions can share a title and an author. But each entry has rights of its own, so a book that's entered again by mistake can be sold exclusively twice. The alternative is to require a unique ISBN or catalog number.
+- **Are Unicode's usual rules right for matching books?** They're used here. So `é` is the same whether it's sent as one character or two, and `ß` matches `SS` and therefore `ss`. But Turkish `ı` and `İ` don't match `I` and `i`, so "Işık" and "IŞIK" are two books. Matching those would also make "Kır" and "Kir" one.
 
 ## Rules that must always hold
 A *right* is one book in one language, territory and format.
@@ -14,6 +14,7 @@ A *right* is one book in one language, territory and format.
 7. Only a rights manager changes the register or sees a contract's royalties. Nothing that an agent is sent depends on one.
 8. A contract's chain of title is that of the contract above it, followed by that contract, and never changes.
 9. Once I'm told that a token is revoked or replaced, nothing more is saved with it.
+10. I can't add a book that's already in the register, even if someone else is adding it at the same moment.
 
 ## Other rules
 - A return or a resale may name more than the contract holds, and moves the part that it does hold. It's refused if that's nothing.
@@ -27,6 +28,7 @@ A *right* is one book in one language, territory and format.
 - Non-exclusive licenses may overlap each other, and may be sublicensed non-exclusively. An offer that's exclusive is blocked by them.
 - Pieces rejoin only within one contract, and only if exclusivity, royalty and the exact text of the conditions all match.
 - Tidy means that the same rights always look the same, and not that the records are fewest. They're divided by language and format, so `de fr` in CH and `fr nl` in BE become three records.
+- Books that were saved twice before rule 10 keep their own ids, contracts and rights, so a right can still be sold under each.
 - A contract stays listed when it has no rights left. Books and contracts can't be edited or deleted, and a contract's reference is unique within its book.
 - Codes have one spelling, and case matters. Languages are ISO 639-1, with `zh-Hans` and `zh-Hant` in place of `zh`, `nb` and `nn` but not `no`, and no `bh`. Territories are ISO 3166-1, with `XK`. There are no regions.
 - `*` means the codes that exist when the request is made. A code that's added later isn't part of an older grant.

@@ -10,7 +10,7 @@ It needs Postgres 14 or later. Build it with `stet build`, and then:
 
 That serves http://127.0.0.1:8080 on a development database. To use your own, set `DATABASE_URL` and run `tmp/main` directly. `HOST` and `PORT` say where it listens, and `HOSTS` lists the names that it answers to. Several copies can share a database.
 
-When it adds its rules to an older database, it checks the saved rows against them, and doesn't start if any breaks one.
+When it adds its rules to an older database, it checks the saved rows against them, and doesn't start if any breaks one. At each start it also indexes any books that an older version or a hand edit wrote, which takes about 8 s for 100,000. Restart it after a large import, since until then each new book is compared with all of those.
 
 ## An example
 Adler licenses German in three countries, sublicenses the audio, and then hands back audio in two of them.
@@ -54,6 +54,7 @@ Send a token as `Authorization: Bearer …`. A manager may do all that an agent 
 | admin | `GET /accounts`, `POST /accounts` | `{name, role}` |
 | admin | `POST` or `DELETE /accounts/:id/token` | Replaces or revokes the account's token |
 
+- **A book that's already there** gets 409 `book_exists`, and the message has the earliest such book's id. Two entries are the same book if their titles match and their authors match. Matching ignores case and white space at either end, and reads a run of white space as one space. Any other difference makes another book, so **a misspelt second entry isn't noticed,** and its rights can be sold again. Tell an edition that has rights of its own apart in its title. Both are saved and shown as they were typed.
 - **`rights`** is `{languages, territories, formats}`, and means every combination of the three lists. `["*"]` is all of a list's codes.
 - **`terms`** is `{exclusive, royalty_percent}`, and optionally `conditions`, which is free text.
 - **`free` and `blockers`** take `languages`, `territories` and `formats`, with commas between codes. A list that's left out means all. They ask about an exclusive license from the publisher, unless you add `exclusive=false`, or `under=ID` for a sublicense.
@@ -90,6 +91,7 @@ The compiler checks that a route reaches records only through src/storage.stet, 
 ### Only tested
 - **The routes, loading and saving.** Drawn series of changes and offers go through the server and its database, and are compared with a plain list of rights (src/model.tests). Each offer is then sent as a grant, which has to be accepted exactly if `can_be_granted` was true.
 - **Which contracts may buy in a resale.** The proof uses the code's own test of that, so it would still hold if every buyer were refused.
+- **That a book isn't entered twice.** Drawn spellings are compared with the words that they spell, and entries are raced in simulation and on two real servers. The server checks this, so a hand edit can still add a duplicate.
 - **That the database's checks are right.** It has to accept exactly the drawn writes that the plain list says keep the rules.
 - **That records are tidy,** and are the same however their rights were divided before.
 - **That a change is saved whole and once.** A resale is tried with crashes, lost replies and retries. Grants, returns and resales are raced against each other, in simulation and on two real servers.

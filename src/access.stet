@@ -142,6 +142,9 @@ pub fn books(_: Agent) -> sql.Rows<Books> { Books.rows().read_only() }
 
 pub fn books_to_change(_: Manager) -> sql.Writable<Books, sql.Everyone> { Books.rows() }
 
+// Nobody is calling yet, so package.stet says who may use this.
+pub fn books_at_startup() -> sql.Writable<Books, sql.Everyone> { Books.rows() }
+
 pub fn contracts(_: Agent) -> sql.Rows<Contracts> { Contracts.rows().read_only() }
 
 pub fn contracts_to_add(_: Manager) -> sql.Writable<Contracts, sql.Everyone> { Contracts.rows() }

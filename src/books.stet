@@ -2,6 +2,7 @@
 import error
 import json { Json }
 import sql { Row }
+import unicode
 import server/db { Page, Tx }
 import server/http { Created, Staff }
 import server/owned
@@ -21,11 +22,58 @@ type Name = Text where 1 <= it.char_count() <= 300
 data NewBook is Json { title: Name, author: Name }
 data Book is Json, Row { id: Id<Books>, title: Text, author: Text }
 
+// Two entries are the same book if they have the same key. It's worked out here because Postgres's
+// own idea of case depends on its locale. Keys are saved, so a change to this needs a migration
+// that clears them.
+fn match_key(title: Str, author: Str) -> Text {
+  [title, author].map(name => unicode.name_key(unicode.words(name).join(" "))).join("\n")
+}
+
 fn add_book(manager: Manager, edit tx: Tx, new: NewBook) -> Created<Book> {
+  key = match_key(new.title, new.author)
+
+  // Managers who add the same book take turns. A unique index wouldn't do, since an older database
+  // may have duplicates.
+  _ = tx.one<Int>("select 1 from pg_advisory_xact_lock(hashtextextended({key}, 0))")
+  if earliest_with_key(manager.caller, edit tx, key) is some(id) {
+    fail error.conflict("Book {id} has that title and author.", code: "book_exists")
+  }
+
   Created(row.required(tx.execute_one<Book>("""
-    insert into {access.books_to_change(manager)} (title, author) values ({new.title}, {new.author})
-    returning *
+    insert into {access.books_to_change(manager)} (title, author, match_key)
+    values ({new.title}, {new.author}, {key}) returning *
     """)))
+}
+
+// A book that a hand edit or an older copy of the server wrote has no saved key until the next
+// start, so it's compared here.
+fn earliest_with_key(agent: Agent, edit tx: Tx, key: Str) -> Int? {
+  candidates = tx.all<Book>(
+    "select * from {access.books(agent)} where match_key = {key} or match_key is null order by id"
+  )
+
+  candidates.first_where(book => match_key(book.title, book.author) == key)?.id.value
+}
+
+// Saves a key for each book that has none, so that adding a book needn't read them all.
+pub fn fill_match_keys() {
+  books = access.books_at_startup()
+  loop {
+    filled = db.transaction(tx => {
+      batch = tx.all<Book>("""
+        select * from {books} where match_key is null
+        order by id limit 1000 for no key update skip locked
+        """)
+      for book in batch {
+        key = match_key(book.title, book.author)
+        tx.execute("update {books} set match_key = {key} where id = {book.id}")
+      }
+
+      batch.size
+    })
+
+    if filled == 0 { return }
+  }
 }
 
 data Search is http.Query { title: Name? = none }

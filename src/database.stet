@@ -214,5 +214,24 @@ pub Migrations is db.Schema {
       "validate_codes_are_spelled_out",
       "alter table grant_record validate constraint codes_are_spelled_out",
     ),
+    // The server fills in `match_key` (src/books.stet). It can be too long for a b-tree, and a hand
+    // edit would leave it out of date.
+    db.step(
+      "add_book_match_key",
+      """
+        alter table book add column match_key text;
+        create index book_by_match_key on book using hash (match_key);
+        create index book_without_match_key on book (id) where match_key is null;
+
+        create function clear_match_key() returns trigger language plpgsql as $$
+        begin
+          new.match_key := null;
+          return new;
+        end $$;
+
+        create trigger clear_match_key before update of title, author on book
+          for each row execute function clear_match_key()
+        """,
+    ),
   ]
 }

@@ -59,6 +59,7 @@ fn main() {
   // long as a request may take.
   opened.idle_transaction_timeout = http_config.time_limit
   opened.migrate<database.Migrations>()
+  with Db = opened { books.fill_match_keys() }
 
   // Up to four cores serve requests. They share what's created above, and the database's
   // connections. Each has its own copy of anything that's created inside this call.

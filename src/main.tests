@@ -4,6 +4,7 @@ import keys { FakeKeys }
 import sim
 import sql
 import tasks
+import unicode
 import server/access_test { Customer }
 import server/db { Schema }
 import server/row
@@ -271,8 +272,12 @@ test "books that were saved before duplicates were refused go on working, and co
     expect desk.take_back(2, "de / AT / audio").status() == 201
     expect desk.held(1) == held and desk.held(2) == ["sole 8.00: de / DE / audio"]
     expect_exists(post_book(desk.manager, "ÉTÉ", "Zoë Roux"), 1)
+    expect test_db.rows("select id from book where match_key is null").is_empty()
   })
 }
+
+// If another version of Unicode folds case differently, saved keys are out of date.
+expect unicode.version == "17.0.0"
 
 // The ways to write each word, which differ only in case or in how an accent is encoded.
 table Word   | spellings: List<Text> {
@@ -785,8 +790,8 @@ fn rights_and_terms(holdings: json.Node) -> Set<(Terms, Right)> {
 // A book that has the model's contracts, and their ids.
 data SmallBook { desk: Desk, ids: Map<Contract, Int> }
 
-fn Desk.small_book(self) -> SmallBook {
-  var book = SmallBook { desk: Desk { ..copy self, book: add_book(@manager) }, ids: Map() }
+fn Desk.small_book(self, title: Str = "A Small Book") -> SmallBook {
+  var book = SmallBook { desk: Desk { ..copy self, book: add_book(@manager, title) }, ids: Map() }
   for contract in Contract.all {
     id = book.desk.contract(contract.name, under: book.id_of(parent_of(contract)))
     book.ids[contract] = id
@@ -833,7 +838,7 @@ test "the routes and the database agree with a plain list of rights" (
 ) {
   set_time_limit(2m)
   with_desk(desk => {
-    (book, bystander) = (desk.small_book(), desk.small_book())
+    (book, bystander) = (desk.small_book(), desk.small_book("A Bystander"))
     untouched = bystander.begin_with(nested_start)
     var plain = book.begin_with(if is_nested { nested_start } else { [] })
     var entries = book.history_size()

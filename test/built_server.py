@@ -1,5 +1,6 @@
 #!/usr/bin/env python3
 """Races two copies of the built server, and sends each route the largest book that it allows."""
+import itertools
 import json
 import os
 import random
@@ -13,6 +14,7 @@ from concurrent.futures import ThreadPoolExecutor
 TOKEN = "the-admin-token-for-this-script"
 PORTS = [int(os.environ["PORT"]), int(os.environ["PORT"]) + 1]
 MAX_RECORDS = 5000
+volumes = itertools.count(1)
 http = urllib.request.build_opener(urllib.request.ProxyHandler({}))
 
 
@@ -49,7 +51,7 @@ def wait_until_ready(port):
 
 
 def add_book():
-    return call("/books", {"title": "The Salt Road", "author": "Ida Marsh"})[1]["id"]
+    return call("/books", {"title": f"Volume {next(volumes)}", "author": "Ida Marsh"})[1]["id"]
 
 
 def add_contract(book, name, under=None):
@@ -72,6 +74,25 @@ def psql(statement):
 
 def array(codes):
     return "'{" + ",".join(codes) + "}'"
+
+
+def race_entries():
+    def enter(n, title):
+        return call("/books", {"title": title, "author": "Ann Cole"}, PORTS[n % 2])
+
+    with ThreadPoolExecutor(8) as pool:
+        for volume in range(25):
+            replies = list(pool.map(enter, range(8), [f"Night Ferry {volume}"] * 8))
+            outcomes = sorted((status, reply.get("code")) for status, reply in replies)
+            assert outcomes == [(201, None)] + [(409, "book_exists")] * 7, outcomes
+
+
+def longest_names():
+    """Each of these notes is 12 bytes in a book's key, which is more than a b-tree could hold."""
+    notes = random.Random(1).choices("\U0001d160\U0001d161\U0001d162\U0001d163\U0001d164", k=600)
+    book = {"title": "".join(notes[:300]), "author": "".join(notes[300:])}
+    assert timed(201, "/books", book)["title"] == book["title"]
+    assert timed(409, "/books", book)["code"] == "book_exists"
 
 
 def race_two_copies(codes):
@@ -235,6 +256,8 @@ try:
     for port in PORTS:
         wait_until_ready(port)
     all_codes = call("/codes")[1]
+    race_entries()
+    longest_names()
     race_two_copies(all_codes)
     race_resales(all_codes)
     change_on_a_busy_core(servers[0])
