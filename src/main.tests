@@ -681,6 +681,45 @@ test "a question about an unknown book, code or contract is refused" {
   })
 }
 
+fn expect_unknown(reply: Reply, name: Str) {
+  expect reply.status() == 400 and reply.text_at("code") == "unknown_name"
+  expect reply.text_at("field") == name
+}
+
+test "a misspelt or empty `under` in a query isn't taken to mean the publisher" {
+  with_desk(desk => {
+    adler = desk.license("Adler", "de / DE / audio")
+    french = "languages=fr&territories=FR&formats=audio"
+    expect desk.blockers("{french}&under={adler}").json_at("can_be_granted") == "false"
+    expect desk.blockers(french).json_at("can_be_granted") == "true"
+    expect_unknown(desk.blockers("{french}&undr={adler}"), "undr")
+    for route in ["free", "blockers"] {
+      for empty in ["under=", "under"] {
+        refused = desk.agent.get("/books/{desk.book}/{route}?{french}&{empty}")
+        expect refused.status() == 400 and refused.text_at("field") == "under"
+      }
+    }
+  })
+}
+
+test "a misspelt name in a query is refused, but only once the caller is let in" {
+  with_desk(desk => {
+    expect_unknown(desk.agent.get("/books/1/free?language=de"), "language")
+    expect_unknown(desk.agent.get("/books?titel=salt"), "titel")
+    expect_unknown(desk.manager.get("/books/1/history?page=2"), "page")
+
+    expect desk.agent.get("/books?title=salt&limit=1&after=").int_at("items.size") == 1
+    expect desk.agent.get("/books?title=").int_at("items.size") == 1
+    expect desk.free("languages=de&languages=fr") == "de fr / * / *"
+    expect desk.free("&l%61nguages=de&&") == "de / * / *"
+
+    expect anonymous().get("/books/1/free?language=de").status() == 401
+    expect anonymous().get("/books/1/free?under=").status() == 401
+    expect desk.agent.get("/books/1/history?page=2").status() == 403
+    expect desk.manager.get("/accounts?page=2").status() == 403
+  })
+}
+
 test "a stored record that can't be read is an error, and never shows its rights as free" {
   with_desk(desk => {
     _ = desk.license("Adler", "en / GB / audio")
