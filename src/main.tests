@@ -9,7 +9,7 @@ import server/access_test { Customer }
 import server/db { Schema }
 import server/row
 import server/scenarios {
-  Reply, Reply, TestClient, anonymous, as_user, becomes_true, day, kill, start, wait,
+  Reply, Reply, TestClient, anonymous, as_user, becomes_true, day, kill, served_routes, start, wait,
 }
 import server/test_db
 import server/two_worlds
@@ -717,6 +717,67 @@ test "a misspelt name in a query is refused, but only once the caller is let in"
     expect anonymous().get("/books/1/free?under=").status() == 401
     expect desk.agent.get("/books/1/history?page=2").status() == 403
     expect desk.manager.get("/accounts?page=2").status() == 403
+  })
+}
+
+// Each name that some route takes, with a value that suits it.
+const query_values: List<(Text, Text)> = [
+  ("languages", "de"),
+  ("territories", "DE"),
+  ("formats", "audio"),
+  ("exclusive", "false"),
+  ("under", "1"),
+  ("title", "salt"),
+  ("limit", "1"),
+  ("after", ""),
+]
+
+fn names_taken(route: Str) -> List<Text> {
+  match route {
+    "/books/:book_id/free" | "/books/:book_id/blockers" => [
+      "languages", "territories", "formats", "exclusive", "under",
+    ]
+    "/books" => ["title", "limit", "after"]
+    "/accounts" | "/books/:book_id/contracts" | "/books/:book_id/history" => ["limit", "after"]
+    else => []
+  }
+}
+
+// This finds each route by itself, including any that are added later.
+test "a question or a list is answered exactly if it takes every name in its query" (drawn: Text) {
+  set_time_limit(2m)
+  with_desk(desk => {
+    _ = desk.license("Adler", "de / DE / audio")
+    for (method, route) in served_routes() {
+      if method != "GET" or route is "/healthz" | "/books/:book_id" { continue }
+      path = route.replace(":book_id", "1").replace(":id", "1")
+      taken = names_taken(route)
+      (near, _) = sim.one_of(query_values)
+      slip = sim.one_of([near[1..], near.upper_ascii(), "{near}[]", "{near} ", "?{near}"])
+      for (name, value) in query_values + [(slip, "de"), ("x{drawn.first_bytes(40)}", "")] {
+        var parts = query_values
+          .filter(part => taken.has(part.0) and part.0 != name and Sim.below(2) == 0)
+          .map(part => "{part.0}={part.1}")
+        parts.insert(Sim.below(parts.size + 1), "{name.percent_encode()}={value}")
+        reply = admin().get("{path}?{parts.join("&")}")
+        if taken.has(name) { expect reply.status() == 200 } else { expect_unknown(reply, name) }
+      }
+    }
+  })
+}
+
+test "no part of a question's query counts as left out because it's empty or repeated" {
+  with_desk(desk => {
+    _ = desk.license("Adler", "de / DE / audio")
+    for route in ["free", "blockers"] {
+      for (name, value) in query_values {
+        if not names_taken("/books/:book_id/{route}").has(name) { continue }
+        for query in ["{name}=", "{name}=&{name}={value}", "{name}={value}&{name}="] {
+          reply = desk.agent.get("/books/1/{route}?{query}")
+          expect reply.status() == 400 and reply.text_at("field").starts_with(name)
+        }
+      }
+    }
   })
 }
 
