@@ -2,6 +2,7 @@
 
 ## Open questions about the spec
 - **Are Unicode's usual rules right for matching books?** They're used here. So `é` is the same whether it's sent as one character or two, and `ß` matches `SS` and therefore `ss`. But Turkish `ı` and `İ` don't match `I` and `i`, so "Işık" and "IŞIK" are two books. Matching those would also make "Kır" and "Kir" one.
+- **Which routes are lists, for rule 11?** Here it's the four that have pages, and also `GET /codes` and `GET /contracts/:id/grants`, where a filter that was ignored would mislead in the same way. `GET /books/:id` and the routes that write still ignore a query, so a contract's `under` counts only in the body.
 
 ## Rules that must always hold
 A *right* is one book in one language, territory and format.
@@ -15,6 +16,7 @@ A *right* is one book in one language, territory and format.
 8. A contract's chain of title is that of the contract above it, followed by that contract, and never changes.
 9. Once I'm told that a token is revoked or replaced, nothing more is saved with it.
 10. I can't add a book that's already in the register, even if someone else is adding it at the same moment.
+11. A question or a list is answered as I wrote it, or refused. No part of its query is silently ignored.
 
 ## Other rules
 - A return or a resale may name more than the contract holds, and moves the part that it does hold. It's refused if that's nothing.

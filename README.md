@@ -58,9 +58,10 @@ Send a token as `Authorization: Bearer …`. A manager may do all that an agent 
 - **`rights`** is `{languages, territories, formats}`, and means every combination of the three lists. `["*"]` is all of a list's codes.
 - **`terms`** is `{exclusive, royalty_percent}`, and optionally `conditions`, which is free text.
 - **`free` and `blockers`** take `languages`, `territories` and `formats`, with commas between codes. A list that's left out means all. They ask about an exclusive license from the publisher, unless you add `exclusive=false`, or `under=ID` for a sublicense.
+- **A query name that a question or a list doesn't take** gets 400 `unknown_name`, with that name in `field`. An empty `under=` gets 400 too. An empty `title=` or `after=` is the same as leaving it out.
 - **A refused change** gets 409 and changes nothing. Its `code` is `blocked`, `beyond_grantor`, `already_held`, `not_held`, `not_side_by_side` or `too_many_records`.
 - **To retry a write safely,** send it with an `Idempotency-Key` header, within a day. If the first reply was over 1 MiB, the retry gets 409 `already_done`, which means that the change was saved.
-- **A list** has up to 100 `items`. For more, pass its `next` as `after`.
+- **A list** has up to 100 `items`. For more, pass its `next` as `after`, and for fewer, a `limit`.
 
 ## What's proved, what's checked and what's only tested
 ### Proved
@@ -92,6 +93,7 @@ The compiler checks that a route reaches records only through src/storage.stet, 
 - **The routes, loading and saving.** Drawn series of changes and offers go through the server and its database, and are compared with a plain list of rights (src/model.tests). Each offer is then sent as a grant, which has to be accepted exactly if `can_be_granted` was true.
 - **Which contracts may buy in a resale.** The proof uses the code's own test of that, so it would still hold if every buyer were refused.
 - **That a book isn't entered twice.** Drawn spellings are compared with the words that they spell, and entries are raced in simulation and on two real servers. The server checks this, so a hand edit can still add a duplicate.
+- **That no part of a query is ignored.** Each question and list is sent every name that any route takes, and drawn misspellings.
 - **That the database's checks are right.** It has to accept exactly the drawn writes that the plain list says keep the rules.
 - **That records are tidy,** and are the same however their rights were divided before.
 - **That a change is saved whole and once.** A resale is tried with crashes, lost replies and retries. Grants, returns and resales are raced against each other, in simulation and on two real servers.

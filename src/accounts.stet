@@ -8,6 +8,7 @@ import server/owned
 import server/row
 import server/verbs { Verbs }
 import ./access { Admin, Identity, Role }
+import ./query
 
 pub fn add_routes(edit router: http.Router<Identity>) {
   router.read("GET /accounts", list_accounts)
@@ -25,7 +26,8 @@ data Added is Json, Row { id: Int }
 
 data Account is Json, Row { id: Int, name: Text, role: Role }
 
-fn list_accounts(admin: Admin, paging: owned.Wanted<100>) -> Page<Account> {
+fn list_accounts(admin: Admin, request: http.Request, paging: owned.Wanted<100>) -> Page<Account> {
+  query.allow_only(request, query.names<owned.Wanted<100>>)
   db.page<Account>(access.accounts(admin), "id", paging.page())
 }
 

@@ -10,6 +10,7 @@ import server/row
 import server/row_ids { Id }
 import server/verbs { Verbs }
 import ./access { Agent, Books, Identity, Manager }
+import ./query
 
 pub fn add_routes(edit router: http.Router<Identity>) {
   router.read("GET /books", list_books)
@@ -78,7 +79,13 @@ pub fn fill_match_keys() {
 
 data Search is http.Query { title: Name? = none }
 
-fn list_books(agent: Agent, search: Search, paging: owned.Wanted<100>) -> Page<Book> {
+fn list_books(
+  agent: Agent,
+  request: http.Request,
+  search: Search,
+  paging: owned.Wanted<100>,
+) -> Page<Book> {
+  query.allow_only(request, query.names<Search> + query.names<owned.Wanted<100>>)
   var books = access.books(agent)
   if search.title is some(part) {
     books = books.where("title ilike '%' || {db.escape_like(part)} || '%'")

@@ -9,6 +9,7 @@ import ./access { Contracts, Identity, Manager }
 import ./codes { Rights }
 import ./contracts
 import ./history { Request }
+import ./query
 import ./register { Grant, Refusal, Register, Terms }
 import ./storage
 
@@ -35,7 +36,8 @@ fn holdings_of(book: Register, contract: Int) -> Holdings {
   Holdings { contract: Id<Contracts>(contract), grants }
 }
 
-fn show_grants(manager: Manager, edit tx: Tx, id: Int) -> Holdings {
+fn show_grants(manager: Manager, edit tx: Tx, request: http.Request, id: Int) -> Holdings {
+  query.allow_only(request, [])
   place = error.found(contracts.place_of(manager.caller, edit tx, id))
   holdings_of(storage.load(manager, edit tx, place.book_id), id)
 }

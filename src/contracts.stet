@@ -9,6 +9,7 @@ import server/row_ids { Id }
 import server/verbs { Verbs }
 import ./access { Agent, Contracts, Identity, Manager }
 import ./books
+import ./query
 import ./register { Chain }
 
 pub fn add_routes(edit router: http.Router<Identity>) {
@@ -81,9 +82,11 @@ fn add_contract(
 fn list_contracts(
   agent: Agent,
   edit tx: Tx,
+  request: http.Request,
   book_id: Int,
   paging: owned.Wanted<100>,
 ) -> Page<Contract> {
+  query.allow_only(request, query.names<owned.Wanted<100>>)
   books.must_exist(agent, edit tx, book_id)
   tx.page<Contract>(access.contracts(agent).where("book_id = {book_id}"), "id", paging.page())
 }

@@ -8,6 +8,7 @@ import server/verbs { Verbs }
 import ./access { Identity, Manager }
 import ./books
 import ./codes { Rights }
+import ./query
 import ./register { Terms }
 
 pub fn add_routes(edit router: http.Router<Identity>) {
@@ -53,9 +54,11 @@ data Entry is Json, Row {
 fn list_entries(
   manager: Manager,
   edit tx: Tx,
+  request: http.Request,
   book_id: Int,
   paging: owned.Wanted<100>,
 ) -> Page<Entry> {
+  query.allow_only(request, query.names<owned.Wanted<100>>)
   books.must_exist(manager.caller, edit tx, book_id)
   tx.page<Entry>(access.history(manager).where("book_id = {book_id}"), "id", paging.page())
 }

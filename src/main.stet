@@ -17,6 +17,7 @@ import ./codes
 import ./contracts
 import ./database
 import ./history
+import ./query
 import ./questions
 
 fn add_routes(edit router: http.Router<Identity>) {
@@ -32,8 +33,13 @@ fn add_routes(edit router: http.Router<Identity>) {
     questions.add_routes(edit group)
   })
 
-  router.read("GET /codes", (_: Agent) => codes.all())
+  router.read("GET /codes", list_codes)
   router.health("/healthz", () => true)
+}
+
+fn list_codes(_: Agent, request: http.Request) -> codes.Rights {
+  query.allow_only(request, [])
+  codes.all()
 }
 
 // HOSTS lists the names that the server answers to, and DATABASE_URL names the database.

@@ -7,6 +7,7 @@ import server/verbs { Verbs }
 import ./access { Agent, Identity }
 import ./codes { Rights }
 import ./contracts { Contract }
+import ./query
 import ./register { Offer }
 import ./storage
 
@@ -24,7 +25,8 @@ data Question {
   under: Int? = none,
 }
 
-Question is http.Query
+// An empty `under=` is refused, since reading it as none would ask about the publisher instead.
+Question is http.Query { null_is_none = false }
 
 fn split_codes(values: [Text]) -> List<Text> {
   if values.is_empty() { return [codes.wildcard] }
@@ -44,7 +46,14 @@ fn Question.offer(self, agent: Agent, edit tx: Tx, book_id: Int) -> Offer {
 
 data Free is Json { free: List<Rights> }
 
-fn show_free(agent: Agent, edit tx: Tx, book_id: Int, question: Question) -> Free {
+fn show_free(
+  agent: Agent,
+  edit tx: Tx,
+  request: http.Request,
+  book_id: Int,
+  question: Question,
+) -> Free {
+  query.allow_only(request, query.names<Question>)
   offer = question.offer(agent, edit tx, book_id)
   Free { free: storage.load_masked(agent, edit tx, book_id).free(offer).map(codes.abbreviate) }
 }
@@ -52,7 +61,14 @@ fn show_free(agent: Agent, edit tx: Tx, book_id: Int, question: Question) -> Fre
 data Blocker is Json { contract: Contract, records: List<Rights> }
 data Verdict is Json { can_be_granted: Bool, blockers: List<Blocker>, beyond_grantor: List<Rights> }
 
-fn show_blockers(agent: Agent, edit tx: Tx, book_id: Int, question: Question) -> Verdict {
+fn show_blockers(
+  agent: Agent,
+  edit tx: Tx,
+  request: http.Request,
+  book_id: Int,
+  question: Question,
+) -> Verdict {
+  query.allow_only(request, query.names<Question>)
   offer = question.offer(agent, edit tx, book_id)
   verdict = storage.load_masked(agent, edit tx, book_id).verdict(offer)
   Verdict {
