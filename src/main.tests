@@ -390,6 +390,43 @@ test "a chain of title has at most 20 contracts" {
   })
 }
 
+// ## Blank names
+
+fn expect_refused(reply: Reply, field: Str) {
+  expect reply.status() == 400 and reply.text_at("field") == field
+}
+
+test "a blank title, author, reference, licensee or account name isn't saved" {
+  with_desk(desk => {
+    before = saved_rows()
+    expect_refused(post_book(desk.manager, " "), "title")
+    expect_refused(post_book(desk.manager, "Night Ferry", "\t"), "author")
+    path = "/books/{desk.book}/contracts"
+    expect_refused(desk.manager.post(path, `{"reference":"  ","licensee":"Adler"}`), "reference")
+    expect_refused(desk.manager.post(path, `{"reference":"A","licensee":"  "}`), "licensee")
+    expect_refused(admin().post("/accounts", `{"name":" ","role":"agent"}`), "name")
+    expect saved_rows() == before
+  })
+}
+
+test "blank names that are already saved can be read, and searched for" {
+  inserts: List<Sql> = [
+    "insert into account (name, role) values (' ', 'agent')",
+    "insert into book (title, author) values (' ', ' ')",
+    "insert into contract (book_id, reference, licensee, above) values (1, ' ', ' ', array[]::bigint[])",
+  ]
+
+  test_db.run(main, database.Migrations.steps, inserts: inserts, () => {
+    desk = Desk { manager: admin(), agent: admin(), book: 1 }
+    expect admin().get("/accounts").text_at("items.1.name") == " "
+    expect admin().get("/books/1").text_at("author") == " "
+    expect admin().get("/books?title=%20").text_at("items.0.title") == " "
+    expect admin().get("/books/1/contracts").text_at("items.0.reference") == " "
+    expect desk.grant(1, "de / DE / audio").status() == 201
+    expect desk.blockers("").text_at("blockers.0.contract.licensee") == " "
+  })
+}
+
 // ## Grants
 
 test "grants are rejoined only if their terms are identical" {
