@@ -409,6 +409,32 @@ test "a blank title, author, reference, licensee or account name isn't saved" {
   })
 }
 
+// Each name that can be saved, as its path, the rest of its body and its field.
+const name_fields: List<(Text, Text, Text)> = [
+  ("/books", `"author":"Ida Marsh"`, "title"),
+  ("/books", `"title":"Night Ferry"`, "author"),
+  ("/books/1/contracts", `"licensee":"Adler"`, "reference"),
+  ("/books/1/contracts", `"reference":"A"`, "licensee"),
+  ("/accounts", `"role":"agent"`, "name"),
+]
+
+// All of Unicode's White_Space.
+const white_space: Str = "\t\n\u{b}\u{c}\r \u{85}\u{a0}\u{1680}\u{2000}\u{2001}\u{2002}\u{2003}\u{2004}\u{2005}\u{2006}\u{2007}\u{2008}\u{2009}\u{200a}\u{2028}\u{2029}\u{202f}\u{205f}\u{3000}"
+
+test "a name of any white space is blank, until it has one other character" {
+  (path, rest, field) = each(name_fields)
+  with_desk(_ => {
+    for blank in white_space.char_list().map(space => "{space}") + [white_space] {
+      expect_refused(admin().post(path, "\{{rest},\"{field}\":{json.quote(blank)}}"), field)
+    }
+
+    name = "{white_space}?{white_space}"
+    expect admin().post(path, "\{{rest},\"{field}\":{json.quote(name)}}").status() == 201
+    listed = json.parse(admin().get(path).body).at("items").items()
+    expect listed.any(item => item.at(field).text() == name)
+  })
+}
+
 test "blank names that are already saved can be read, and searched for" {
   inserts: List<Sql> = [
     "insert into account (name, role) values (' ', 'agent')",
