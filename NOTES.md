@@ -37,6 +37,7 @@ A *right* is one book in one language, territory and format.
 - A chain of title has at most 20 contracts. Asking `free` or `blockers` about a 21st gets the same 409, `too_deep`, as adding it would.
 - A book has at most 5,000 records. Any change that would go past that is refused, even a return that divides records. Agents aren't told of the limit: `free` and `can_be_granted` go by the rights alone.
 - A royalty is 0 to 100 percent, with two decimal places. Conditions have up to 500 characters, a title or an author 300, a reference or a licensee 200, and an account's name 100.
+- A title, an author, a reference, a licensee or an account's name can't be all white space, which here includes zero-width spaces. One that's already saved stays readable.
 - `ADMIN_TOKEN` always signs in as account 1, and is only revoked by changing that setting. Account 1 can have a stored token as well, which has to be revoked separately.
 - Revoking or replacing a token waits for the changes that its account has begun. A read that had already arrived may still be answered.
 - A request has 30 s. If a copy of the server freezes during a change, other changes to that book wait for up to that long.

@@ -99,7 +99,7 @@ The compiler checks that a route reaches records only through src/storage.stet, 
 - **That a change is saved whole and once.** A resale is tried with crashes, lost replies and retries. Grants, returns and resales are raced against each other, in simulation and on two real servers.
 - **That no reply to an agent depends on a royalty,** even in how its records are divided. Every route is called in two worlds whose royalties differ, and the replies have to be the same. How long a reply takes isn't compared.
 - **That nothing is saved with a token that has ended.** Each route that writes is raced against a revocation and a replacement.
-- **What else each role may see and do,** and reading codes.
+- **What else each role may see and do,** reading codes, and refusing blank names.
 
 ## Speed
 A change to a book of 60 records takes about 15 ms, and half of that is the run-time checks. In the books that test/built_server.py fills with the most records allowed, a question takes up to about 1.5 s, and a change that rewrites every record about 5 s. A question holds its core meanwhile, so 16 agents asking about such a book delay other requests by seconds, and that change to over 20 s.

@@ -19,7 +19,7 @@ pub fn add_routes(edit router: http.Router<Identity>) {
   router.change("DELETE /accounts/:id/token", revoke_token)
 }
 
-type Name = Text where 1 <= it.char_count() <= 100
+type Name = Text where 1 <= it.char_count() <= 100, not it.is_blank(), "can't be blank"
 
 data NewAccount is Json { name: Name, role: Role }
 data Added is Json, Row { id: Int }

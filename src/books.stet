@@ -18,7 +18,7 @@ pub fn add_routes(edit router: http.Router<Identity>) {
   router.read("GET /books/:book_id", show_book)
 }
 
-type Name = Text where 1 <= it.char_count() <= 300
+type Name = Text where 1 <= it.char_count() <= 300, not it.is_blank(), "can't be blank"
 
 data NewBook is Json { title: Name, author: Name }
 data Book is Json, Row { id: Id<Books>, title: Text, author: Text }
@@ -77,7 +77,10 @@ pub fn fill_match_keys() {
   }
 }
 
-data Search is http.Query { title: Name? = none }
+// Unlike a whole title, this may be just a space.
+type TitlePart = Text where 1 <= it.char_count() <= 300
+
+data Search is http.Query { title: TitlePart? = none }
 
 fn list_books(
   agent: Agent,

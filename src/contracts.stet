@@ -56,7 +56,7 @@ pub fn grantor_chain(agent: Agent, edit tx: Tx, book_id: Int, under: Int?) -> Ch
   above
 }
 
-type Name = Text where 1 <= it.char_count() <= 200
+type Name = Text where 1 <= it.char_count() <= 200, not it.is_blank(), "can't be blank"
 data NewContract is Json { reference: Name, licensee: Name, under: Int? = none }
 
 fn add_contract(

@@ -758,8 +758,7 @@ test "a misspelt or empty `under` in a query isn't taken to mean the publisher" 
     expect_unknown(desk.blockers("{french}&undr={adler}"), "undr")
     for route in ["free", "blockers"] {
       for empty in ["under=", "under"] {
-        refused = desk.agent.get("/books/{desk.book}/{route}?{french}&{empty}")
-        expect refused.status() == 400 and refused.text_at("field") == "under"
+        expect_refused(desk.agent.get("/books/{desk.book}/{route}?{french}&{empty}"), "under")
       }
     }
   })
