@@ -1,35 +1,39 @@
 # Notes
 
 ## Open questions about the spec
-- **Are Unicode's usual rules right for matching books?** They're used here. So `é` is the same whether it's sent as one character or two, and `ß` matches `SS` and therefore `ss`. But Turkish `ı` and `İ` don't match `I` and `i`, so "Işık" and "IŞIK" are two books. Matching those would also make "Kır" and "Kir" one.
-- **Which routes are lists, for rule 11?** Here it's the four that have pages, and also `GET /codes` and `GET /contracts/:id/grants`, where a filter that was ignored would mislead in the same way. `GET /books/:id` and the routes that write still ignore a query, so a contract's `under` counts only in the body.
+- **Is a JSON `null` an empty date?** Here it is, so `"until": null` gets 400 and doesn't make a license that never ends. To have no end, leave `until` out.
+- **Should rights that were given up be listed as expiring?** By the ticket's rule they are, so a return from 1 July is an expiry on 30 June, and looks like any other. A return with no dates leaves no expiry at all.
 
 ## Rules that must always hold
-A *right* is one book in one language, territory and format.
-1. If I hold a right exclusively, nobody else holds it, apart from those above me and my own sublicensees.
-2. A sublicense never covers more than the contract above it, and is exclusive only where that is.
-3. A change touches only the rights that I named, under the contracts that I named and the sublicenses beneath them. Dividing and rejoining records changes nobody's rights or terms.
+A *right* is one book in one language, territory and format. Every rule about rights applies to each day by itself.
+1. On a day that I hold a right exclusively, nobody else holds it, apart from those above me and my own sublicensees.
+2. On no day does a sublicense cover more than the contract above it, and it's exclusive only where that is.
+3. A change touches only the rights and the days that I named, under the contracts that I named and the sublicenses beneath them. Dividing and rejoining records changes nobody's rights or terms.
 4. What I'm told is free can be granted, unless the book is full, and if an offer is blocked I'm told each contract that blocks it.
-5. A contract's records are tidy: none is empty, no two overlap, and no two with identical terms could be written as one.
+5. A contract's records are tidy: none is empty, no two overlap, and no two with identical terms could be written as one. Each gives the whole unbroken run of days for which its rights are held on those terms.
 6. A change is saved whole or not at all, and only once, even if others are made at the same moment.
 7. Only a rights manager changes the register or sees a contract's royalties. Nothing that an agent is sent depends on one.
 8. A contract's chain of title is that of the contract above it, followed by that contract, and never changes.
 9. Once I'm told that a token is revoked or replaced, nothing more is saved with it.
 10. I can't add a book that's already in the register, even if someone else is adding it at the same moment.
 11. A question or a list is answered as I wrote it, or refused. No part of its query is silently ignored.
+12. The expiries list every right that ends in the days I asked about, once, and no right that carries on.
 
 ## Other rules
 - A return or a resale may name more than the contract holds, and moves the part that it does hold. It's refused if that's nothing.
-- A license has no dates. It lasts until it's returned or resold, and a manager records a lapse as a return.
+- Nothing depends on today's date. A license that has ended keeps its records, which count toward the book's limit, and a change may name days in the past.
+- A sublicense that runs longer than the contract above is refused, and never shortened to fit.
 - A resale trims the seller's sublicenses just as a return does, so the buyer gets the rights free of them.
 - Contracts are related only if one is beneath the other, whatever names are on them. So one licensee can't hold an exclusive right under two contracts side by side.
 - Returned rights go back to whoever granted them: the contract above, or the publisher.
 - Granting rights again doesn't restore the sublicenses that were trimmed.
-- A grant is all or nothing, and is refused if the contract already holds any of it, even on the same terms. To change terms, return the rights and grant them again.
-- A resale's buyer is another contract for the same book with the same grantor. It's refused if the buyer already holds any of what's sold.
+- A grant is all or nothing, and is refused if the contract already holds any of it on any of those days, even on the same terms. To change terms, return the rights for those days and grant them again.
+- A resale's buyer is another contract for the same book with the same grantor. It's refused if the buyer already holds any of what's sold, on a day that it's sold for.
 - Non-exclusive licenses may overlap each other, and may be sublicensed non-exclusively. An offer that's exclusive is blocked by them.
 - Pieces rejoin only within one contract, and only if exclusivity, royalty and the exact text of the conditions all match.
-- Tidy means that the same rights always look the same, and not that the records are fewest. They're divided by language and format, so `de fr` in CH and `fr nl` in BE become three records.
+- Tidy means that the same rights always look the same, and not that the records are fewest. They're divided by their runs of days, and then by language and format, so `de fr` in CH and `fr nl` in BE become three records. They're in order of their first days, and then longest first.
+- Books are matched by Unicode's usual rules. So `é` is the same whether it's sent as one character or two, and `ß` matches `SS` and `ss`. Turkish `ı` and `İ` don't match `I` and `i`, so "Işık" and "IŞIK" are two books.
+- The lists of rule 11 are the routes that have pages, `GET /codes` and `GET /contracts/:id/grants`. `GET /books/:id` and the routes that write ignore a query, so a contract's `under` counts only in the body.
 - Books that were saved twice before rule 10 keep their own ids, contracts and rights, so a right can still be sold under each.
 - A contract stays listed when it has no rights left. Books and contracts can't be edited or deleted, and a contract's reference is unique within its book.
 - Codes have one spelling, and case matters. Languages are ISO 639-1, with `zh-Hans` and `zh-Hant` in place of `zh`, `nb` and `nn` but not `no`, and no `bh`. Territories are ISO 3166-1, with `XK`. There are no regions.
