@@ -5,6 +5,7 @@ import error
 import json { Json }
 import sql { Row }
 import ./scopes { Scope }
+import ./spans
 
 // ISO 639-1, without the codes that group others ("bh" and "no"). The two Chinese scripts are
 // licensed separately, so they take the place of "zh".
@@ -88,6 +89,7 @@ pub fn Rights.scope(self) -> Scope {
     languages: language_axis.read(@languages),
     territories: territory_axis.read(@territories),
     formats: format_axis.read(@formats),
+    days: spans.every_day,
   }
 }
 

@@ -928,8 +928,8 @@ fn tidy_rights(node: json.Node) -> Set<Right> {
     for language in numbers_of(record.languages, small_world.languages) {
       for territory in numbers_of(record.territories, small_world.territories) {
         for format in numbers_of(record.formats, small_world.formats) {
-          expect not found.has(Right { language, territory, format })
-          found.add(Right { language, territory, format })
+          expect not found.has(Right { language, territory, format, day: 0 })
+          found.add(Right { language, territory, format, day: 0 })
         }
       }
     }

@@ -46,7 +46,9 @@ pub fn Area.rights(self) -> List<Right> {
   var rights = List<Right>()
   for language in codes_of(@languages) {
     for territory in codes_of(@territories) {
-      for format in codes_of(@formats) { rights.push(Right { language, territory, format }) }
+      for format in codes_of(@formats) {
+        rights.push(Right { language, territory, format, day: 0 })
+      }
     }
   }
 

@@ -1,5 +1,6 @@
 // Compares the register with a plain list that has an entry for each right of each contract.
 import bitset { BitSet }
+import ./spans { Span }
 import ./model {
   Area, Contract, Deal, Entry, Model, Step, chain_of, codes_of, nested_start, terms_of,
 }
@@ -13,6 +14,7 @@ fn scope_of(area: Area) -> Scope {
     languages: BitSet.of(codes_of(area.languages)),
     territories: BitSet.of(codes_of(area.territories)),
     formats: BitSet.of(codes_of(area.formats)),
+    days: Span { from: 0, until: 0 },
   }
 }
 
@@ -21,7 +23,9 @@ fn rights_in(records: [Scope]) -> List<Right> {
   for record in records {
     for language in record.languages.list() {
       for territory in record.territories.list() {
-        for format in record.formats.list() { rights.push(Right { language, territory, format }) }
+        for format in record.formats.list() {
+          rights.push(Right { language, territory, format, day: 0 })
+        }
       }
     }
   }

@@ -1,16 +1,19 @@
 // Sets of one book's rights, and how they're divided and rejoined. Languages, territories and
 // formats are plain numbers here.
 import bitset { BitSet }
+import ./spans { Day, Span }
 
-pub data Right { language: Size, territory: Size, format: Size }
+// Each day counts as a right of its own, so every rule about rights applies to each day by itself.
+pub data Right { language: Size, territory: Size, format: Size, day: Day }
 
-// Every combination of some languages, territories and formats, as one record of a grant has.
-pub data Scope { languages: BitSet, territories: BitSet, formats: BitSet }
+// Every combination of some languages, territories, formats and days, as one record of a grant has.
+pub data Scope { languages: BitSet, territories: BitSet, formats: BitSet, days: Span }
 
 pub spec fn Scope.covers(self, right: Right) -> Bool {
   @languages.has(right.language)
     and @territories.has(right.territory)
     and @formats.has(right.format)
+    and @days.has(right.day)
 }
 
 pub spec fn covers(scopes: [Scope], right: Right) -> Bool {
@@ -23,7 +26,7 @@ pub fn Scope.is_empty(self) -> Bool {
   language = @languages.first_from(0) else return true
   territory = @territories.first_from(0) else return true
   format = @formats.first_from(0) else return true
-  prove @covers(Right { language, territory, format })
+  prove @covers(Right { language, territory, format, day: @days.from })
   false
 }
 
@@ -33,12 +36,13 @@ pub fn are_empty(scopes: [Scope]) -> Bool {
   scopes.all(scope => scope.is_empty())
 }
 
-fn Scope.intersection(self, other: Scope) -> Scope {
+fn Scope.intersection(self, other: Scope) -> Scope? {
   claim every right: Right {
-    result.covers(right) == (@covers(right) and other.covers(right))
+    (result is some(shared) and shared.covers(right)) == (@covers(right) and other.covers(right))
   }
 
-  var shared = copy self
+  days = try @days.intersection(other.days)
+  var shared = Scope { ..copy self, days }
   shared.languages.retain_all(other.languages)
   shared.territories.retain_all(other.territories)
   shared.formats.retain_all(other.formats)
@@ -53,7 +57,7 @@ pub fn clip(scopes: [Scope], limit: Scope) -> List<Scope> {
 
   var pieces = List<Scope>()
   for scope in scopes {
-    piece = scope.intersection(limit)
+    piece = scope.intersection(limit) else continue
     if not piece.is_empty() { pieces.push(piece) }
   }
 
@@ -70,6 +74,7 @@ pub fn are_same(a: [Scope], b: [Scope]) -> Bool {
     is_same(a[at].languages, b[at].languages)
       and is_same(a[at].territories, b[at].territories)
       and is_same(a[at].formats, b[at].formats)
+      and a[at].days == b[at].days
   }
 }
 
@@ -86,33 +91,33 @@ pub fn tidy(scopes: [Scope]) -> List<Scope> {
   subtract(scopes, [])
 }
 
-// Returns the rights in `wanted` that aren't in `taken`, as tidy records: none is empty, no two
-// overlap, and no two could be written as one. They depend only on which rights are left, and not
-// on how those were divided before.
+// Returns the rights in `wanted` that aren't in `taken`, as tidy records: each has a whole run of
+// days, none is empty, no two overlap, and no two could be written as one. They depend only on
+// which rights are left, and not on how those were divided before.
 pub fn subtract(wanted: [Scope], taken: [Scope]) -> List<Scope> {
   claim every right: Right {
     covers(result, right) == (covers(wanted, right) and not covers(taken, right))
   }
 
   bounds = bounds_of(wanted)
-  (languages, formats) = (bounds.languages.list(), bounds.formats.list())
-  var records = List<Scope>()
+  formats = bounds.formats.list()
+  var records = ByRun()
   for at, format in formats {
     invariant every right: Right {
-      covers(records, right)
+      any_run_covers(records, right)
         == (formats[..at].has(right.format) and covers(wanted, right) and not covers(taken, right))
     }
 
-    join_all(edit records, subtract_in_format(wanted, taken, languages, format))
+    join_all(edit records, subtract_in_format(wanted, taken, bounds.languages, format))
   }
 
-  records
+  in_order(records)
 }
 
 fn subtract_in_format(
   wanted: [Scope],
   taken: [Scope],
-  languages: [Size],
+  languages: BitSet,
   format: Size,
 ) -> List<Scope> {
   claim every right: Right {
@@ -123,28 +128,39 @@ fn subtract_in_format(
         and not covers(taken, right))
   }
 
-  var records = List<Scope>()
-  for language in languages {
-    var territories = territories_in(wanted, language, format)
-    territories.remove_all(territories_in(taken, language, format))
-    if territories.is_empty() { continue }
-    join(edit records, Scope {
-      languages: BitSet.of([language]),
-      territories,
-      formats: BitSet.of([format]),
-    })
+  // Languages that are in just the same scopes have the same rights left, so they're done together.
+  var records = ByRun(), left = copy languages
+  while left.first_from(0) is some(language) {
+    var alike = copy left
+    held = edition_in(wanted, language, format, edit alike)
+    cut = edition_in(taken, language, format, edit alike)
+    left.remove_all(alike)
+    for days, territories in subtract_in_edition(held, cut) {
+      join(edit records, Scope {
+        languages: copy alike,
+        territories,
+        formats: BitSet.of([format]),
+        days,
+      })
+    }
   }
 
-  records
+  in_order(records)
 }
 
-// The smallest scope that contains all of `scopes`.
+// The smallest scope with no dates that contains all of `scopes`.
 fn bounds_of(scopes: [Scope]) -> Scope {
   claim every right: Right {
     if covers(scopes, right) { result.covers(right) }
   }
 
-  var bounds = Scope { languages: BitSet.new(), territories: BitSet.new(), formats: BitSet.new() }
+  var bounds = Scope {
+    languages: BitSet.new(),
+    territories: BitSet.new(),
+    formats: BitSet.new(),
+    days: spans.every_day,
+  }
+
   for scope in scopes {
     bounds.languages.add_all(scope.languages)
     bounds.territories.add_all(scope.territories)
@@ -154,24 +170,94 @@ fn bounds_of(scopes: [Scope]) -> Scope {
   bounds
 }
 
-fn territories_in(scopes: [Scope], language: Size, format: Size) -> BitSet {
-  claim every territory: Size {
-    result.has(territory) == covers(scopes, Right { language, territory, format })
+// ## One language and format
+
+// The rights to one language in one format, as the territories for each span of days.
+type Edition = Map<Span, BitSet>
+
+spec fn edition_covers(edition: Edition, territory: Size, day: Day) -> Bool {
+  any days: Span {
+    edition.get(days) is some(territories) and territories.has(territory) and days.has(day)
+  }
+}
+
+// Returns one edition's rights, and narrows `alike` to languages that have the same in that format.
+fn edition_in(scopes: [Scope], language: Size, format: Size, edit alike: BitSet) -> Edition {
+  claim every territory: Size, day: Day {
+    edition_covers(result, territory, day)
+      == covers(scopes, Right { language, territory, format, day })
   }
 
-  var territories = BitSet.new()
+  var edition = Edition()
   for scope in scopes {
-    if scope.languages.has(language) and scope.formats.has(format) {
-      territories.add_all(scope.territories)
+    if not scope.formats.has(format) { continue }
+    keep_alike(edit alike, language, scope.languages)
+    if scope.languages.has(language) {
+      edition.get_or_insert(scope.days, BitSet.new()).add_all(scope.territories)
     }
   }
 
-  territories
+  edition
 }
 
-fn join_all(edit records: List<Scope>, pieces: [Scope]) {
+// Returns the territories for each whole run of days that's left.
+fn subtract_in_edition(wanted: Edition, taken: Edition) -> Edition {
+  claim every territory: Size, day: Day {
+    edition_covers(result, territory, day)
+      == (edition_covers(wanted, territory, day) and not edition_covers(taken, territory, day))
+  }
+
+  var runs = Edition(), left = BitSet.new()
+  for _, territories in wanted { left.add_all(territories) }
+
+  while left.first_from(0) is some(territory) {
+    var alike = copy left
+    held = days_in(wanted, territory, edit alike)
+    cut = days_in(taken, territory, edit alike)
+    left.remove_all(alike)
+    for run in spans.subtract(held, cut) { runs.get_or_insert(run, BitSet.new()).add_all(alike) }
+  }
+
+  runs
+}
+
+// Returns one territory's days, and narrows `alike` to territories that have the same.
+fn days_in(edition: Edition, territory: Size, edit alike: BitSet) -> List<Span> {
+  var found = List<Span>()
+  for days, territories in edition {
+    keep_alike(edit alike, territory, territories)
+    if territories.has(territory) { found.push(days) }
+  }
+
+  found
+}
+
+// Keeps the codes that are in `set` if `code` is, and otherwise those that aren't.
+fn keep_alike(edit codes: BitSet, code: Size, set: BitSet) {
+  if set.has(code) { codes.retain_all(set) } else { codes.remove_all(set) }
+}
+
+// ## Rejoining
+
+// Records by their days, since only those with the same run can be rejoined.
+type ByRun = Map<Span, List<Scope>>
+
+spec fn any_run_covers(records: ByRun, right: Right) -> Bool {
+  any days: Span { records.get(days) is some(run) and covers(run, right) }
+}
+
+// The earliest come first, and of those the longest.
+fn in_order(records: ByRun) -> List<Scope> {
+  claim every right: Right { covers(result, right) == any_run_covers(records, right) }
+
+  var listed = List<Scope>()
+  for days in records.keys().sorted_by(it => (it.from, -it.until)) { listed.extend(records[days]) }
+  listed
+}
+
+fn join_all(edit records: ByRun, pieces: [Scope]) {
   claim every right: Right {
-    covers(records, right) == (covers(old records, right) or covers(pieces, right))
+    any_run_covers(records, right) == (any_run_covers(old records, right) or covers(pieces, right))
   }
 
   for piece in pieces { join(edit records, piece) }
@@ -179,19 +265,21 @@ fn join_all(edit records: List<Scope>, pieces: [Scope]) {
 
 // Adds `piece` to a record that differs from it only in its languages or only in its formats, or
 // else as a record of its own.
-fn join(edit records: List<Scope>, piece: Scope) {
+fn join(edit records: ByRun, piece: Scope) {
   claim every right: Right {
-    covers(records, right) == (covers(old records, right) or piece.covers(right))
+    any_run_covers(records, right) == (any_run_covers(old records, right) or piece.covers(right))
   }
 
-  at = records.find_where(record => record.lines_up_with(piece)) else return records.push(piece)
-  records[at].languages.add_all(piece.languages)
-  records[at].formats.add_all(piece.formats)
+  edit run = records.get_or_insert(piece.days, [])
+  at = run.find_where(record => record.lines_up_with(piece)) else return run.push(piece)
+  run[at].languages.add_all(piece.languages)
+  run[at].formats.add_all(piece.formats)
 }
 
 fn Scope.lines_up_with(self, other: Scope) -> Bool {
   is_same(@territories, other.territories)
     and (is_same(@formats, other.formats) or is_same(@languages, other.languages))
+    and @days == other.days
 }
 
 fn is_same(a: BitSet, b: BitSet) -> Bool { a.has_all(b) and b.has_all(a) }
