@@ -233,5 +233,92 @@ pub Migrations is db.Schema {
           for each row execute function clear_match_key()
         """,
     ),
+    // The first and the last date that there are stand for no start and no end. An older build
+    // would take every record to be for all days, and save it again that way, so it must not start.
+    db.step(
+      "add_grant_record_days",
+      """
+        alter table grant_record
+          add column first_day date not null default '1900-01-01',
+          add column last_day date not null default '9999-12-31',
+          add constraint days_are_in_order
+            check ('1900-01-01' <= first_day and first_day <= last_day and last_day <= '9999-12-31')
+        """,
+    ).block_rollback(),
+    // These take the place of the three rules about rights, and work as they did. A pool's records
+    // now have the same days too, and a pair shares rights only on the days that both have.
+    db_rules.always(
+      "contract_holds_right_once_a_day",
+      "book",
+      """
+        not exists (
+          with pool as materialized (
+            select min(r.id) as id, r.contract_id, r.language_bits, r.format_bits,
+              r.first_day, r.last_day,
+              bit_or(r.territory_bits) as territory_bits,
+              sum(bit_count(r.territory_bits)) > bit_count(bit_or(r.territory_bits)) as has_overlap
+            from grant_record r where r.book_id = book.id
+            group by r.contract_id, r.language_bits, r.format_bits, r.first_day, r.last_day)
+          select 1 from pool where pool.has_overlap
+          union all
+          select 1 from pool a join pool b on a.contract_id = b.contract_id and a.id < b.id
+          where a.first_day <= b.last_day and b.first_day <= a.last_day
+            and bit_count(a.language_bits & b.language_bits) > 0
+            and bit_count(a.territory_bits & b.territory_bits) > 0
+            and bit_count(a.format_bits & b.format_bits) > 0)
+        """,
+    ),
+    db_rules.always(
+      "sublicense_stays_inside_each_day",
+      "book",
+      """
+        not exists (
+          with pool as materialized (
+            select min(r.id) as id, r.contract_id, r.grantor, r.exclusive, r.first_day, r.last_day,
+              r.language_bits, r.format_bits, bit_or(r.territory_bits) as territory_bits,
+              bit_count(r.language_bits) * bit_count(bit_or(r.territory_bits))
+                * bit_count(r.format_bits) * (r.last_day - r.first_day + 1) as size
+            from grant_record r where r.book_id = book.id
+            group by r.contract_id, r.grantor, r.exclusive, r.language_bits, r.format_bits,
+              r.first_day, r.last_day)
+          select 1 from pool sub
+          left join pool held on held.contract_id = sub.grantor
+            and (held.exclusive or not sub.exclusive)
+            and sub.first_day <= held.last_day and held.first_day <= sub.last_day
+            and bit_count(sub.language_bits & held.language_bits) > 0
+          where sub.grantor <> 0
+          group by sub.id, sub.size
+          having sub.size is distinct from sum(
+            bit_count(sub.language_bits & held.language_bits)
+            * bit_count(sub.territory_bits & held.territory_bits)
+            * bit_count(sub.format_bits & held.format_bits)
+            * (least(sub.last_day, held.last_day) - greatest(sub.first_day, held.first_day) + 1)))
+        """,
+    ),
+    db_rules.always(
+      "exclusive_is_not_shared_on_any_day",
+      "book",
+      """
+        not exists (
+          with pool as materialized (
+            select min(r.id) as id, r.grantor, r.exclusive, r.language_bits, r.format_bits,
+              r.first_day, r.last_day,
+              bit_or(r.territory_bits) as territory_bits,
+              sum(bit_count(r.territory_bits)) > bit_count(bit_or(r.territory_bits)) as has_overlap
+            from grant_record r where r.book_id = book.id
+            group by r.grantor, r.exclusive, r.language_bits, r.format_bits, r.first_day, r.last_day)
+          select 1 from pool where pool.exclusive and pool.has_overlap
+          union all
+          select 1 from pool a join pool b on a.grantor = b.grantor
+          where a.exclusive and (a.id < b.id or not b.exclusive)
+            and a.first_day <= b.last_day and b.first_day <= a.last_day
+            and bit_count(a.language_bits & b.language_bits) > 0
+            and bit_count(a.territory_bits & b.territory_bits) > 0
+            and bit_count(a.format_bits & b.format_bits) > 0)
+        """,
+    ),
+    db_rules.drop("contract_holds_right_once"),
+    db_rules.drop("sublicense_stays_inside"),
+    db_rules.drop("exclusive_is_not_shared"),
   ]
 }

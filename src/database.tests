@@ -106,28 +106,78 @@ test "each rule about rights refuses the insert, update or delete that would bre
 
     (first, second) = (Area { languages: :first }, Area { languages: :second })
     cases = [
-      (Record { contract: :b, deal: :sole, area: first }, "exclusive_is_not_shared"),
-      (Record { contract: :b, deal: :open, area: first }, "exclusive_is_not_shared"),
-      (Record { contract: :a2, deal: :open, area: first }, "exclusive_is_not_shared"),
-      (Record { contract: :b1, deal: :open, area: second }, "sublicense_stays_inside"),
-      (Record { contract: :a2, deal: :sole, area: second }, "sublicense_stays_inside"),
-      (Record { contract: :b, deal: :open, area: second }, "contract_holds_right_once"),
+      (Record { contract: :b, deal: :sole, area: first }, "exclusive_is_not_shared_on_any_day"),
+      (Record { contract: :b, deal: :open, area: first }, "exclusive_is_not_shared_on_any_day"),
+      (Record { contract: :a2, deal: :open, area: first }, "exclusive_is_not_shared_on_any_day"),
+      (Record { contract: :b1, deal: :open, area: second }, "sublicense_stays_inside_each_day"),
+      (Record { contract: :a2, deal: :sole, area: second }, "sublicense_stays_inside_each_day"),
+      (Record { contract: :b, deal: :open, area: second }, "contract_holds_right_once_a_day"),
     ]
 
     for (record, rule) in cases { expect broken_rule(() => add([record])) == rule }
 
     expect broken_rule(() => send("update grant_record set exclusive = true where id = 5"))
-      == "exclusive_is_not_shared"
+      == "exclusive_is_not_shared_on_any_day"
     expect broken_rule(() => send("update grant_record set languages = array['de'] where id = 5"))
-      == "exclusive_is_not_shared"
+      == "exclusive_is_not_shared_on_any_day"
     expect broken_rule(() => send("update grant_record set exclusive = false where id = 1"))
-      == "sublicense_stays_inside"
+      == "sublicense_stays_inside_each_day"
     expect broken_rule(() => send("delete from grant_record where id = 2"))
-      == "sublicense_stays_inside"
+      == "sublicense_stays_inside_each_day"
 
     // Another book's rights are its own.
     add_contract(99, [], book: 2)
     send("update grant_record set contract_id = 99, languages = array['de'] where id = 5")
+  })
+}
+
+fn add_dated(contract: Contract, from: Str, until: Str) {
+  send("""
+    insert into grant_record (contract_id, exclusive, royalty_percent, conditions,
+      languages, territories, formats, first_day, last_day)
+    values ({contract.id()}, true, 8, '', array['de'], array['DE'], array['audio'],
+      {from}::text::date, {until}::text::date)
+    """)
+}
+
+test "each rule about rights refuses a write that breaks it by one day" {
+  test_db.connect(db.all_read_committed(), opened => with db.Pool = db.new_pool(), Db = opened {
+    add_small_book()
+    add_dated(:a, "2027-01-01", "2028-02-28")
+    add_dated(:a, "2028-03-01", "2029-12-31")
+    cases = [
+      (Contract.a, "2028-02-28", "2028-02-29", "contract_holds_right_once_a_day"),
+      (:b, "2029-12-31", "9999-12-31", "exclusive_is_not_shared_on_any_day"),
+      (:b, "1900-01-01", "2027-01-01", "exclusive_is_not_shared_on_any_day"),
+      (:a1, "2027-01-01", "2029-12-31", "sublicense_stays_inside_each_day"),
+      (:a1, "2028-03-01", "2030-01-01", "sublicense_stays_inside_each_day"),
+    ]
+
+    for (contract, from, until, rule) in cases {
+      expect broken_rule(() => add_dated(contract, from, until)) == rule
+    }
+
+    add_dated(:a, "2028-02-29", "2028-02-29")
+    add_dated(:a1, "2027-01-01", "2029-12-31")
+    add_dated(:b, "2030-01-01", "9999-12-31")
+    expect broken_rule(() => send("update grant_record set last_day = last_day - 1 where id = 1"))
+      == "sublicense_stays_inside_each_day"
+  })
+}
+
+test "a record's days are in order, and in the calendar" {
+  test_db.connect(db.all_read_committed(), opened => with db.Pool = db.new_pool(), Db = opened {
+    add_small_book()
+    for (from, until) in [
+      ("2027-01-02", "2027-01-01"),
+      ("1899-12-31", "2027-01-01"),
+      ("2027-01-01", "infinity"),
+    ] {
+      expect add_dated(:a, from, until) fails error.Error {
+        cause: :constraint("days_are_in_order"),
+        ..,
+      }
+    }
   })
 }
 
@@ -192,7 +242,7 @@ test "of two writers who take no lock and sell one right at once, only one commi
       broken_rule(() => add([Record { contract, deal: :sole, area: Area {} }]))
     }))
 
-    expect broken.filter_map(rule => rule) == ["exclusive_is_not_shared"]
+    expect broken.filter_map(rule => rule) == ["exclusive_is_not_shared_on_any_day"]
   })
 }
 
