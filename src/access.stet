@@ -11,7 +11,7 @@ import server/http { SignedIn, Staff }
 import server/row_ids { Id }
 import server/tables
 import server/verbs
-import ./codes { Rights }
+import ./codes { SavedScope }
 import ./register { Terms }
 
 // ## Callers
@@ -149,7 +149,7 @@ pub fn contracts(_: Agent) -> sql.Rows<Contracts> { Contracts.rows().read_only()
 
 pub fn contracts_to_add(_: Manager) -> sql.Writable<Contracts, sql.Everyone> { Contracts.rows() }
 
-pub data Record { id: Int, contract_id: Int, terms: Terms, rights: Rights }
+pub data Record { id: Int, contract_id: Int, terms: Terms, saved: SavedScope }
 
 pub Record is Row
 
@@ -159,7 +159,7 @@ pub fn records(_: Manager) -> sql.Rows<Record> { "select * from {Records.rows()}
 pub fn masked_records(_: Agent) -> sql.Rows<Record> {
   """
     select id, contract_id, exclusive, 0::numeric as royalty_percent, ''::text as conditions,
-      languages, territories, formats
+      languages, territories, formats, first_day, last_day
     from {Records.rows()}
     """
 }

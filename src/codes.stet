@@ -4,8 +4,9 @@ import bitset { BitSet }
 import error
 import json { Json }
 import sql { Row }
+import time { Date }
+import ./dates
 import ./scopes { Scope }
-import ./spans
 
 // ISO 639-1, without the codes that group others ("bh" and "no"). The two Chinese scripts are
 // licensed separately, so they take the place of "zh".
@@ -78,22 +79,50 @@ fn Axis.abbreviate(self, numbers: BitSet) -> List<Text> {
   if numbers.count() == @codes.size { [wildcard] } else { @spell(numbers) }
 }
 
-// A scope as it's sent and saved.
-pub data Rights { languages: List<Text>, territories: List<Text>, formats: List<Text> }
-pub Rights is Json
-pub Rights is Row
+// A scope as it's sent. A row has just its codes, and is read as part of a SavedScope.
+pub data Rights {
+  languages: List<Text>,
+  territories: List<Text>,
+  formats: List<Text>,
+  from: Text? = none,
+  until: Text? = none,
+}
 
-// Fails with 400 if a list is empty or has an unknown code.
+// A null is refused, since reading it as none would make a license that never ends.
+pub Rights is Json { null_is_none = false }
+
+pub Rights is Row {
+  skip from
+  skip until
+}
+
+// Fails with 400 if a list is empty or has an unknown code, or if a date is wrong.
 pub fn Rights.scope(self) -> Scope {
   Scope {
     languages: language_axis.read(@languages),
     territories: territory_axis.read(@territories),
     formats: format_axis.read(@formats),
-    days: spans.every_day,
+    days: dates.read(@from, @until),
   }
 }
 
-// The form that's saved. It has no wildcards, so that a new code never widens an old grant.
+// A scope as it's saved, which always has both of its dates.
+pub data SavedScope { rights: Rights, first_day: Date, last_day: Date }
+pub SavedScope is Row
+
+pub fn to_saved(scope: Scope) -> SavedScope {
+  SavedScope {
+    rights: spell(scope),
+    first_day: dates.date_of(scope.days.from),
+    last_day: dates.date_of(scope.days.until),
+  }
+}
+
+pub fn SavedScope.scope(self) -> Scope {
+  Scope { ..@rights.scope(), days: dates.between(@first_day, @last_day) }
+}
+
+// The codes that are saved. They have no wildcards, so that a new code never widens an old grant.
 pub fn spell(scope: Scope) -> Rights {
   Rights {
     languages: language_axis.spell(scope.languages),
@@ -108,6 +137,8 @@ pub fn abbreviate(scope: Scope) -> Rights {
     languages: language_axis.abbreviate(scope.languages),
     territories: territory_axis.abbreviate(scope.territories),
     formats: format_axis.abbreviate(scope.formats),
+    from: dates.start_of(scope.days),
+    until: dates.end_of(scope.days),
   }
 }
 

@@ -67,18 +67,28 @@ fn Desk.contract(self, reference: Str, under: Int? = none) -> Int {
   @post_contract(reference, under).int_at("id")
 }
 
-// Reads a short form of some rights, such as "de / AT DE / audio ebook".
+// Reads a short form of some rights, such as "de / AT DE / audio ebook". Days may follow, as in
+// "de / DE / audio @ 2027-01-01..2033-12-31", and either date may be left out.
 fn rights(text: Str) -> Rights {
-  [languages, territories, formats] = text.split('/')
+  (listed, days) = text.cut('@')
+  [languages, territories, formats] = listed.split('/')
       .map(part => part.words().map(word => Text(word)))
     else panic("rights have three parts")
-  Rights { languages, territories, formats }
+  [from, until] = (days else "..").trim()
+      .split_text("..")
+      .map(date => if date.is_empty() { none } else { some(Text(date)) })
+    else panic("days have two ends")
+  Rights { languages, territories, formats, from, until }
 }
 
 // Writes records in that short form.
 fn shown(records: [Rights]) -> Text {
   records
-    .map(it => [it.languages, it.territories, it.formats].map(part => part.join(" ")).join(" / "))
+    .map(it => {
+      listed = [it.languages, it.territories, it.formats].map(part => part.join(" ")).join(" / ")
+      if it.from is none and it.until is none { return listed }
+      "{listed} @ {it.from else ""}..{it.until else ""}"
+    })
     .join(" + ")
 }
 
@@ -787,6 +797,8 @@ const query_values: List<(Text, Text)> = [
   ("languages", "de"),
   ("territories", "DE"),
   ("formats", "audio"),
+  ("from", "2027-01-01"),
+  ("until", "2033-12-31"),
   ("exclusive", "false"),
   ("under", "1"),
   ("title", "salt"),
@@ -797,7 +809,7 @@ const query_values: List<(Text, Text)> = [
 fn names_taken(route: Str) -> List<Text> {
   match route {
     "/books/:book_id/free" | "/books/:book_id/blockers" => [
-      "languages", "territories", "formats", "exclusive", "under",
+      "languages", "territories", "formats", "from", "until", "exclusive", "under",
     ]
     "/books" => ["title", "limit", "after"]
     "/accounts" | "/books/:book_id/contracts" | "/books/:book_id/history" => ["limit", "after"]
@@ -904,6 +916,197 @@ test "records that were saved before the database had rules are covered by them"
     audio = desk.license("Audio", "de / AT / audio", under: 1)
     expect changed_by(desk.take_back(1, "de / AT / audio")) == [1, audio]
     expect desk.held(1) == ["sole 8.00: de / DE / audio"]
+  })
+}
+
+// ## Dates
+
+const german_audio: Str = "languages=de&territories=DE&formats=audio"
+
+// Adds Adler, Berg and Lauscher, who is under Adler. Only Adler has rights yet.
+fn Desk.german_contracts(self) -> (Int, Int, Int) {
+  adler = @license("Adler", "de / AT DE / ebook audio @ 2027-01-01..2033-12-31")
+  (adler, @contract("Berg"), @contract("Lauscher", under: adler))
+}
+
+fn expect_conflict(reply: Reply, code: Str) {
+  expect reply.status() == 409 and reply.text_at("code") == code
+}
+
+test "licenses clash only on days that they share" {
+  with_desk(desk => {
+    (adler, berg, _) = desk.german_contracts()
+    expect_conflict(desk.grant(berg, "de / DE / audio @ 2033-12-31.."), "blocked")
+    verdict = desk.blockers("{german_audio}&from=2033-12-31")
+    expect verdict.int_at("blockers.size") == 1
+      and verdict.int_at("blockers.0.contract.id") == adler
+    expect records_at(verdict, "blockers.0.records") == "de / DE / audio @ 2033-12-31..2033-12-31"
+
+    expect desk.grant(berg, "de / DE / audio @ 2034-01-01..2040-12-31").status() == 201
+    expect desk.free("{german_audio}&from=2030-01-01") == "de / DE / audio @ 2041-01-01.."
+    expect desk.free(german_audio)
+      == "de / DE / audio @ ..2026-12-31 + de / DE / audio @ 2041-01-01.."
+  })
+}
+
+test "a sublicense that runs longer than the contract above is refused, and not shortened" {
+  with_desk(desk => {
+    (adler, berg, lauscher) = desk.german_contracts()
+    expect desk.grant(berg, "de / DE / audio @ 2034-01-01..2040-12-31").status() == 201
+    expect_conflict(
+      desk.grant(lauscher, "de / AT DE / audio @ 2028-01-01..2034-06-30"),
+      "beyond_grantor",
+    )
+
+    offer = "languages=de&territories=AT,DE&formats=audio&from=2028-01-01&until=2034-06-30"
+    verdict = desk.blockers("{offer}&under={adler}")
+    expect records_at(verdict, "beyond_grantor") == "de / AT DE / audio @ 2034-01-01..2034-06-30"
+    expect verdict.int_at("blockers.size") == 1 and verdict.int_at("blockers.0.contract.id") == berg
+    expect records_at(verdict, "blockers.0.records") == "de / DE / audio @ 2034-01-01..2034-06-30"
+
+    expect_conflict(desk.grant(lauscher, "de / AT DE / audio"), "beyond_grantor")
+    expect desk.held(lauscher) == []
+    expect desk.grant(lauscher, "de / AT DE / audio @ 2028-01-01..2032-12-31").status() == 201
+  })
+}
+
+// Berg follows Adler, Lauscher sublicenses the audio, and Adler then hands some of it back.
+fn Desk.german_deals(self) -> (Int, Int, Int) {
+  (adler, berg, lauscher) = @german_contracts()
+  expect @grant(berg, "de / DE / audio @ 2034-01-01..2040-12-31").status() == 201
+  expect @grant(lauscher, "de / AT DE / audio @ 2028-01-01..2032-12-31").status() == 201
+  expect changed_by(@take_back(adler, "de / AT / audio @ 2030-07-01..")) == [adler, lauscher]
+  (adler, berg, lauscher)
+}
+
+test "a return moves only the days that it names, and the history shows those" {
+  with_desk(desk => {
+    (adler, _, lauscher) = desk.german_deals()
+    expect desk.held(adler) == [
+      "sole 8.00: de / AT DE / ebook @ 2027-01-01..2033-12-31"
+        + " + de / DE / audio @ 2027-01-01..2033-12-31 + de / AT / audio @ 2027-01-01..2030-06-30",
+    ]
+    expect desk.held(lauscher) == [
+      "sole 8.00: de / DE / audio @ 2028-01-01..2032-12-31 + de / AT / audio @ 2028-01-01..2030-06-30",
+    ]
+
+    expect desk.manager.get("/books/{desk.book}/history").json_at("items.3.rights")
+      == `{"languages":["de"],"territories":["AT"],"formats":["audio"],"from":"2030-07-01"}`
+    expect_conflict(desk.take_back(adler, "de / AT / audio @ 2030-07-01.."), "not_held")
+  })
+}
+
+// Writes one French right for each of these spans of days.
+fn french(days: [Str]) -> Text { days.map(span => "fr / FR / ebook @ {span}").join(" + ") }
+
+const dearer = Terms { ..sole, royalty_percent: 10 }
+
+// Roux holds one right from 2027 to 2031, and its royalty rises in 2030.
+fn Desk.rising_royalty(self) -> Int {
+  roux = @license("Roux", french(["2027-01-01..2028-02-28"]))
+  expect @grant(roux, french(["2028-03-01..2029-12-31"])).status() == 201
+  expect @held(roux)
+    == ["sole 8.00: {french(["2027-01-01..2028-02-28", "2028-03-01..2029-12-31"])}"]
+  expect @grant(roux, french(["2028-02-29..2028-02-29"])).status() == 201
+  expect @held(roux) == ["sole 8.00: {french(["2027-01-01..2029-12-31"])}"]
+  expect @grant(roux, french(["2030-01-01..2031-12-31"]), dearer).status() == 201
+  roux
+}
+
+test "a renewal on the same terms rejoins, and a blocker's runs are joined across its terms" {
+  with_desk(desk => {
+    roux = desk.rising_royalty()
+    expect desk.held(roux) == [
+      "sole 8.00: {french(["2027-01-01..2029-12-31"])}",
+      "sole 10.00: {french(["2030-01-01..2031-12-31"])}",
+    ]
+
+    verdict = desk.blockers("languages=fr&territories=FR&formats=ebook")
+    expect verdict.int_at("blockers.size") == 1 and verdict.int_at("blockers.0.contract.id") == roux
+    expect records_at(verdict, "blockers.0.records") == french(["2027-01-01..2031-12-31"])
+  })
+}
+
+// Petit sublicenses from Roux across the rise, and Roux then resells a year that spans it to Blanc.
+fn Desk.french_deals(self) -> (Int, Int, Int) {
+  roux = @rising_royalty()
+  petit = @license("Petit", french(["2028-01-01..2031-12-31"]), under: roux)
+  blanc = @contract("Blanc")
+  expect @resell(roux, blanc, french(["2029-07-01..2030-06-30"])).status() == 201
+  (roux, petit, blanc)
+}
+
+test "a buyer gets each day on the terms that it had, and sublicenses lose just those days" {
+  with_desk(desk => {
+    (roux, petit, blanc) = desk.french_deals()
+    expect desk.held(blanc) == [
+      "sole 8.00: {french(["2029-07-01..2029-12-31"])}",
+      "sole 10.00: {french(["2030-01-01..2030-06-30"])}",
+    ]
+    expect desk.held(roux) == [
+      "sole 8.00: {french(["2027-01-01..2029-06-30"])}",
+      "sole 10.00: {french(["2030-07-01..2031-12-31"])}",
+    ]
+    expect desk.held(petit)
+      == ["sole 8.00: {french(["2028-01-01..2029-06-30", "2030-07-01..2031-12-31"])}"]
+  })
+}
+
+test "a wrong date is refused by name, and the calendar's ends are the same as no dates" {
+  with_desk(desk => {
+    adler = desk.contract("Adler")
+    for bad in ["2027-02-29", "2027-1-5", "1899-12-31", ""] {
+      for field in ["from", "until"] {
+        named = `"languages":["de"],"territories":["DE"],"formats":["audio"]`
+        body = "\{\"rights\":\{{named},\"{field}\":\"{bad}\"},\"terms\":{json.encode(sole)}}"
+        expect_refused(desk.manager.post("/contracts/{adler}/grants", body), field)
+        expect_refused(desk.agent.get("/books/{desk.book}/free?{field}={bad}"), field)
+      }
+    }
+
+    backwards = "de / DE / audio @ 2030-01-02..2030-01-01"
+    expect_refused(desk.take_back(adler, backwards), "until")
+    expect_refused(desk.resell(adler, desk.contract("Berg"), backwards), "until")
+    expect_refused(desk.blockers("from=2030-01-02&until=2030-01-01"), "until")
+
+    endless =
+      `{"rights":{"languages":["de"],"territories":["DE"],"formats":["audio"],"until":null}}`
+    expect_refused(desk.manager.post("/contracts/{adler}/returns", endless), "rights.until")
+
+    granted = desk.grant(adler, "de / DE / audio @ 1900-01-01..9999-12-31")
+    undated = `{"languages":["de"],"territories":["DE"],"formats":["audio"]}`
+    expect granted.json_at("changed.0.grants.0.records.0") == undated
+    expect desk.manager.get("/books/{desk.book}/history").json_at("items.0.rights") == undated
+  })
+}
+
+test "rights that were saved before there were dates have no start and no end" {
+  before_dates = database.Migrations.steps[..17]
+  inserts: List<Sql> = [
+    "insert into book (title, author) values ('The Salt Road', 'Ida Marsh')",
+    "insert into contract (book_id, reference, licensee, above) values (1, 'A', 'Adler', array[]::bigint[])",
+    """
+      insert into grant_record
+        (contract_id, exclusive, royalty_percent, conditions, languages, territories, formats)
+      values (1, true, 8, '', array['de'], array['DE'], array['audio'])
+      """,
+    """
+      insert into history (book_id, account_id, kind, contract, rights, changed)
+      values (1, 1, 'grant', 1, jsonb_build_object(
+        'languages', array['de'], 'territories', array['DE'], 'formats', array['audio']), array[1])
+      """,
+  ]
+
+  test_db.run(main, before_dates, inserts: inserts, () => {
+    desk = Desk { manager: admin(), agent: admin(), book: 1 }
+    undated = `{"languages":["de"],"territories":["DE"],"formats":["audio"]}`
+    expect desk.manager.get("/contracts/1/grants").json_at("grants.0.records") == "[{undated}]"
+    expect desk.manager.get("/books/1/history").json_at("items.0.rights") == undated
+
+    expect desk.take_back(1, "de / DE / audio @ 2030-01-01..").status() == 201
+    expect desk.held(1) == ["sole 8.00: de / DE / audio @ ..2029-12-31"]
+    expect desk.take_back(1, "de / DE / audio").status() == 201
+    expect desk.held(1) == []
   })
 }
 
@@ -1071,7 +1274,7 @@ fn SmallBook.expect_answers(
   deal: Deal,
   area: Area,
 ) -> Bool {
-  Rights { languages, territories, formats } = area.names()
+  Rights { languages, territories, formats, from: _, until: _ } = area.names()
   var query = "languages={languages.join(",")}&territories={territories.join(",")}"
   query += "&formats={formats.join(",")}&exclusive={deal != :open}"
   if @id_of(grantor) is some(id) { query += "&under={id}" }

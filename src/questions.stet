@@ -21,11 +21,14 @@ data Question {
   languages: List<Text> = [],
   territories: List<Text> = [],
   formats: List<Text> = [],
+  from: Text? = none,
+  until: Text? = none,
   exclusive: Bool = true,
   under: Int? = none,
 }
 
 // An empty `under=` is refused, since reading it as none would ask about the publisher instead.
+// So is an empty date, which would ask about more days.
 Question is http.Query { null_is_none = false }
 
 fn split_codes(values: [Text]) -> List<Text> {
@@ -38,6 +41,8 @@ fn Question.offer(self, agent: Agent, edit tx: Tx, book_id: Int) -> Offer {
     languages: split_codes(@languages),
     territories: split_codes(@territories),
     formats: split_codes(@formats),
+    from: @from,
+    until: @until,
   }
 
   grantor = contracts.grantor_chain(agent, edit tx, book_id, @under)

@@ -3,7 +3,7 @@ import error
 import sql { Row }
 import server/db { Tx }
 import ./access { Agent, Manager }
-import ./codes { Rights }
+import ./codes { SavedScope }
 import ./history
 import ./register { Chain, Grant, Grants, Register, Terms, holds }
 import ./scopes { Right }
@@ -11,8 +11,8 @@ import ./scopes { Right }
 // Each request loads all of a book's records, so this bounds its work.
 const max_records = 5_000
 
-data StoredRecord is Row { chain: Chain, terms: Terms, rights: Rights }
-data NewRecord is Row { contract_id: Int, terms: Terms, rights: Rights }
+data StoredRecord is Row { chain: Chain, terms: Terms, saved: SavedScope }
+data NewRecord is Row { contract_id: Int, terms: Terms, saved: SavedScope }
 
 pub fn load(manager: Manager, edit tx: Tx, book_id: Int) -> Register {
   load_from(access.records(manager), manager.caller, edit tx, book_id)
@@ -32,7 +32,7 @@ fn load_from(
 ) -> Register {
   stored = tx.all<StoredRecord>("""
     select contract.above || contract.id as chain,
-      exclusive, royalty_percent, conditions, languages, territories, formats
+      exclusive, royalty_percent, conditions, languages, territories, formats, first_day, last_day
     from {records} record join {access.contracts(agent)} on contract.id = contract_id
     where contract.book_id = {book_id} order by record.id
     """)
@@ -40,7 +40,7 @@ fn load_from(
   var grants = Grants()
   for record in take stored {
     // Leaving such a record out would show its rights as free.
-    scope = record.rights.scope() catch _ {
+    scope = record.saved.scope() catch _ {
       fail error.other("book {book_id} has a record with an unknown code")
     }
 
@@ -106,7 +106,7 @@ fn save(manager: Manager, edit tx: Tx, after: Register, changed: [Int]) {
       rows.push(NewRecord {
         contract_id: grant.contract(),
         terms: copy grant.terms,
-        rights: codes.spell(scope),
+        saved: codes.to_saved(scope),
       })
     }
   }
