@@ -70,11 +70,13 @@ fn add_small_book() {
 fn insert(edit tx: db.Tx, record: Record) { insert_as(edit tx, record, record.area.names()) }
 
 fn insert_as(edit tx: db.Tx, record: Record, rights: Rights) {
+  (from, until) = (rights.from else "1900-01-01", rights.until else "9999-12-31")
   tx.execute("""
-    insert into grant_record
-      (contract_id, exclusive, royalty_percent, conditions, languages, territories, formats)
+    insert into grant_record (contract_id, exclusive, royalty_percent, conditions,
+      languages, territories, formats, first_day, last_day)
     values ({record.contract.id()}, {record.deal != :open}, 8, '',
-      {rights.languages}::text[], {rights.territories}::text[], {rights.formats}::text[])
+      {rights.languages}::text[], {rights.territories}::text[], {rights.formats}::text[],
+      {from}::text::date, {until}::text::date)
     """)
 }
 

@@ -9,7 +9,7 @@ import server/access_test { Customer }
 import server/db { Schema }
 import server/row
 import server/scenarios {
-  Reply, Reply, TestClient, anonymous, as_user, becomes_true, day, kill, served_routes, start, wait,
+  Reply, Reply, TestClient, anonymous, as_user, becomes_true, kill, served_routes, start, wait,
 }
 import server/test_db
 import server/two_worlds
@@ -17,6 +17,7 @@ import ./codes { Rights }
 import ./model { Area, Contract, Deal, Model, Step, nested_start, parent_of, small_world, terms_of }
 import ./register { Percent, Terms }
 import ./scopes { Right }
+import ./spans { Day }
 
 with scenarios
 
@@ -1052,6 +1053,16 @@ test "a buyer gets each day on the terms that it had, and sublicenses lose just 
   })
 }
 
+test "of licenses that are granted at once, one is refused only if it shares a day" {
+  with_desk(desk => {
+    rivals = ["Adler", "Berg", "Corvo"].map(reference => desk.contract(reference))
+    runs = ["2027-01-01..2029-12-31", "2029-12-31..2031-12-31", "2032-01-01.."]
+    statuses = statuses_of(desk.race(3, at => desk.grant(rivals[at], french([runs[at]]))))
+    expect statuses[..2].sorted() == [201, 409] and statuses[2] == 201
+    expect rivals.map(it => desk.held(it).is_empty()) == statuses.map(it => it == 409)
+  })
+}
+
 test "a wrong date is refused by name, and the calendar's ends are the same as no dates" {
   with_desk(desk => {
     adler = desk.contract("Adler")
@@ -1116,24 +1127,48 @@ fn numbers_of(names: [Text], known: [Text]) -> List<Size> {
   names.map(name => known.find(name) else panic("no request named {name}"))
 }
 
+// The model's days that a record's dates stand for.
+fn days_of(record: Rights) -> List<Day> {
+  first = model.calendar.find_where(it => it.0 == record.from) else panic("no request began then")
+  last = model.calendar.find_where(it => it.1 == record.until) else panic("no request ended then")
+  expect first <= last
+  var days = List<Day>()
+  for day in first..=last { days.push(day) }
+  days
+}
+
+fn rights_in(record: Rights) -> List<Right> {
+  var found = List<Right>()
+  for language in numbers_of(record.languages, small_world.languages) {
+    for territory in numbers_of(record.territories, small_world.territories) {
+      for format in numbers_of(record.formats, small_world.formats) {
+        for day in days_of(record) { found.push(Right { language, territory, format, day }) }
+      }
+    }
+  }
+
+  found
+}
+
 // Returns the rights in some records of a reply, and expects the records to be tidy.
 fn tidy_rights(node: json.Node) -> Set<Right> {
   records = node.decode<List<Rights>>()
-  var found = Set<Right>()
+  listed = records.flat_map(rights_in)
+  found = Set.of(listed)
+  expect found.size == listed.size
   for at, record in records {
     axes = [record.languages, record.territories, record.formats]
     expect axes.all(names => not names.is_empty())
     for other in records[..at] {
+      if days_of(other) != days_of(record) { continue }
       other_axes = [other.languages, other.territories, other.formats]
       expect [0, 1, 2].count(axis => axes[axis] == other_axes[axis]) < 2
     }
 
-    for language in numbers_of(record.languages, small_world.languages) {
-      for territory in numbers_of(record.territories, small_world.territories) {
-        for format in numbers_of(record.formats, small_world.formats) {
-          expect not found.has(Right { language, territory, format, day: 0 })
-          found.add(Right { language, territory, format, day: 0 })
-        }
+    // No run goes on in another record.
+    for right in rights_in(record) {
+      for day in [right.day - 1, right.day + 1] {
+        expect found.has(Right { ..right, day }) == days_of(record).has(day)
       }
     }
   }
@@ -1242,6 +1277,8 @@ const rivals_of_resale: List<Step> = [
   :resell(:a, :b, first_corner),
   :resell(:b, :a, first_corner),
   :resell(:a1, :a2, first_corner),
+  :take_back(:a, Area { ..first_corner, when: :from_2 }),
+  :resell(:b, :a, Area { ..first_corner, when: :on_1 }),
 ]
 
 test "a resale that races with another change ends as if one of them came first" {
@@ -1274,9 +1311,11 @@ fn SmallBook.expect_answers(
   deal: Deal,
   area: Area,
 ) -> Bool {
-  Rights { languages, territories, formats, from: _, until: _ } = area.names()
+  Rights { languages, territories, formats, from, until } = area.names()
   var query = "languages={languages.join(",")}&territories={territories.join(",")}"
   query += "&formats={formats.join(",")}&exclusive={deal != :open}"
+  if from is some(date) { query += "&from={date}" }
+  if until is some(date) { query += "&until={date}" }
   if @id_of(grantor) is some(id) { query += "&under={id}" }
 
   free = area.rights().filter(right => plain.is_free(grantor, deal, right))

@@ -1,8 +1,9 @@
-// What a register should do, as a plain list that has an entry for each right of each contract. It
-// calls none of the code that it's compared with.
+// What a register should do, as a plain list that has an entry for each right of each contract on
+// each day. It calls none of the code that it's compared with.
 import ./codes { Rights }
 import ./register { Terms }
 import ./scopes { Right }
+import ./spans { Day }
 
 // ## A small world
 
@@ -40,14 +41,35 @@ pub table codes_of(pick: Pick) -> List<Size> {
   :second => [1]
 }
 
-pub data Area { languages: Pick = :both, territories: Pick = :both, formats: Pick = :both }
+// There are four days, each of which is a stretch of the calendar outside the register.
+pub table When | first: Day | last: Day {
+  always       | 0          | 3
+  until_2      | 0          | 2
+  from_1       | 1          | 3
+  until_1      | 0          | 1
+  from_2       | 2          | 3
+  on_1_and_2   | 1          | 2
+  on_0         | 0          | 0
+  on_1         | 1          | 1
+  on_2         | 2          | 2
+  on_3         | 3          | 3
+}
+
+pub data Area {
+  languages: Pick = :both,
+  territories: Pick = :both,
+  formats: Pick = :both,
+  when: When = :always,
+}
 
 pub fn Area.rights(self) -> List<Right> {
   var rights = List<Right>()
   for language in codes_of(@languages) {
     for territory in codes_of(@territories) {
       for format in codes_of(@formats) {
-        rights.push(Right { language, territory, format, day: 0 })
+        for day in @when.first..=@when.last {
+          rights.push(Right { language, territory, format, day })
+        }
       }
     }
   }
@@ -62,11 +84,21 @@ pub const small_world = Rights {
   formats: ["ebook", "audio"],
 }
 
+// The first and the last date that each day stands for. Those in the middle are one real day each.
+pub const calendar: List<(Text?, Text?)> = [
+  (none, "2028-02-28"),
+  ("2028-02-29", "2028-02-29"),
+  ("2028-03-01", "2028-03-01"),
+  ("2028-03-02", none),
+]
+
 pub fn Area.names(self) -> Rights {
   Rights {
     languages: codes_of(@languages).map(at => copy small_world.languages[at]),
     territories: codes_of(@territories).map(at => copy small_world.territories[at]),
     formats: codes_of(@formats).map(at => copy small_world.formats[at]),
+    from: calendar[@when.first].0,
+    until: calendar[@when.last].1,
   }
 }
 

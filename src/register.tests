@@ -5,6 +5,8 @@ import ./model {
   Area, Contract, Deal, Entry, Model, Step, chain_of, codes_of, nested_start, terms_of,
 }
 
+const day_count = 4
+
 fn grant_of(contract: Contract, deal: Deal) -> Grant {
   Grant { chain: chain_of(contract), terms: terms_of(deal) }
 }
@@ -14,7 +16,7 @@ fn scope_of(area: Area) -> Scope {
     languages: BitSet.of(codes_of(area.languages)),
     territories: BitSet.of(codes_of(area.territories)),
     formats: BitSet.of(codes_of(area.formats)),
-    days: Span { from: 0, until: 0 },
+    days: Span { from: area.when.first, until: area.when.last },
   }
 }
 
@@ -24,7 +26,9 @@ fn rights_in(records: [Scope]) -> List<Right> {
     for language in record.languages.list() {
       for territory in record.territories.list() {
         for format in record.formats.list() {
-          rights.push(Right { language, territory, format, day: 0 })
+          for day in record.days.from..=record.days.until {
+            rights.push(Right { language, territory, format, day })
+          }
         }
       }
     }
@@ -107,7 +111,7 @@ test "a return reaches every level beneath the contract, and nothing above or be
   register.take_back(chain_of(:a1), scope_of(Area { territories: :first }))
   held = [(Contract.a, Deal.sole), (:a1, :sole_and_dear), (:a1x, :open), (:b1, :open)]
   counts = held.map(((contract, deal)) => rights_in(register.grants[grant_of(contract, deal)]).size)
-  expect counts == [4, 1, 1, 2]
+  expect counts == [4, 1, 1, 2].map(count => count * day_count)
   expect register.take_back(chain_of(:a1), scope_of(Area { territories: :first })) fails :not_held
 }
 
@@ -124,5 +128,5 @@ test "resold rights keep their terms, and the seller's sublicenses lose them" {
   register.resell(a, b, scope_of(Area { territories: :second }))
   held = [(Contract.a, Deal.sole), (:a, :open), (:b, :sole), (:b, :open), (:a1x, :open)]
   counts = held.map(((contract, deal)) => rights_in(register.grants[grant_of(contract, deal)]).size)
-  expect counts == [2, 2, 2, 4, 1]
+  expect counts == [2, 2, 2, 4, 1].map(count => count * day_count)
 }
