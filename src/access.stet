@@ -5,6 +5,7 @@ import error
 import json { Json }
 import keys
 import sql { Row }
+import time { Date }
 import server/auth
 import server/db { Tx }
 import server/http { SignedIn, Staff }
@@ -163,6 +164,21 @@ pub fn masked_records(_: Agent) -> sql.Rows<Record> {
     from {Records.rows()}
     """
 }
+
+// A record without its terms, whose codes are sets of bits that SQL can compare
+// (src/database.stet).
+pub data RecordBits {
+  contract_id: Int,
+  first_day: Date,
+  last_day: Date,
+  language_bits: Text?,
+  territory_bits: Text?,
+  format_bits: Text?,
+}
+
+pub RecordBits is Row
+
+pub fn record_bits(_: Agent) -> sql.Rows<RecordBits> { "select * from {Records.rows()}" }
 
 pub fn records_to_change(_: Manager) -> sql.Writable<Records, sql.Everyone> { Records.rows() }
 

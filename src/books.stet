@@ -21,7 +21,9 @@ pub fn add_routes(edit router: http.Router<Identity>) {
 type Name = Text where 1 <= it.char_count() <= 300, not it.is_blank(), "can't be blank"
 
 data NewBook is Json { title: Name, author: Name }
-data Book is Json, Row { id: Id<Books>, title: Text, author: Text }
+pub data Book { id: Id<Books>, title: Text, author: Text }
+pub Book is Json
+pub Book is Row
 
 // Two entries are the same book if they have the same key. It's worked out here because Postgres's
 // own idea of case depends on its locale. Keys are saved, so a change to this needs a migration
@@ -99,6 +101,10 @@ fn list_books(
 
 fn show_book(agent: Agent, book_id: Int) -> Book {
   error.found(db.find<Book>(access.books(agent), book_id))
+}
+
+pub fn with_ids(agent: Agent, edit tx: Tx, ids: [Int]) -> List<Book> {
+  tx.all<Book>("select * from {access.books(agent)} where id = any({ids})")
 }
 
 // Fails with 404 if there's no such book.

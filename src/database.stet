@@ -320,5 +320,14 @@ pub Migrations is db.Schema {
     db_rules.drop("contract_holds_right_once"),
     db_rules.drop("sublicense_stays_inside"),
     db_rules.drop("exclusive_is_not_shared"),
+    // The expiries are listed in the order of the first index, and renewals are found by the
+    // second.
+    db.step(
+      "index_grant_record_by_days",
+      """
+        create index grant_record_by_end on grant_record (last_day, contract_id);
+        create index grant_record_by_start on grant_record (contract_id, first_day)
+        """,
+    ),
   ]
 }

@@ -16,6 +16,7 @@ import ./changes
 import ./codes
 import ./contracts
 import ./database
+import ./expiries
 import ./history
 import ./query
 import ./questions
@@ -31,6 +32,7 @@ fn add_routes(edit router: http.Router<Identity>) {
   router.with(http.Options { cpu: 10s }, group => {
     changes.add_routes(edit group)
     questions.add_routes(edit group)
+    expiries.add_routes(edit group)
   })
 
   router.read("GET /codes", list_codes)

@@ -14,7 +14,10 @@ import server/scenarios {
 import server/test_db
 import server/two_worlds
 import ./codes { Rights }
-import ./model { Area, Contract, Deal, Model, Step, nested_start, parent_of, small_world, terms_of }
+import ./model {
+  Area, Contract, Deal, Model, Step, When, dated_start, nested_start, parent_of, small_world,
+  terms_of,
+}
 import ./register { Percent, Terms }
 import ./scopes { Right }
 import ./spans { Day }
@@ -812,6 +815,7 @@ fn names_taken(route: Str) -> List<Text> {
     "/books/:book_id/free" | "/books/:book_id/blockers" => [
       "languages", "territories", "formats", "from", "until", "exclusive", "under",
     ]
+    "/expiries" => ["from", "until", "limit", "after"]
     "/books" => ["title", "limit", "after"]
     "/accounts" | "/books/:book_id/contracts" | "/books/:book_id/history" => ["limit", "after"]
     else => []
@@ -1087,6 +1091,7 @@ test "a wrong date is refused by name, and the calendar's ends are the same as n
     granted = desk.grant(adler, "de / DE / audio @ 1900-01-01..9999-12-31")
     undated = `{"languages":["de"],"territories":["DE"],"formats":["audio"]}`
     expect granted.json_at("changed.0.grants.0.records.0") == undated
+    expect desk.expiries("") == [] and desk.expiries("from=9999-12-31") == []
     expect desk.manager.get("/books/{desk.book}/history").json_at("items.0.rights") == undated
   })
 }
@@ -1117,7 +1122,88 @@ test "rights that were saved before there were dates have no start and no end" {
     expect desk.take_back(1, "de / DE / audio @ 2030-01-01..").status() == 201
     expect desk.held(1) == ["sole 8.00: de / DE / audio @ ..2029-12-31"]
     expect desk.take_back(1, "de / DE / audio").status() == 201
-    expect desk.held(1) == []
+    expect desk.held(1) == [] and desk.expiries("") == []
+  })
+}
+
+// ## Expiries
+
+// Follows `next` to the end of the list, and returns each item's JSON.
+fn Desk.expiry_items(self, query: Str) -> List<Text> {
+  var items = List<Text>(), after = ""
+  loop {
+    page = json.parse(@agent.get("/expiries?{query}&after={after}").body)
+    for item in page.at("items").items() { items.push(item.json()) }
+    after = page.at("next").opt_text() else return items
+  }
+}
+
+// A line for each item.
+fn Desk.expiries(self, query: Str) -> List<Text> {
+  @expiry_items(query).map(text => {
+    item = json.parse(text)
+    (last_day, name) = (item.at("last_day").text(), item.at("contract").at("reference").text())
+    "{last_day} {name}: {shown(item.at("records").decode<List<Rights>>())}"
+  })
+}
+
+test "expiries are listed by day and then by contract, in pages of any size" {
+  with_desk(desk => {
+    _ = desk.german_deals()
+    listed: List<Text> = [
+      "2030-06-30 Adler: de / AT / audio",
+      "2030-06-30 Lauscher: de / AT / audio",
+      "2032-12-31 Lauscher: de / DE / audio",
+      "2033-12-31 Adler: de / AT DE / ebook + de / DE / audio",
+    ]
+
+    window = "from=2030-06-30&until=2033-12-31"
+    expect desk.expiries(window) == listed and desk.expiries("{window}&limit=1") == listed
+    expect desk.expiries("") == listed + ["2040-12-31 Berg: de / DE / audio"]
+    expect desk.expiries("from=2030-07-01&until=2033-12-30") == listed[2..3]
+
+    first = desk.agent.get("/expiries?limit=1")
+    expect first.int_at("items.size") == 1
+    expect first.json_at("items.0.book") == desk.agent.get("/books").json_at("items.0")
+    expect first.json_at("items.0.contract")
+      == desk.agent.get("/books/{desk.book}/contracts").json_at("items.0")
+  })
+}
+
+test "a renewal or a change of terms isn't an expiry, but what it leaves out is" {
+  with_desk(desk => {
+    roux = desk.rising_royalty()
+    expect desk.expiries("") == ["2031-12-31 Roux: fr / FR / ebook"]
+
+    _ = desk.grant(roux, "fr / BE CH / ebook @ ..2031-12-31", open)
+    _ = desk.grant(roux, "fr / BE LU MC / ebook @ 2032-01-01..9999-12-30")
+    expect desk.expiries("")
+      == ["2031-12-31 Roux: fr / CH FR / ebook", "9999-12-30 Roux: fr / BE LU MC / ebook"]
+  })
+}
+
+test "the seller in a dated resale has expiries, as do its sublicense and the buyer" {
+  with_desk(desk => {
+    _ = desk.french_deals()
+    ends = [
+      "2029-06-30 Roux", "2029-06-30 Petit", "2030-06-30 Blanc", "2031-12-31 Roux",
+      "2031-12-31 Petit",
+    ]
+    expect desk.expiries("") == ends.map(end => "{end}: fr / FR / ebook")
+  })
+}
+
+test "a request for expiries needs a token, and a query that's right" {
+  with_desk(desk => {
+    expect anonymous().get("/expiries").status() == 401
+    expect_unknown(desk.agent.get("/expiries?form=2030-01-01"), "form")
+    expect_refused(desk.agent.get("/expiries?from=2030-01-02&until=2030-01-01"), "until")
+    expect desk.agent.get("/expiries?after=2030-01-01").status() == 400
+    for field in ["from", "until"] {
+      for bad in ["", "2027-02-29", "1899-12-31", "2027-01-01&{field}=2028-01-01"] {
+        expect_refused(desk.agent.get("/expiries?{field}={bad}"), field)
+      }
+    }
   })
 }
 
@@ -1367,6 +1453,46 @@ test "agents' answers agree with a plain list, and foretell whether a grant is a
   })
 }
 
+type PageSize = Int where 1 <= it <= 5
+
+test "the expiries of several books agree with a plain list" (
+  steps: Steps,
+  window: When,
+  limit: PageSize,
+) {
+  set_time_limit(2m)
+  with_desk(desk => {
+    books = [desk.small_book(), desk.small_book("A Bystander")]
+    var plains = books.map(book => book.begin_with(nested_start + dated_start))
+    for step in steps {
+      expect (books[0].send(step).status() == 201) == plains[0].apply(step)
+    }
+
+    var expected = List<(Text?, Int, Int, Set<Right>)>()
+    for day in window.first..=window.last {
+      for at, book in books {
+        for contract, id in book.ids {
+          ending = plains[at].expiring(contract, day)
+          if ending.is_empty() { continue }
+
+          // A record with no dates reads as every day.
+          undated = Area {}.rights().filter(right => ending.has(Right { ..right, day }))
+          expected.push((model.calendar[day].1, book.desk.book, id, Set.of(undated)))
+        }
+      }
+    }
+
+    var query = "limit={limit}"
+    if model.calendar[window.first].0 is some(date) { query += "&from={date}" }
+    if model.calendar[window.last].1 is some(date) { query += "&until={date}" }
+    expect expected == desk.expiry_items(query).map(text => {
+      item = json.parse(text)
+      (book, contract) = (item.at("book").at("id").int(), item.at("contract").at("id").int())
+      (some(item.at("last_day").text()), book, contract, tidy_rights(item.at("records")))
+    })
+  })
+}
+
 // ## Roles
 
 fn set_up_desk(name: Str) -> Customer {
@@ -1481,6 +1607,9 @@ fn Desk.trade(self, contracts: [Int], royalties: [Percent]) -> Reply {
     (audio, "de / AT DE / audio", true),
     (belin, "fr / FR / ebook", false),
     (belin, "fr / CH / ebook", false),
+    (belin, "it / IT / ebook @ 2027-01-01..2029-12-31", false),
+    (belin, "it / IT / ebook @ 2030-01-01..2031-12-31", false),
+    (belin, "it / CH / ebook @ 2030-01-01..2031-12-31", false),
   ]
 
   for at, (contract, scope, exclusive) in grants {
@@ -1504,10 +1633,11 @@ test "nothing that an agent is sent depends on a royalty" {
     _ = worlds.secretly_either(
       owner: manager,
       outsiders: [desk.agent, anonymous()],
-      () => desk.trade([adler] + others, [8, 8, 12, 5, 5]),
-      () => desk.trade([adler] + others, [100, 17.25, 0, 61, 33.33]),
+      () => desk.trade([adler] + others, [8, 8, 12, 5, 5, 7, 7, 7]),
+      () => desk.trade([adler] + others, [100, 17.25, 0, 61, 33.33, 2, 90, 45]),
     )
 
+    worlds.also_get(["/expiries", "/expiries?limit=1", "/expiries?until=2029-12-31"])
     for route in ["free", "blockers"] {
       for grantor in ["", "&under={adler}", "&under={others[1]}"] {
         for query in ["exclusive=true", "exclusive=false", "languages=de,fr&territories=AT,CH,DE"] {

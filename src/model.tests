@@ -142,6 +142,13 @@ pub fn Model.can_give(self, grantor: Contract?, deal: Deal, right: Right) -> Boo
   own is some(entry) and (entry.deal != :open or deal == :open)
 }
 
+// The rights that a contract holds on this day, and doesn't hold on the next on any terms.
+pub fn Model.expiring(self, contract: Contract, day: Day) -> List<Right> {
+  if day == When.always.last { return [] }
+  held = Area {}.rights().filter(right => right.day == day and @has(contract, right))
+  held.filter(right => not @has(contract, Right { ..right, day: day + 1 }))
+}
+
 // Whether the entries keep the rules, however they got here.
 pub fn Model.is_sound(self) -> Bool {
   for at, entry in @entries {
@@ -214,4 +221,12 @@ pub const nested_start: List<Step> = [
   :grant(:a, :open, Area { languages: :second }),
   :grant(:b, :open, Area { languages: :second, territories: :first }),
   :grant(:b1, :open, Area { languages: :second, territories: :first }),
+]
+
+// These follow `nested_start`. Some of what's given up on day 2 is renewed on other terms.
+pub const dated_start: List<Step> = [
+  :take_back(:a, Area { languages: :first, when: :from_2 }),
+  :grant(:a, :sole_and_dear, Area { languages: :first, territories: :first, when: :from_2 }),
+  :take_back(:b, Area { when: :on_1 }),
+  :grant(:b, :sole, Area { languages: :first, territories: :second, when: :on_2 }),
 ]

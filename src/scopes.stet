@@ -84,6 +84,36 @@ pub fn overlap(a: [Scope], b: [Scope]) -> Bool {
   not are_empty(subtract(a, subtract(a, b)))
 }
 
+// Returns the rights that `scopes` have on `day` and not on the next, as tidy records with no
+// dates.
+pub fn ending_on(scopes: [Scope], day: Day) -> List<Scope> {
+  claim every right: Right {
+    covers(result, right)
+      == (day < spans.last_day
+        and covers(scopes, Right { ..right, day })
+        and not covers(scopes, Right { ..right, day: day + 1 }))
+  }
+
+  if day == spans.last_day { return [] }
+  subtract(held_on(scopes, day), held_on(scopes, day + 1))
+}
+
+// Returns one day's rights, with no dates.
+fn held_on(scopes: [Scope], day: Day) -> List<Scope> {
+  claim every right: Right {
+    covers(result, right) == covers(scopes, Right { ..right, day })
+  }
+
+  var held = List<Scope>()
+  for scope in scopes {
+    if scope.days.from <= day <= scope.days.until {
+      held.push(Scope { ..copy scope, days: spans.every_day })
+    }
+  }
+
+  held
+}
+
 // Returns the same rights as tidy records.
 pub fn tidy(scopes: [Scope]) -> List<Scope> {
   claim every right: Right { covers(result, right) == covers(scopes, right) }

@@ -1,12 +1,16 @@
-// Loads and saves a book's register. Nothing else reads or writes its records.
+// Loads and saves a book's register, and finds where rights end. Nothing else reads or writes
+// records.
 import error
 import sql { Row }
-import server/db { Tx }
+import time { Date }
+import server/db { Page, Tx }
 import ./access { Agent, Manager }
 import ./codes { SavedScope }
+import ./dates
 import ./history
 import ./register { Chain, Grant, Grants, Register, Terms, holds }
-import ./scopes { Right }
+import ./scopes { Right, Scope }
+import ./spans { Span }
 
 // Each request loads all of a book's records, so this bounds its work.
 const max_records = 5_000
@@ -114,4 +118,55 @@ fn save(manager: Manager, edit tx: Tx, after: Register, changed: [Int]) {
   records = access.records_to_change(manager)
   tx.execute("delete from {records} where contract_id = any({changed})")
   _ = tx.insert_all(records, rows)
+}
+
+// ## Where rights end
+
+// A day on which a contract holds some right that it doesn't hold on the next.
+pub data End { last_day: Date, contract_id: Int }
+pub End is Row
+
+// A contract's records never overlap. So a record's rights can only carry on in those that begin
+// the day after it ends, and they all do if what it shares with each adds up to all that it has.
+pub fn find_ends(agent: Agent, edit tx: Tx, days: Span, wanted: db.PageRequest) -> Page<End> {
+  records = access.record_bits(agent)
+  ends: sql.Rows<End> = """
+    select distinct last_day, contract_id from {records} ending
+    where last_day between {dates.date_of(days.from)} and {dates.date_of(days.until)}
+      and last_day < '9999-12-31'
+      and bit_count(language_bits) * bit_count(territory_bits) * bit_count(format_bits) > (
+        select coalesce(sum(
+          bit_count(ending.language_bits & renewal.language_bits)
+          * bit_count(ending.territory_bits & renewal.territory_bits)
+          * bit_count(ending.format_bits & renewal.format_bits)), 0)
+        from {records} renewal
+        where renewal.contract_id = ending.contract_id and renewal.first_day = ending.last_day + 1)
+    """
+
+  tx.page<End>(ends, "last_day, contract_id", wanted)
+}
+
+data NearbyRecord is Row { contract_id: Int, end_day: Date, saved: SavedScope }
+
+// Returns the contract's records that end on that day or begin on the next, for each of `ends`.
+pub fn load_around(agent: Agent, edit tx: Tx, ends: [End]) -> Map<End, List<Scope>> {
+  (ids, days) = (ends.map(end => end.contract_id), ends.map(end => end.last_day))
+  stored = tx.all<NearbyRecord>("""
+    select contract_id, end_day, languages, territories, formats, first_day, last_day
+    from unnest({ids}::bigint[], {days}::date[]) wanted (contract_id, end_day)
+      join {access.masked_records(agent)} record using (contract_id)
+    where last_day = end_day or first_day = end_day + 1
+    """)
+
+  var nearby = Map<End, List<Scope>>()
+  for record in stored {
+    scope = record.saved.scope() catch _ {
+      fail error.other("contract {record.contract_id} has a record with an unknown code")
+    }
+
+    nearby.get_or_insert(End { last_day: record.end_day, contract_id: record.contract_id }, [])
+      .push(scope)
+  }
+
+  nearby
 }
