@@ -9,7 +9,7 @@ limits src/main.stet
   only src/access may use server/tables
 
   // Every change to a register takes its book's lock, in src/storage.
-  only src/storage may use src/access.records, src/access.masked_records, src/access.record_bits, src/access.records_to_change, src/register.Register.new
+  only src/storage may use src/access.records, src/access.masked_records, src/access.records_to_change, src/register.Register.new
   only src/books may use src/access.books_at_startup
   only src/main may use db.all_read_committed
   nobody may use db.unchecked

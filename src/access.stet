@@ -5,7 +5,6 @@ import error
 import json { Json }
 import keys
 import sql { Row }
-import time { Date }
 import server/auth
 import server/db { Tx }
 import server/http { SignedIn, Staff }
@@ -132,6 +131,9 @@ pub Contracts is row_ids.Table {
 pub type Records {}
 Records is tables.Shared { name = "grant_record" }
 
+pub type Expiries {}
+Expiries is tables.Shared { name = "expiry" }
+
 pub type History {}
 History is tables.Shared { name = "history" }
 
@@ -165,21 +167,8 @@ pub fn masked_records(_: Agent) -> sql.Rows<Record> {
     """
 }
 
-// A record without its terms, whose codes are sets of bits that SQL can compare
-// (src/database.stet).
-pub data RecordBits {
-  contract_id: Int,
-  first_day: Date,
-  last_day: Date,
-  language_bits: Text?,
-  territory_bits: Text?,
-  format_bits: Text?,
-}
-
-pub RecordBits is Row
-
-pub fn record_bits(_: Agent) -> sql.Rows<RecordBits> { "select * from {Records.rows()}" }
-
 pub fn records_to_change(_: Manager) -> sql.Writable<Records, sql.Everyone> { Records.rows() }
+
+pub fn expiries(_: Agent) -> sql.Rows<Expiries> { Expiries.rows().read_only() }
 
 pub fn history(_: Manager) -> sql.Writable<History, sql.Everyone> { History.rows() }

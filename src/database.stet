@@ -320,13 +320,48 @@ pub Migrations is db.Schema {
     db_rules.drop("contract_holds_right_once"),
     db_rules.drop("sublicense_stays_inside"),
     db_rules.drop("exclusive_is_not_shared"),
-    // The expiries are listed in the order of the first index, and renewals are found by the
-    // second.
+    // `expiry` has each day on which a contract holds some right that it doesn't hold on the next.
+    // The database keeps it up to date, whoever writes a record. A contract's records never
+    // overlap. So one's rights can only carry on in those that begin the day after it ends, and
+    // they all do if what it shares with each adds up to all that it has. Writers take turns on the
+    // contract's row, so that the last of them sees all of its records.
     db.step(
-      "index_grant_record_by_days",
+      "create_expiry",
       """
-        create index grant_record_by_end on grant_record (last_day, contract_id);
-        create index grant_record_by_start on grant_record (contract_id, first_day)
+        create table expiry (
+          last_day date not null,
+          contract_id bigint not null references contract,
+          primary key (last_day, contract_id));
+        create index expiry_by_contract on expiry (contract_id);
+        create index grant_record_by_start on grant_record (contract_id, first_day);
+
+        create function find_expiries() returns trigger language plpgsql as $$
+        declare ids bigint[] := array(select distinct contract_id from touched);
+        begin
+          perform from contract where id = any(ids) order by id for no key update;
+          delete from expiry where contract_id = any(ids);
+          insert into expiry
+          select distinct last_day, contract_id from grant_record ending
+          where contract_id = any(ids) and last_day < '9999-12-31'
+            and bit_count(language_bits) * bit_count(territory_bits) * bit_count(format_bits) > (
+              select coalesce(sum(
+                bit_count(ending.language_bits & renewal.language_bits)
+                * bit_count(ending.territory_bits & renewal.territory_bits)
+                * bit_count(ending.format_bits & renewal.format_bits)), 0)
+              from grant_record renewal
+              where renewal.contract_id = ending.contract_id
+                and renewal.first_day = ending.last_day + 1);
+          return null;
+        end $$;
+
+        create trigger expiries_of_inserted after insert on grant_record
+          referencing new table as touched execute function find_expiries();
+        create trigger expiries_of_deleted after delete on grant_record
+          referencing old table as touched execute function find_expiries();
+        create trigger expiries_of_replaced after update on grant_record
+          referencing old table as touched execute function find_expiries();
+        create trigger expiries_of_updated after update on grant_record
+          referencing new table as touched execute function find_expiries()
         """,
     ),
   ]

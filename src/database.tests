@@ -6,7 +6,7 @@ import tasks
 import server/db { Db, Schema }
 import server/test_db
 import ./codes { Rights }
-import ./model { Area, Contract, Deal, Entry, Model, chain_of, parent_of }
+import ./model { Area, Contract, Deal, Entry, Model, When, chain_of, parent_of }
 
 with fake_net.Network = test_db.network(),
   Net = fake_net.FakeNet {},
@@ -84,12 +84,31 @@ fn add(records: [Record]) {
   db.transaction(tx => for record in records { insert(edit tx, record) })
 }
 
-fn is_sound(records: [Record]) -> Bool {
+fn model_of(records: [Record]) -> Model {
   entries = records.flat_map(Record { contract, deal, area } => {
     area.rights().map(right => Entry { contract, deal, right })
   })
 
-  Model { entries }.is_sound()
+  Model { entries }
+}
+
+fn expiries_of(records: [Record]) -> List<Text> {
+  plain = model_of(records)
+  var found = List<Text>()
+  for day in When.always.first..=When.always.last {
+    for contract in Contract.all {
+      if plain.expiring(contract, day).is_empty() { continue }
+      found.push("{model.calendar[day].1 else "never"} {contract.id()}")
+    }
+  }
+
+  found
+}
+
+fn saved_expiries() -> List<Text> {
+  db.all<Text>(
+    "select concat(last_day, ' ', contract_id) from expiry order by last_day, contract_id"
+  )
 }
 
 // `a` holds one language exclusively, in two records, and shares the other with `b`.
@@ -167,6 +186,33 @@ test "each rule about rights refuses a write that breaks it by one day" {
   })
 }
 
+test "the expiries follow a hand edit of a record's days, codes or contract" {
+  test_db.connect(db.all_read_committed(), opened => with db.Pool = db.new_pool(), Db = opened {
+    add_small_book()
+    add_dated(:a, "2027-01-01", "2027-12-31")
+    add_dated(:a, "2028-01-01", "2028-12-31")
+    expect saved_expiries() == ["2028-12-31 1"]
+    send("update grant_record set contract_id = 2 where id = 2")
+    expect saved_expiries() == ["2027-12-31 1", "2028-12-31 2"]
+    send("update grant_record set contract_id = 1, last_day = '9999-12-31' where id = 2")
+    expect saved_expiries() == []
+    send("update grant_record set formats = array['ebook'] where id = 2")
+    expect saved_expiries() == ["2027-12-31 1"]
+  })
+}
+
+test "a term and its renewal that are written at once, with no lock, leave no expiry between them" {
+  test_db.connect(db.all_read_committed(), opened => with db.Pool = db.new_pool(), Db = opened {
+    add_small_book()
+    _ = tasks.map_index(2, _ => db.one<Int>("select count(*) from book"))
+    _ = simulate(only: [], () => tasks.map([When.until_1, :on_2], when => {
+      add([Record { contract: :a, deal: :sole, area: Area { when } }])
+    }))
+
+    expect saved_expiries() == ["2028-03-01 1"]
+  })
+}
+
 test "a record's days are in order, and in the calendar" {
   test_db.connect(db.all_read_committed(), opened => with db.Pool = db.new_pool(), Db = opened {
     add_small_book()
@@ -203,7 +249,7 @@ test "a wildcard or a null in a hand edit doesn't get a right past the rules" {
 type Write = add(Record) | replace(Record) | clear(Contract)
 type Writes = List<Write> where it.size <= 16
 
-test "the database accepts exactly the writes that keep the rules" (
+test "the database accepts exactly the writes that keep the rules, and finds their expiries" (
   is_nested: Bool,
   writes: Writes,
 ) {
@@ -228,8 +274,9 @@ test "the database accepts exactly the writes that keep the rules" (
 
       var wanted = saved.filter(record => record.contract != cleared)
       if added is some(record) { wanted.push(record) }
-      expect (broken is none) == is_sound(wanted)
+      expect (broken is none) == model_of(wanted).is_sound()
       if broken is none { saved = wanted }
+      expect saved_expiries() == expiries_of(saved)
     }
   })
 }

@@ -32,7 +32,10 @@ fn list_expiries(
   paging: owned.Wanted<100>,
 ) -> Page<Expiry> {
   query.allow_only(request, query.names<Window> + query.names<owned.Wanted<100>>)
-  ends = storage.find_ends(agent, edit tx, dates.read(window.from, window.until), paging.page())
+  days = dates.read(window.from, window.until)
+  (from, until) = (dates.date_of(days.from), dates.date_of(days.until))
+  rows = access.expiries(agent).where("last_day between {from} and {until}")
+  ends = tx.page<storage.End>(rows, "last_day, contract_id", paging.page())
   nearby = storage.load_around(agent, edit tx, ends.items)
   holders = contracts.with_ids(agent, edit tx, ends.items.map(end => end.contract_id))
   titles = books.with_ids(agent, edit tx, holders.map(contract => contract.book_id))

@@ -1,16 +1,13 @@
-// Loads and saves a book's register, and finds where rights end. Nothing else reads or writes
-// records.
+// Loads and saves a book's register. Nothing else reads or writes its records.
 import error
 import sql { Row }
 import time { Date }
-import server/db { Page, Tx }
+import server/db { Tx }
 import ./access { Agent, Manager }
 import ./codes { SavedScope }
-import ./dates
 import ./history
 import ./register { Chain, Grant, Grants, Register, Terms, holds }
 import ./scopes { Right, Scope }
-import ./spans { Span }
 
 // Each request loads all of a book's records, so this bounds its work.
 const max_records = 5_000
@@ -126,29 +123,10 @@ fn save(manager: Manager, edit tx: Tx, after: Register, changed: [Int]) {
 pub data End { last_day: Date, contract_id: Int }
 pub End is Row
 
-// A contract's records never overlap. So a record's rights can only carry on in those that begin
-// the day after it ends, and they all do if what it shares with each adds up to all that it has.
-pub fn find_ends(agent: Agent, edit tx: Tx, days: Span, wanted: db.PageRequest) -> Page<End> {
-  records = access.record_bits(agent)
-  ends: sql.Rows<End> = """
-    select distinct last_day, contract_id from {records} ending
-    where last_day between {dates.date_of(days.from)} and {dates.date_of(days.until)}
-      and last_day < '9999-12-31'
-      and bit_count(language_bits) * bit_count(territory_bits) * bit_count(format_bits) > (
-        select coalesce(sum(
-          bit_count(ending.language_bits & renewal.language_bits)
-          * bit_count(ending.territory_bits & renewal.territory_bits)
-          * bit_count(ending.format_bits & renewal.format_bits)), 0)
-        from {records} renewal
-        where renewal.contract_id = ending.contract_id and renewal.first_day = ending.last_day + 1)
-    """
-
-  tx.page<End>(ends, "last_day, contract_id", wanted)
-}
-
 data NearbyRecord is Row { contract_id: Int, end_day: Date, saved: SavedScope }
 
-// Returns the contract's records that end on that day or begin on the next, for each of `ends`.
+// Returns the contract's records that end on that day or begin on the next, for each of `ends`. Its
+// records never overlap, so no others bear on what expires.
 pub fn load_around(agent: Agent, edit tx: Tx, ends: [End]) -> Map<End, List<Scope>> {
   (ids, days) = (ends.map(end => end.contract_id), ends.map(end => end.last_day))
   stored = tx.all<NearbyRecord>("""
