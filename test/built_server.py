@@ -1,79 +1,16 @@
 #!/usr/bin/env python3
 """Races two copies of the built server, and sends each route the largest book that it allows."""
-import itertools
-import json
 import os
 import random
 import signal
 import subprocess
 import time
-import urllib.error
-import urllib.request
 from concurrent.futures import ThreadPoolExecutor
 
-TOKEN = "the-admin-token-for-this-script"
-PORTS = [int(os.environ["PORT"]), int(os.environ["PORT"]) + 1]
-MAX_RECORDS = 5000
-volumes = itertools.count(1)
-http = urllib.request.build_opener(urllib.request.ProxyHandler({}))
-
-
-def call(path, body=None, port=PORTS[0]):
-    request = urllib.request.Request(
-        f"http://127.0.0.1:{port}{path}",
-        None if body is None else json.dumps(body).encode(),
-        {"authorization": f"Bearer {TOKEN}", "content-type": "application/json"},
-    )
-    try:
-        with http.open(request, timeout=60) as reply:
-            return reply.status, json.load(reply)
-    except urllib.error.HTTPError as refusal:
-        return refusal.code, json.load(refusal)
-
-
-def timed(expected, path, body=None):
-    began = time.monotonic()
-    status, reply = call(path, body)
-    print(f"{time.monotonic() - began:5.2f} s  {status} {path}", flush=True)
-    assert status == expected, reply
-    return reply
-
-
-def wait_until_ready(port):
-    for _ in range(300):
-        try:
-            if call("/codes", port=port)[0] == 200:
-                return
-        except OSError:
-            pass
-        time.sleep(0.1)
-    raise AssertionError("the server didn't start")
-
-
-def add_book():
-    return call("/books", {"title": f"Volume {next(volumes)}", "author": "Ida Marsh"})[1]["id"]
-
-
-def add_contract(book, name, under=None):
-    body = {"reference": name, "licensee": name, "under": under}
-    return call(f"/books/{book}/contracts", body)[1]["id"]
-
-
-def rights(languages="*", territories="*", formats="*"):
-    return {"languages": [languages], "territories": [territories], "formats": [formats]}
-
-
-def grant_of(scope, exclusive):
-    return {"rights": scope, "terms": {"exclusive": exclusive, "royalty_percent": 8}}
-
-
-def psql(statement):
-    command = ["psql", "-q", "-v", "ON_ERROR_STOP=1", os.environ["DATABASE_URL"]]
-    subprocess.run(command, input=statement, text=True, check=True)
-
-
-def array(codes):
-    return "'{" + ",".join(codes) + "}'"
+from harness import (
+    MAX_RECORDS, PORTS, add_book, add_contract, array, call, full_book, grant_of, psql, rights, timed,
+    two_servers,
+)
 
 
 def race_entries():
@@ -161,14 +98,6 @@ def change_on_a_busy_core(server):
         assert change.result()[0] == 201, change.result()
 
 
-def full_book():
-    """Returns a book with one exclusive grant of everything, and an empty contract beside it."""
-    book = add_book()
-    head, buyer = add_contract(book, "Head"), add_contract(book, "Buyer")
-    timed(201, f"/contracts/{head}/grants", grant_of(rights(), True))
-    return book, head, buyer
-
-
 def widest_records(codes):
     """Every record is a sublicense of everything, with the longest conditions."""
     book, head, buyer = full_book()
@@ -244,17 +173,7 @@ def most_compared_records(codes):
     timed(201, f"/contracts/{head}/grants", grant_of(rights(formats="ebook"), True))
 
 
-servers = [
-    subprocess.Popen(
-        [os.environ["PROGRAM"]],
-        env={**os.environ, "ADMIN_TOKEN": TOKEN, "PORT": str(port)},
-        stderr=open(f"server-{port}.log", "w"),
-    )
-    for port in PORTS
-]
-try:
-    for port in PORTS:
-        wait_until_ready(port)
+with two_servers() as servers:
     all_codes = call("/codes")[1]
     race_entries()
     longest_names()
@@ -264,10 +183,3 @@ try:
     widest_records(all_codes)
     most_divided_records(all_codes)
     most_compared_records(all_codes)
-except BaseException:
-    print("".join(open(f"server-{PORTS[0]}.log").readlines()[-10:]))
-    raise
-finally:
-    for server in servers:
-        server.terminate()
-        server.wait()
