@@ -245,8 +245,11 @@ pub Migrations is db.Schema {
             check ('1900-01-01' <= first_day and first_day <= last_day and last_day <= '9999-12-31')
         """,
     ).block_rollback(),
-    // These take the place of the three rules about rights, and work as they did. A pool's records
-    // now have the same days too, and a pair shares rights only on the days that both have.
+    // These take the place of the three rules about rights. This one pools records that differ only
+    // in their territories and days, and sweeps through the days on which those begin and end. A
+    // territory that's held twice counts twice in the sum, but cancels out of the `bit_xor`.
+    // Records of different pools are compared only if the pools themselves meet. It names
+    // grant_record just once, since it's checked again for each mention.
     db_rules.always(
       "contract_holds_right_once_a_day",
       "book",
@@ -254,20 +257,32 @@ pub Migrations is db.Schema {
         not exists (
           with pool as materialized (
             select min(r.id) as id, r.contract_id, r.language_bits, r.format_bits,
-              r.first_day, r.last_day,
-              bit_or(r.territory_bits) as territory_bits,
-              sum(bit_count(r.territory_bits)) > bit_count(bit_or(r.territory_bits)) as has_overlap
+              min(r.first_day) as first_day, max(r.last_day) as last_day,
+              bit_or(r.territory_bits) as territory_bits, array_agg(r.territory_bits) as places,
+              array_agg(r.first_day) as firsts, array_agg(r.last_day) as lasts
             from grant_record r where r.book_id = book.id
-            group by r.contract_id, r.language_bits, r.format_bits, r.first_day, r.last_day)
-          select 1 from pool where pool.has_overlap
+            group by r.contract_id, r.language_bits, r.format_bits),
+          sweep as (
+            select sum(edge.step * bit_count(x.bits)) over (partition by pool.id order by edge.on_day)
+              > bit_count(bit_xor(x.bits) over (partition by pool.id order by edge.on_day))
+              as has_overlap
+            from pool, unnest(pool.places, pool.firsts, pool.lasts) x (bits, first_day, last_day),
+              lateral (values (x.first_day, 1), (x.last_day + 1, -1)) edge (on_day, step))
+          select 1 from sweep where sweep.has_overlap
           union all
           select 1 from pool a join pool b on a.contract_id = b.contract_id and a.id < b.id
           where a.first_day <= b.last_day and b.first_day <= a.last_day
             and bit_count(a.language_bits & b.language_bits) > 0
             and bit_count(a.territory_bits & b.territory_bits) > 0
-            and bit_count(a.format_bits & b.format_bits) > 0)
+            and bit_count(a.format_bits & b.format_bits) > 0
+            and exists (
+              select 1 from unnest(a.places, a.firsts, a.lasts) x (bits, first_day, last_day),
+                unnest(b.places, b.firsts, b.lasts) y (bits, first_day, last_day)
+              where x.first_day <= y.last_day and y.first_day <= x.last_day
+                and bit_count(x.bits & y.bits) > 0))
         """,
     ),
+    // This works as it did, but a pool's records have the same days too, and each day is counted.
     db_rules.always(
       "sublicense_stays_inside_each_day",
       "book",
@@ -295,6 +310,7 @@ pub Migrations is db.Schema {
             * (least(sub.last_day, held.last_day) - greatest(sub.first_day, held.first_day) + 1)))
         """,
     ),
+    // This still compares only contracts that have the same grantor, by a sweep and pools as above.
     db_rules.always(
       "exclusive_is_not_shared_on_any_day",
       "book",
@@ -302,19 +318,31 @@ pub Migrations is db.Schema {
         not exists (
           with pool as materialized (
             select min(r.id) as id, r.grantor, r.exclusive, r.language_bits, r.format_bits,
-              r.first_day, r.last_day,
-              bit_or(r.territory_bits) as territory_bits,
-              sum(bit_count(r.territory_bits)) > bit_count(bit_or(r.territory_bits)) as has_overlap
+              min(r.first_day) as first_day, max(r.last_day) as last_day,
+              bit_or(r.territory_bits) as territory_bits, array_agg(r.territory_bits) as places,
+              array_agg(r.first_day) as firsts, array_agg(r.last_day) as lasts
             from grant_record r where r.book_id = book.id
-            group by r.grantor, r.exclusive, r.language_bits, r.format_bits, r.first_day, r.last_day)
-          select 1 from pool where pool.exclusive and pool.has_overlap
+            group by r.grantor, r.exclusive, r.language_bits, r.format_bits),
+          sweep as (
+            select sum(edge.step * bit_count(x.bits)) over (partition by pool.id order by edge.on_day)
+              > bit_count(bit_xor(x.bits) over (partition by pool.id order by edge.on_day))
+              as has_overlap
+            from pool, unnest(pool.places, pool.firsts, pool.lasts) x (bits, first_day, last_day),
+              lateral (values (x.first_day, 1), (x.last_day + 1, -1)) edge (on_day, step)
+            where pool.exclusive)
+          select 1 from sweep where sweep.has_overlap
           union all
           select 1 from pool a join pool b on a.grantor = b.grantor
           where a.exclusive and (a.id < b.id or not b.exclusive)
             and a.first_day <= b.last_day and b.first_day <= a.last_day
             and bit_count(a.language_bits & b.language_bits) > 0
             and bit_count(a.territory_bits & b.territory_bits) > 0
-            and bit_count(a.format_bits & b.format_bits) > 0)
+            and bit_count(a.format_bits & b.format_bits) > 0
+            and exists (
+              select 1 from unnest(a.places, a.firsts, a.lasts) x (bits, first_day, last_day),
+                unnest(b.places, b.firsts, b.lasts) y (bits, first_day, last_day)
+              where x.first_day <= y.last_day and y.first_day <= x.last_day
+                and bit_count(x.bits & y.bits) > 0))
         """,
     ),
     db_rules.drop("contract_holds_right_once"),
@@ -324,7 +352,8 @@ pub Migrations is db.Schema {
     // The database keeps it up to date, whoever writes a record. A contract's records never
     // overlap. So one's rights can only carry on in those that begin the day after it ends, and
     // they all do if what it shares with each adds up to all that it has. Writers take turns on the
-    // contract's row, so that the last of them sees all of its records.
+    // contract's row, so that the last of them sees all of its records. Its plans are kept while
+    // the table grows, so they have to use the index that includes the first day.
     db.step(
       "create_expiry",
       """
@@ -334,8 +363,10 @@ pub Migrations is db.Schema {
           primary key (last_day, contract_id));
         create index expiry_by_contract on expiry (contract_id);
         create index grant_record_by_start on grant_record (contract_id, first_day);
+        drop index grant_record_by_contract;
 
-        create function find_expiries() returns trigger language plpgsql as $$
+        create function find_expiries() returns trigger language plpgsql
+          set enable_seqscan = off as $$
         declare ids bigint[] := array(select distinct contract_id from touched);
         begin
           perform from contract where id = any(ids) order by id for no key update;
@@ -350,7 +381,8 @@ pub Migrations is db.Schema {
                 * bit_count(ending.format_bits & renewal.format_bits)), 0)
               from grant_record renewal
               where renewal.contract_id = ending.contract_id
-                and renewal.first_day = ending.last_day + 1);
+                and renewal.first_day = ending.last_day + 1
+                and bit_count(ending.language_bits & renewal.language_bits) > 0);
           return null;
         end $$;
 

@@ -6,7 +6,7 @@ import tasks
 import server/db { Db, Schema }
 import server/test_db
 import ./codes { Rights }
-import ./model { Area, Contract, Deal, Entry, Model, When, chain_of, parent_of }
+import ./model { Area, Contract, Deal, Entry, Model, Pick, When, chain_of, parent_of }
 
 with fake_net.Network = test_db.network(),
   Net = fake_net.FakeNet {},
@@ -183,6 +183,33 @@ test "each rule about rights refuses a write that breaks it by one day" {
     add_dated(:b, "2030-01-01", "9999-12-31")
     expect broken_rule(() => send("update grant_record set last_day = last_day - 1 where id = 1"))
       == "sublicense_stays_inside_each_day"
+  })
+}
+
+// `a` has two records that pool, with a gap between them, and the third may or may not join that
+// pool.
+test "a record is refused exactly on the days that it shares with a pool's records" {
+  test_db.connect(db.all_read_committed(), opened => with db.Pool = db.new_pool(), Db = opened {
+    add_small_book()
+    pooled = [Area { when: :on_0 }, Area { territories: :first, when: :from_2 }].map(
+      area => Record { contract: :a, deal: :sole, area }
+    )
+    add(pooled)
+    for (contract, deal) in [(Contract.a, Deal.open), (:b, :sole), (:b, :open)] {
+      for when in When.all {
+        for (languages, territories) in [
+          (Pick.both, Pick.both),
+          (:both, :second),
+          (:first, :both),
+          (:first, :second),
+        ] {
+          record = Record { contract, deal, area: Area { languages, territories, when } }
+          expect (broken_rule(() => add([record])) is none)
+            == model_of(pooled + [record]).is_sound()
+          send("delete from grant_record where id > 2")
+        }
+      }
+    }
   })
 }
 

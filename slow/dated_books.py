@@ -1,0 +1,71 @@
+#!/usr/bin/env python3
+"""Sends each route the full books with dates that take longest. The gate doesn't run this.
+
+It needs the built server in PROGRAM, a free PORT, and an empty database in DATABASE_URL. It writes
+the servers' logs to the current folder.
+"""
+import os
+import random
+import sys
+
+sys.path.insert(0, os.path.join(os.path.dirname(__file__), "..", "test"))
+from harness import (
+    MAX_RECORDS, add_book, add_contract, array, call, grant_of, psql, rights, timed, two_servers,
+)
+
+
+def book_with(records):
+    """Each record is a royalty, three lists of codes, and its first and last day after 2027-01-01."""
+    book = add_book()
+    holder, buyer = add_contract(book, "Holder"), add_contract(book, "Buyer")
+    rows = [
+        f"({holder}, true, {royalty}, '', {array(languages)}, {array(territories)}, {array(formats)}, "
+        f"date '2027-01-01' + {first}, date '2027-01-01' + {last})"
+        for royalty, languages, territories, formats, first, last in records
+    ]
+    psql(f"""
+        insert into grant_record (contract_id, exclusive, royalty_percent, conditions,
+          languages, territories, formats, first_day, last_day)
+        values {",".join(rows)}""")
+    return book, holder, buyer
+
+
+def try_routes(name, records):
+    print(name, flush=True)
+    book, holder, buyer = book_with(records)
+    timed(200, f"/books/{book}/free")
+    assert len(timed(200, f"/books/{book}/blockers")["blockers"]) == 1
+    timed(200, f"/contracts/{holder}/grants")
+    assert timed(200, "/expiries")["items"][0]["contract"]["id"] == holder
+    timed(201, f"/contracts/{holder}/grants", grant_of({**rights(), "from": "2200-01-01"}, True))
+    resale = {"rights": {**rights(), "from": "2027-01-01"}, "buyer": buyer}
+    timed(201, f"/contracts/{holder}/resales", resale)
+    timed(201, f"/contracts/{buyer}/returns", {"rights": rights()})
+
+
+with two_servers():
+    codes = call("/codes")[1]
+    languages, territories, formats = codes["languages"], codes["territories"], codes["formats"]
+    choose = random.Random(1).sample
+    numbers = range(MAX_RECORDS - 1)
+    try_routes(
+        "every other day",
+        [(8, languages, territories, formats, 2 * n, 2 * n) for n in numbers],
+    )
+    try_routes(
+        "twenty terms in each territory, all on different days",
+        [(8, languages, [territories[n % 250]], formats, 2 * n, 2 * n + 400) for n in numbers],
+    )
+    try_routes(
+        "each right by itself, on days that all differ and overlap",
+        [(8, [languages[n % 183]], [territories[n // 183]], ["audio"], n, n + 9000) for n in numbers],
+    )
+    try_routes(
+        "five terms that each renew most of every language and format",
+        [
+            (8 + term, [language], choose(territories, 245), [format], term * 365, term * 365 + 364)
+            for term in range(5)
+            for format in formats
+            for language in languages
+        ],
+    )
