@@ -161,18 +161,24 @@ fn subtract_in_format(
   // Languages that are in just the same scopes have the same rights left, so they're done together.
   var records = ByRun(), left = copy languages
   while left.first_from(0) is some(language) {
+    invariant every code: Size {
+      if left.has(code) { languages.has(code) }
+    }
+
+    invariant every right: Right {
+      any_run_covers(records, right)
+        == (right.format == format
+          and languages.has(right.language)
+          and not left.has(right.language)
+          and covers(wanted, right)
+          and not covers(taken, right))
+    }
+
     var alike = copy left
     held = edition_in(wanted, language, format, edit alike)
     cut = edition_in(taken, language, format, edit alike)
     left.remove_all(alike)
-    for days, territories in subtract_in_edition(held, cut) {
-      join(edit records, Scope {
-        languages: copy alike,
-        territories,
-        formats: BitSet.of([format]),
-        days,
-      })
-    }
+    join_edition(edit records, subtract_in_edition(held, cut), alike, format)
   }
 
   in_order(records)
@@ -205,26 +211,63 @@ fn bounds_of(scopes: [Scope]) -> Scope {
 // The rights to one language in one format, as the territories for each span of days.
 type Edition = Map<Span, BitSet>
 
+spec fn span_covers(edition: Edition, days: Span, territory: Size, day: Day) -> Bool {
+  edition.get(days) is some(territories) and territories.has(territory) and days.has(day)
+}
+
 spec fn edition_covers(edition: Edition, territory: Size, day: Day) -> Bool {
-  any days: Span {
-    edition.get(days) is some(territories) and territories.has(territory) and days.has(day)
+  any days: Span { span_covers(edition, days, territory, day) }
+}
+
+fn add_to(edit edition: Edition, days: Span, territories: BitSet) {
+  claim every territory: Size, day: Day {
+    edition_covers(edition, territory, day)
+      == (edition_covers(old edition, territory, day)
+        or (territories.has(territory) and days.has(day)))
   }
+
+  edition.get_or_insert(days, BitSet.new()).add_all(territories)
+}
+
+fn add_runs(edit edition: Edition, runs: [Span], territories: BitSet) {
+  claim every territory: Size, day: Day {
+    edition_covers(edition, territory, day)
+      == (edition_covers(old edition, territory, day)
+        or (territories.has(territory) and spans.include(runs, day)))
+  }
+
+  for run in runs { add_to(edit edition, run, territories) }
 }
 
 // Returns one edition's rights, and narrows `alike` to languages that have the same in that format.
 fn edition_in(scopes: [Scope], language: Size, format: Size, edit alike: BitSet) -> Edition {
-  claim every territory: Size, day: Day {
-    edition_covers(result, territory, day)
-      == covers(scopes, Right { language, territory, format, day })
+  claim every code: Size {
+    if alike.has(code) { (old alike).has(code) }
+  }
+
+  claim alike.has(language) == (old alike).has(language)
+  claim every right: Right {
+    if alike.has(right.language) and right.format == format {
+      covers(scopes, right) == edition_covers(result, right.territory, right.day)
+    }
   }
 
   var edition = Edition()
-  for scope in scopes {
+  for at, scope in scopes {
+    invariant every code: Size {
+      if alike.has(code) { (old alike).has(code) }
+    }
+
+    invariant alike.has(language) == (old alike).has(language)
+    invariant every right: Right {
+      if alike.has(right.language) and right.format == format {
+        covers(scopes[..at], right) == edition_covers(edition, right.territory, right.day)
+      }
+    }
+
     if not scope.formats.has(format) { continue }
     keep_alike(edit alike, language, scope.languages)
-    if scope.languages.has(language) {
-      edition.get_or_insert(scope.days, BitSet.new()).add_all(scope.territories)
-    }
+    if scope.languages.has(language) { add_to(edit edition, scope.days, scope.territories) }
   }
 
   edition
@@ -241,11 +284,18 @@ fn subtract_in_edition(wanted: Edition, taken: Edition) -> Edition {
   for _, territories in wanted { left.add_all(territories) }
 
   while left.first_from(0) is some(territory) {
+    invariant every code: Size, day: Day {
+      edition_covers(runs, code, day)
+        == (not left.has(code)
+          and edition_covers(wanted, code, day)
+          and not edition_covers(taken, code, day))
+    }
+
     var alike = copy left
     held = days_in(wanted, territory, edit alike)
     cut = days_in(taken, territory, edit alike)
     left.remove_all(alike)
-    for run in spans.subtract(held, cut) { runs.get_or_insert(run, BitSet.new()).add_all(alike) }
+    add_runs(edit runs, spans.subtract(held, cut), alike)
   }
 
   runs
@@ -253,8 +303,32 @@ fn subtract_in_edition(wanted: Edition, taken: Edition) -> Edition {
 
 // Returns one territory's days, and narrows `alike` to territories that have the same.
 fn days_in(edition: Edition, territory: Size, edit alike: BitSet) -> List<Span> {
+  claim every code: Size {
+    if alike.has(code) { (old alike).has(code) }
+  }
+
+  claim alike.has(territory) == (old alike).has(territory)
+  claim every code: Size, day: Day {
+    if alike.has(code) {
+      spans.include(result, day) == edition_covers(edition, code, day)
+    }
+  }
+
   var found = List<Span>()
   for days, territories in edition {
+    invariant every code: Size {
+      if alike.has(code) { (old alike).has(code) }
+    }
+
+    invariant alike.has(territory) == (old alike).has(territory)
+    invariant every code: Size, day: Day {
+      if alike.has(code) {
+        spans.include(found, day) == any done: Span {
+          not _rest.has(done) and span_covers(edition, done, code, day)
+        }
+      }
+    }
+
     keep_alike(edit alike, territory, territories)
     if territories.has(territory) { found.push(days) }
   }
@@ -280,9 +354,44 @@ spec fn any_run_covers(records: ByRun, right: Right) -> Bool {
 fn in_order(records: ByRun) -> List<Scope> {
   claim every right: Right { covers(result, right) == any_run_covers(records, right) }
 
+  runs = records.keys().sorted_by(it => (it.from, -it.until))
   var listed = List<Scope>()
-  for days in records.keys().sorted_by(it => (it.from, -it.until)) { listed.extend(records[days]) }
+  for at, days in runs {
+    invariant every right: Right {
+      covers(listed, right) == any done in runs[..at] { covers(records[done], right) }
+    }
+
+    listed.extend(records[days])
+  }
+
   listed
+}
+
+fn join_edition(edit records: ByRun, edition: Edition, languages: BitSet, format: Size) {
+  claim every right: Right {
+    any_run_covers(records, right)
+      == (any_run_covers(old records, right)
+        or (languages.has(right.language)
+          and right.format == format
+          and edition_covers(edition, right.territory, right.day)))
+  }
+
+  for days, territories in edition {
+    invariant every right: Right {
+      any_run_covers(records, right)
+        == (any_run_covers(old records, right)
+          or (languages.has(right.language) and right.format == format and any done: Span {
+            not _rest.has(done) and span_covers(edition, done, right.territory, right.day)
+          }))
+    }
+
+    join(edit records, Scope {
+      languages: copy languages,
+      territories,
+      formats: BitSet.of([format]),
+      days,
+    })
+  }
 }
 
 fn join_all(edit records: ByRun, pieces: [Scope]) {

@@ -41,7 +41,12 @@ fn gaps(spans: [Span]) -> List<Span> {
 
   in_order = spans.sorted_by(span => span.from)
   var found = List<Span>(), next: Int = first_day
-  for span in in_order {
+  for at, span in in_order {
+    invariant every done in in_order[..at] { done.until < next }
+    invariant every day: Day {
+      include(found, day) == (day < next and not include(in_order, day))
+    }
+
     if next < span.from { found.push(Span { from: next, until: span.from - 1 }) }
     next = max(next, span.until + 1)
   }
