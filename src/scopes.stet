@@ -254,11 +254,6 @@ fn edition_in(scopes: [Scope], language: Size, format: Size, edit alike: BitSet)
 
   var edition = Edition()
   for at, scope in scopes {
-    invariant every code: Size {
-      if alike.has(code) { (old alike).has(code) }
-    }
-
-    invariant alike.has(language) == (old alike).has(language)
     invariant every right: Right {
       if alike.has(right.language) and right.format == format {
         covers(scopes[..at], right) == edition_covers(edition, right.territory, right.day)
@@ -316,11 +311,6 @@ fn days_in(edition: Edition, territory: Size, edit alike: BitSet) -> List<Span> 
 
   var found = List<Span>()
   for days, territories in edition {
-    invariant every code: Size {
-      if alike.has(code) { (old alike).has(code) }
-    }
-
-    invariant alike.has(territory) == (old alike).has(territory)
     invariant every code: Size, day: Day {
       if alike.has(code) {
         spans.include(found, day) == any done: Span {
