@@ -1,6 +1,6 @@
 # Book rights register
 
-An HTTP service on Postgres that records who holds each book's rights, by language, territory and format. A rights manager records a grant, a return or a resale as one change. The service divides the grant, trims the sublicenses beneath it, and rejoins pieces whose terms are identical. Agents ask what's free, and which contracts block an offer.
+An HTTP service on Postgres that records who holds each book's rights, by language, territory, format and day. A rights manager records a grant, a return or a resale as one change. The service divides the grant, trims the sublicenses beneath it, and rejoins pieces whose terms are identical. Agents ask what's free, which contracts block an offer, and what's about to expire.
 
 ## Running it
 It needs Postgres 14 or later. Build it with `stet build`, and then:
@@ -11,6 +11,8 @@ It needs Postgres 14 or later. Build it with `stet build`, and then:
 That serves http://127.0.0.1:8080 on a development database. To use your own, set `DATABASE_URL` and run `tmp/main` directly. `HOST` and `PORT` say where it listens, and `HOSTS` lists the names that it answers to. Several copies can share a database.
 
 When it adds its rules to an older database, it checks the saved rows against them, and doesn't start if any breaks one. At each start it also indexes any books that an older version or a hand edit wrote, which takes about 8 s for 100,000. Restart it after a large import, since until then each new book is compared with all of those.
+
+**Stop every copy from before there were dates before you start this one.** An older copy would erase the dates of the records that it changes. It won't start again on the upgraded database.
 
 ## An example
 Adler licenses German in three countries, sublicenses the audio, and then hands back audio in two of them.
@@ -34,6 +36,13 @@ The reply shows that Adler now has two records, e-books in all three countries a
     api '/books/1/free?languages=de&territories=AT,CH,DE&formats=ebook,audio'
     api '/books/1/blockers?languages=de&territories=DE&formats=audio'
 
+A license can run for a term, and an agent can list what ends in a year:
+
+    api /contracts/1/grants '{
+      "rights": {"languages": ["de"], "territories": ["LU"], "formats": ["ebook"], "from": "2027-01-01", "until": "2033-12-31"},
+      "terms": {"exclusive": true, "royalty_percent": 8}}'
+    api '/expiries?from=2033-01-01&until=2033-12-31'
+
 ## Routes
 Send a token as `Authorization: Bearer …`. A manager may do all that an agent may, and an admin all that a manager may.
 
@@ -44,6 +53,7 @@ Send a token as `Authorization: Bearer …`. A manager may do all that an agent 
 | agent | `GET /books/:id/contracts` | The book's contracts, without their terms |
 | agent | `GET /books/:id/free?…` | The rights that a new contract could be granted |
 | agent | `GET /books/:id/blockers?…` | `can_be_granted`, each blocking contract with the rights in dispute, and what's `beyond_grantor` |
+| agent | `GET /expiries?from=…&until=…` | `{last_day, book, contract, records}` for each contract and day, across all books |
 | manager | `POST /books` | `{title, author}` |
 | manager | `POST /books/:id/contracts` | `{reference, licensee}`, and `under` for a sublicense |
 | manager | `POST /contracts/:id/grants` | `{rights, terms}` |
@@ -56,24 +66,30 @@ Send a token as `Authorization: Bearer …`. A manager may do all that an agent 
 
 - **A book that's already there** gets 409 `book_exists`, and the message has the earliest such book's id. Two entries are the same book if their titles match and their authors match. Matching ignores case and white space at either end, and reads a run of white space as one space. Any other difference makes another book, so **a misspelt second entry isn't noticed,** and its rights can be sold again. Tell an edition that has rights of its own apart in its title. Both are saved and shown as they were typed.
 - **`rights`** is `{languages, territories, formats}`, and means every combination of the three lists. `["*"]` is all of a list's codes.
+- **`from` and `until`** may be in `rights`, as `YYYY-MM-DD`, and both days are included. Leave one out for no start or no end, which is the same as 1900-01-01 or 9999-12-31. Any other text gets 400 with its name in `field`, and so does an `until` before its `from`. Every rule applies to each day by itself, so a return or a resale moves only the days that it names, or every day if it names none.
+- **A record** is a `rights` with the whole unbroken run of days for which its rights are held on those terms. An open end is left out.
 - **`terms`** is `{exclusive, royalty_percent}`, and optionally `conditions`, which is free text.
-- **`free` and `blockers`** take `languages`, `territories` and `formats`, with commas between codes. A list that's left out means all. They ask about an exclusive license from the publisher, unless you add `exclusive=false`, or `under=ID` for a sublicense.
-- **A query name that a question or a list doesn't take** gets 400 `unknown_name`, with that name in `field`. An empty `under=` gets 400 too. An empty `title=` or `after=` is the same as leaving it out.
+- **`free` and `blockers`** take `languages`, `territories` and `formats`, with commas between codes. A list that's left out means all. They take `from` and `until` too, and their records are cut to those days. A blocker's runs are joined across its terms. They ask about an exclusive license from the publisher, unless you add `exclusive=false`, or `under=ID` for a sublicense.
+- **A right expires** under a contract on a day if the contract holds it that day, and doesn't hold it the next on any terms. So a renewal or a change of terms isn't an expiry. `from` and `until` bound that last day. Items are in order of `last_day` and then of the contract's id, and their records have no dates.
+- **A query name that a question or a list doesn't take** gets 400 `unknown_name`, with that name in `field`. An empty `under=`, `from=` or `until=` gets 400 too. An empty `title=` or `after=` is the same as leaving it out.
 - **A refused change** gets 409 and changes nothing. Its `code` is `blocked`, `beyond_grantor`, `already_held`, `not_held`, `not_side_by_side` or `too_many_records`.
 - **To retry a write safely,** send it with an `Idempotency-Key` header, within a day. If the first reply was over 1 MiB, the retry gets 409 `already_done`, which means that the change was saved.
 - **A list** has up to 100 `items`. For more, pass its `next` as `after`, and for fewer, a `limit`.
 
 ## What's proved, what's checked and what's only tested
 ### Proved
-These are proved of one book's register in memory (src/register.stet and src/scopes.stet). The first three hold after any series of changes that starts from an empty one.
+These are proved of one book's register in memory (src/register.stet, src/scopes.stet and src/spans.stet), and for each day by itself. The first three hold after any series of changes that starts from an empty one.
 - An exclusive right is never held by two contracts unless one is beneath the other.
 - A sublicense never covers more than the contract above it, and is exclusive only where that is.
 - No contract holds a right on two sets of terms.
 - A grant adds exactly the named rights. A return removes exactly those, from the contract and all beneath it. A resale does the same, and gives them to the buyer on the terms that they had. Nothing else changes, however records are divided or rejoined, and a refusal changes nobody's rights.
+- No change alters anyone's rights or terms on a day that it doesn't name.
 - A grant is accepted exactly when its rights are free and the contract has none of them yet. If it's refused, the reason is true, and a contract that's blamed does block it.
 - The rights found free, the contracts found to block an offer, the rights in dispute with each, and those `beyond_grantor` are exactly those that are.
 - `can_be_granted` is true exactly when the register would accept that grant to a contract that has no rights yet. If it's false, the answer has a blocker or something `beyond_grantor`.
 - Which rights and contracts those answers name doesn't depend on royalties or conditions.
+
+Of the records that are loaded for an expiry, it's proved that it shows exactly the rights that they have on that day and not on the next. Finding the expiries and their records is only tested.
 
 It's also proved that a change asks for its book's lock before it reads the book (src/storage.stet).
 
@@ -81,8 +97,9 @@ The proofs stop at the register. They don't cover what a SQL statement does, or 
 
 ### Checked at run time
 The database checks these before each commit, whoever writes to it, and rolls back a transaction that breaks one (src/database.stet). A request would then get 500.
-- The first three rules above, of the saved records.
-- A saved record spells its codes out, with no `*`. The database doesn't know which codes exist, so a hand edit can still misspell one. Every request for that book's rights then gets 500 until it's mended.
+- The first three rules above, of the saved records, on every day.
+- A saved record's days are in order, and between 1900-01-01 and 9999-12-31.
+- A saved record spells its codes out, with no `*`. The database doesn't know which codes exist, so a hand edit can still misspell one. Every request for that book's rights, and a page of expiries that reads that record, then gets 500 until it's mended.
 - A contract's stored chain of title is its parent's, followed by that parent. It never changes, and nor does the contract's book.
 
 Before it commits, each change also reads its book back, and is undone unless that has exactly the rights and terms that were worked out. It's proved that no change succeeds without that check. A hand edit doesn't get it, so the database would let one add or remove rights within the rules, with no entry in the history.
@@ -91,19 +108,23 @@ The compiler checks that a route reaches records only through src/storage.stet, 
 
 ### Only tested
 - **The routes, loading and saving.** Drawn series of changes and offers go through the server and its database, and are compared with a plain list of rights (src/model.tests). Each offer is then sent as a grant, which has to be accepted exactly if `can_be_granted` was true.
+- **That the expiries list every right that ends, once, and none that carries on.** The database keeps the days on which each contract has one, whoever writes its records. Those days are compared with the plain list after drawn writes, and so is the whole list, in drawn windows and sizes of page.
 - **Which contracts may buy in a resale.** The proof uses the code's own test of that, so it would still hold if every buyer were refused.
 - **That a book isn't entered twice.** Drawn spellings are compared with the words that they spell, and entries are raced in simulation and on two real servers. The server checks this, so a hand edit can still add a duplicate.
 - **That no part of a query is ignored.** Each question and list is sent every name that any route takes, and drawn misspellings.
 - **That the database's checks are right.** It has to accept exactly the drawn writes that the plain list says keep the rules.
-- **That records are tidy,** and are the same however their rights were divided before.
+- **That records are tidy,** give whole runs of days, and are the same however their rights were divided before.
 - **That a change is saved whole and once.** A resale is tried with crashes, lost replies and retries. Grants, returns and resales are raced against each other, in simulation and on two real servers.
 - **That no reply to an agent depends on a royalty,** even in how its records are divided. Every route is called in two worlds whose royalties differ, and the replies have to be the same. How long a reply takes isn't compared.
 - **That nothing is saved with a token that has ended.** Each route that writes is raced against a revocation and a replacement.
-- **What else each role may see and do,** reading codes, and refusing blank names.
+- **What else each role may see and do,** reading codes and dates, and refusing blank names.
 
 ## Speed
-A change to a book of 60 records takes about 15 ms, and half of that is the run-time checks. In the books that test/built_server.py fills with the most records allowed, a question takes up to about 1.5 s, and a change that rewrites every record about 5 s. A question holds its core meanwhile, so 16 agents asking about such a book delay other requests by seconds, and that change to over 20 s.
+A change to a book of 60 records takes about 15 ms, and half of that is the run-time checks. In the books that test/built_server.py fills with the most records allowed, a question takes up to about 1.5 s, and a change that rewrites every record about 5 s. A question holds its core meanwhile, so 16 agents asking about such a book delay other requests by seconds, and that change to over 20 s. Full books with dates take about as long (test/dated_catalog.py, and slow/dated_books.py, which the gate doesn't run).
 
-Two contrived kinds of book are worse:
-- The database's checks compare pairs of records that have different sets of languages. With 2,500 such sublicenses under 2,500 records, a change takes about 8 s. With 5,000 exclusive records in one contract it takes up to 22 s, of the 30 s that a request has.
+With 2,000 books of ten dated contracts each, a page of expiries takes under 0.1 s. Its time goes by the records that it shows, and is about 2 s for 18,000 that each have nearly every territory. Far more would run out of memory and get 507, so ask for a smaller `limit`.
+
+Three contrived kinds of book are worse:
+- The database's checks compare pairs of records that have different sets of languages. With 2,500 such sublicenses under 2,500 records, a change takes about 12 s. With 5,000 exclusive records in one contract it takes about 17 s on a quiet machine, of the 30 s that a request has.
+- To find expiries, it compares a contract's records that end on one day with those that begin on the next. With five terms in a row of 915 records each, a change takes about 12 s.
 - `blockers` joins each contract's records across its terms, which can make far more of them. With 60 contracts of 11 crosswise grants each, a question about all rights runs out of memory and gets 507. Ask about fewer at a time.
