@@ -1,8 +1,9 @@
 # Notes
 
 ## Open questions about the spec
-- **Is a JSON `null` an empty date?** Here it is, so `"until": null` gets 400 and doesn't make a license that never ends. To have no end, leave `until` out.
-- **Should rights that were given up be listed as expiring?** By the ticket's rule they are, so a return from 1 July is an expiry on 30 June, and looks like any other. A return with no dates leaves no expiry at all.
+- **What should an amendment do if it changes exclusivity and would break rule 1 or 2?** The ticket names only `not_held`, and says that nobody's rights and no sublicense's terms change. So here the whole amendment is refused with 409:
+  - Making a right exclusive gets `beyond_grantor` if the contract above doesn't have it exclusively, and `blocked` if an unrelated contract holds it too.
+  - Making it non-exclusive gets `blocked` while a sublicense holds it exclusively. Amend the sublicenses first, from the bottom up.
 
 ## Rules that must always hold
 A *right* is one book in one language, territory and format. Every rule about rights applies to each day by itself.
@@ -18,16 +19,22 @@ A *right* is one book in one language, territory and format. Every rule about ri
 10. I can't add a book that's already in the register, even if someone else is adding it at the same moment.
 11. A question or a list is answered as I wrote it, or refused. No part of its query is silently ignored.
 12. The expiries list every right that ends in the days I asked about, once, and no right that carries on.
+13. An amendment never gives anyone a right, or takes one away, on any day.
+14. An amendment alters the terms of only the contract, the rights and the days that I named.
 
 ## Other rules
 - A return or a resale may name more than the contract holds, and moves the part that it does hold. It's refused if that's nothing.
+- An amendment may name more too. Only the part that the contract holds is amended, and only that part can be blocked.
+- An amendment to the terms that the rights already have is accepted, and has an entry in the history.
+- A JSON `null` for a date gets 400, so `"until": null` doesn't make a license that never ends. To have no end, leave `until` out.
+- A dated return is an expiry like any other, so a return from 1 July is listed on 30 June. A return with no dates leaves no expiry at all.
 - Nothing depends on today's date. A license that has ended keeps its records, which count toward the book's limit, and a change may name days in the past.
 - A sublicense that runs longer than the contract above is refused, and never shortened to fit.
 - A resale trims the seller's sublicenses just as a return does, so the buyer gets the rights free of them.
 - Contracts are related only if one is beneath the other, whatever names are on them. So one licensee can't hold an exclusive right under two contracts side by side.
 - Returned rights go back to whoever granted them: the contract above, or the publisher.
 - Granting rights again doesn't restore the sublicenses that were trimmed.
-- A grant is all or nothing, and is refused if the contract already holds any of it on any of those days, even on the same terms. To change terms, return the rights for those days and grant them again.
+- A grant is all or nothing, and is refused if the contract already holds any of it on any of those days, even on the same terms. To change terms, amend them.
 - A resale's buyer is another contract for the same book with the same grantor. It's refused if the buyer already holds any of what's sold, on a day that it's sold for.
 - Non-exclusive licenses may overlap each other, and may be sublicensed non-exclusively. An offer that's exclusive is blocked by them.
 - Pieces rejoin only within one contract, and only if exclusivity, royalty and the exact text of the conditions all match.
@@ -39,7 +46,7 @@ A *right* is one book in one language, territory and format. Every rule about ri
 - Codes have one spelling, and case matters. Languages are ISO 639-1, with `zh-Hans` and `zh-Hant` in place of `zh`, `nb` and `nn` but not `no`, and no `bh`. Territories are ISO 3166-1, with `XK`. There are no regions.
 - `*` means the codes that exist when the request is made. A code that's added later isn't part of an older grant.
 - A chain of title has at most 20 contracts. Asking `free` or `blockers` about a 21st gets the same 409, `too_deep`, as adding it would.
-- A book has at most 5,000 records. Any change that would go past that is refused, even a return that divides records. Agents aren't told of the limit: `free` and `can_be_granted` go by the rights alone.
+- A book has at most 5,000 records. Any change that would go past that is refused, even a return or an amendment that divides records. Agents aren't told of the limit: `free` and `can_be_granted` go by the rights alone.
 - A royalty is 0 to 100 percent, with two decimal places. Conditions have up to 500 characters, a title or an author 300, a reference or a licensee 200, and an account's name 100.
 - A title, an author, a reference, a licensee or an account's name can't be all white space, which here includes zero-width spaces. One that's already saved stays readable.
 - `ADMIN_TOKEN` always signs in as account 1, and is only revoked by changing that setting. Account 1 can have a stored token as well, which has to be revoked separately.
