@@ -81,7 +81,16 @@ pub fn are_same(a: [Scope], b: [Scope]) -> Bool {
 pub fn overlap(a: [Scope], b: [Scope]) -> Bool {
   claim result == any right: Right { covers(a, right) and covers(b, right) }
 
-  not are_empty(subtract(a, subtract(a, b)))
+  a.any(scope => b.any(other => scope.overlaps(other)))
+}
+
+fn Scope.overlaps(self, other: Scope) -> Bool {
+  claim result == any right: Right { @covers(right) and other.covers(right) }
+
+  @days.intersection(other.days) is not none
+    and @languages.has_any(other.languages)
+    and @territories.has_any(other.territories)
+    and @formats.has_any(other.formats)
 }
 
 // Returns the rights that `scopes` have on `day` and not on the next, as tidy records with no

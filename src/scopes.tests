@@ -97,6 +97,11 @@ test "subtracting leaves tidy records of exactly the other rights" (
   expect_tidy(left)
 }
 
+test "scopes overlap exactly if they share a right" (a: List<SmallScope>, b: List<SmallScope>) {
+  (ours, theirs) = (a.map(small => small.scope()), b.map(small => small.scope()))
+  expect overlap(ours, theirs) == Set.of(rights_in(ours)).has_any(Set.of(rights_in(theirs)))
+}
+
 test "a piece that's cut out and put back leaves the records as they were" (
   held: List<SmallScope>,
   cut: SmallScope,
