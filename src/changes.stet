@@ -62,6 +62,10 @@ fn explain(refusal: Refusal) -> error.Error {
       error.conflict("That's more than the contract above has to give.", code: "beyond_grantor")
     :blocked(contract) =>
       error.conflict("Contract {contract} holds some of those rights.", code: "blocked")
+    :exclusive_sublicense(contract) => error.conflict(
+      "Contract {contract} has an exclusive sublicense of some of those rights.",
+      code: "blocked",
+    )
   }
 }
 

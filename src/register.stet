@@ -30,6 +30,7 @@ pub type Refusal =
   | not_side_by_side
   | beyond_grantor
   | blocked(contract: Int)
+  | exclusive_sublicense(contract: Int)
 
 pub type Register { pub readonly grants: Grants }
   claim every method {
@@ -236,12 +237,21 @@ pub fn Register.beyond_grantor(self, offer: Offer) -> List<Scope> {
         and not can_give(@grants, offer.grantor, offer.exclusive, right))
   }
 
-  if offer.grantor.is_empty() { return [] }
-  supply = rights_where(@grants, grant => {
-    grant.chain == offer.grantor and (grant.terms.exclusive or not offer.exclusive)
+  not_to_give(@grants, offer.grantor, offer.exclusive, [offer.scope])
+}
+
+fn not_to_give(grants: Grants, grantor: [Int], exclusive: Bool, wanted: [Scope]) -> List<Scope> {
+  claim every right: Right {
+    covers(result, right)
+      == (covers(wanted, right) and not can_give(grants, grantor, exclusive, right))
+  }
+
+  if grantor.is_empty() { return [] }
+  supply = rights_where(grants, grant => {
+    grant.chain == grantor and (grant.terms.exclusive or not exclusive)
   })
 
-  scopes.subtract([offer.scope], supply)
+  scopes.subtract(wanted, supply)
 }
 
 // Returns the offered rights that could be granted.
@@ -350,7 +360,7 @@ pub fn Register.grant(edit self, new: Grant, scope: Scope) {
     }
   }
 
-  claim not (fails :not_held or fails :not_side_by_side)
+  claim not (fails :not_held or fails :not_side_by_side or fails :exclusive_sublicense(_))
 
   offer = new.offer_of(scope)
   if not scopes.are_empty(held_within(@grants, new.chain, scope)) { fail Refusal.already_held }
@@ -425,6 +435,48 @@ pub fn Register.resell(edit self, seller: [Int], buyer: [Int], scope: Scope) {
 // Whether these are two different contracts with the same grantor.
 fn are_side_by_side(a: [Int], b: [Int]) -> Bool {
   a.size >= 1 and a.size == b.size and a[..a.size - 1] == b[..b.size - 1] and a != b
+}
+
+// Puts the rights in `scope` that a contract holds on new terms. Nobody else's change, so it's
+// refused if the new exclusivity doesn't fit with theirs.
+pub fn Register.amend(edit self, new: Grant, scope: Scope) {
+  held = held_within(@grants, new.chain, scope)
+  if scopes.are_empty(held) { fail Refusal.not_held }
+  if not scopes.are_empty(not_to_give(@grants, new.grantor(), new.terms.exclusive, held)) {
+    fail Refusal.beyond_grantor
+  }
+
+  for other, records in @grants {
+    refusal = other.objection_to(new) else continue
+    if scopes.overlap(records, held) { fail refusal }
+  }
+
+  move_to_terms(edit @grants, new, scope)
+}
+
+// Why a right that this grant has can't be amended to `new`, if it can't.
+fn Grant.objection_to(self, new: Grant) -> Refusal? {
+  if is_under(new.chain, @chain) { return none }
+  if is_under(@chain, new.chain) {
+    if @terms.exclusive and not new.terms.exclusive { return :exclusive_sublicense(@contract()) }
+  } else if @terms.exclusive or new.terms.exclusive {
+    return :blocked(@contract())
+  }
+
+  none
+}
+
+fn move_to_terms(edit grants: Grants, new: Grant, scope: Scope) {
+  moved =
+    scopes.clip(rights_where(grants, grant => grant.chain == new.chain and grant != new), scope)
+  if scopes.are_empty(moved) { return }
+
+  taken = [scope]
+  for grant, edit records in grants {
+    if grant.chain == new.chain and grant != new { records = scopes.subtract(records, taken) }
+  }
+
+  add(edit grants, new, moved)
 }
 
 fn copy_rights(edit grants: Grants, from: [Int], to: [Int], scope: Scope) {

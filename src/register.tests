@@ -130,3 +130,40 @@ test "resold rights keep their terms, and the seller's sublicenses lose them" {
   counts = held.map(((contract, deal)) => rights_in(register.grants[grant_of(contract, deal)]).size)
   expect counts == [2, 2, 2, 4, 1].map(count => count * day_count)
 }
+
+test "an amendment changes the terms of what one contract holds, and no sublicense's" {
+  var register = Register(Grants())
+  for step in nested_start { expect apply(edit register, step) }
+
+  before = copy register
+  register.amend(grant_of(:a, :sole_unabridged), scope_of(Area { languages: :first, when: :on_1 }))
+  held = [(Contract.a, Deal.sole), (:a, :sole_unabridged), (:a, :open)]
+  counts = held.map(((contract, deal)) => rights_in(register.grants[grant_of(contract, deal)]).size)
+  expect counts == [4 * (day_count - 1), 4, 4 * day_count]
+  expect changed_contracts(before, register) == Set.of([Contract.a.id()])
+
+  // The rest of this scope is other contracts', and they don't block it.
+  register.amend(grant_of(:a1, :sole), scope_of(Area {}))
+  expect rights_in(register.grants[grant_of(:a1, :sole)]).size == 2 * day_count
+}
+
+test "a refused amendment says why" {
+  var register = Register(Grants())
+  for step in nested_start { expect apply(edit register, step) }
+
+  (before, all) = (copy register, scope_of(Area {}))
+  (a1, b) = (Contract.a1.id(), Contract.b.id())
+  expect register.amend(grant_of(:a2, :open), all) fails :not_held
+  expect register.amend(grant_of(:b1, :sole), all) fails :beyond_grantor
+  expect register.amend(grant_of(:a, :sole), all) fails :blocked(b)
+  expect register.amend(grant_of(:a, :open), all) fails :exclusive_sublicense(a1)
+  expect changed_contracts(before, register).is_empty()
+}
+
+test "an amendment to the same terms leaves even untidy records as they are" {
+  halves = [Area { when: :from_2 }, Area { when: :until_1 }].map(scope_of)
+  var register = Register(Map.of_pairs([(grant_of(:a, :sole), halves)]))
+  before = copy register
+  register.amend(grant_of(:a, :sole), scope_of(Area {}))
+  expect changed_contracts(before, register).is_empty()
+}
