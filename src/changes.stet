@@ -18,6 +18,7 @@ pub fn add_routes(edit router: http.Router<Identity>) {
   router.change("POST /contracts/:id/grants", grant)
   router.change("POST /contracts/:id/returns", take_back)
   router.change("POST /contracts/:id/resales", resell)
+  router.change("POST /contracts/:id/amendments", amend)
 }
 
 // All that a contract holds, with an entry for each set of terms.
@@ -112,5 +113,22 @@ fn resell(manager: Manager, edit tx: Tx, id: Int, new: NewResale) -> Created<Cha
 
   reply(storage.change(manager, edit tx, seller.book_id, request, book => {
     book.resell(seller.chain, buyer, scope) catch e { fail explain(e) }
+  }))
+}
+
+data NewAmendment is Json { rights: Rights, terms: Terms }
+
+fn amend(manager: Manager, edit tx: Tx, id: Int, new: NewAmendment) -> Created<Changed> {
+  scope = new.rights.scope()
+  place = error.found(contracts.place_of(manager.caller, edit tx, id))
+  request = Request {
+    kind: :amendment,
+    contract: id,
+    rights: codes.abbreviate(scope),
+    terms: new.terms,
+  }
+
+  reply(storage.change(manager, edit tx, place.book_id, request, book => {
+    book.amend(Grant { chain: place.chain, terms: new.terms }, scope) catch e { fail explain(e) }
   }))
 }

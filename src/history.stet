@@ -15,11 +15,12 @@ pub fn add_routes(edit router: http.Router<Identity>) {
   router.query("GET /books/:book_id/history", list_entries)
 }
 
-pub type Kind = grant | take_back | resale
+pub type Kind = grant | take_back | resale | amendment
 pub Kind is Json { take_back as "return" }
 pub Kind is Row { take_back as "return" }
 
-// What the manager asked for. Only a grant has `terms`, and only a resale a `buyer`.
+// What the manager asked for. Only a grant or an amendment has `terms`, and only a resale a
+// `buyer`.
 pub data Request {
   kind: Kind,
   contract: Int,

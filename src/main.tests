@@ -116,6 +116,11 @@ fn Desk.resell(self, seller: Int, buyer: Int, scope: Str) -> Reply {
   @manager.post("/contracts/{seller}/resales", body)
 }
 
+fn Desk.amend(self, contract: Int, scope: Str, terms: Terms) -> Reply {
+  body = json.object().put("rights", rights(scope)).put("terms", terms).finish()
+  @manager.post("/contracts/{contract}/amendments", body)
+}
+
 fn changed_by(reply: Reply) -> List<Int> {
   json.parse(reply.body).at("changed").items().map(item => item.at("contract").int())
 }
@@ -1096,24 +1101,24 @@ test "a wrong date is refused by name, and the calendar's ends are the same as n
   })
 }
 
+const one_old_grant: List<Sql> = [
+  "insert into book (title, author) values ('The Salt Road', 'Ida Marsh')",
+  "insert into contract (book_id, reference, licensee, above) values (1, 'A', 'Adler', array[]::bigint[])",
+  """
+    insert into grant_record
+      (contract_id, exclusive, royalty_percent, conditions, languages, territories, formats)
+    values (1, true, 8, '', array['de'], array['DE'], array['audio'])
+    """,
+  """
+    insert into history (book_id, account_id, kind, contract, rights, changed)
+    values (1, 1, 'grant', 1, jsonb_build_object(
+      'languages', array['de'], 'territories', array['DE'], 'formats', array['audio']), array[1])
+    """,
+]
+
 test "rights that were saved before there were dates have no start and no end" {
   before_dates = database.Migrations.steps[..17]
-  inserts: List<Sql> = [
-    "insert into book (title, author) values ('The Salt Road', 'Ida Marsh')",
-    "insert into contract (book_id, reference, licensee, above) values (1, 'A', 'Adler', array[]::bigint[])",
-    """
-      insert into grant_record
-        (contract_id, exclusive, royalty_percent, conditions, languages, territories, formats)
-      values (1, true, 8, '', array['de'], array['DE'], array['audio'])
-      """,
-    """
-      insert into history (book_id, account_id, kind, contract, rights, changed)
-      values (1, 1, 'grant', 1, jsonb_build_object(
-        'languages', array['de'], 'territories', array['DE'], 'formats', array['audio']), array[1])
-      """,
-  ]
-
-  test_db.run(main, before_dates, inserts: inserts, () => {
+  test_db.run(main, before_dates, inserts: one_old_grant, () => {
     desk = Desk { manager: admin(), agent: admin(), book: 1 }
     undated = `{"languages":["de"],"territories":["DE"],"formats":["audio"]}`
     expect desk.manager.get("/contracts/1/grants").json_at("grants.0.records") == "[{undated}]"
@@ -1204,6 +1209,151 @@ test "a request for expiries needs a token, and a query that's right" {
         expect_refused(desk.agent.get("/expiries?{field}={bad}"), field)
       }
     }
+  })
+}
+
+// ## Amendments
+
+fn sole_at(royalty_percent: Percent) -> Terms { Terms { ..sole, royalty_percent } }
+
+fn Desk.history(self) -> Reply { @manager.get("/books/{@book}/history") }
+
+fn Desk.grants_body(self, contract: Int) -> Text {
+  @manager.get("/contracts/{contract}/grants").body
+}
+
+// Adler has German, and Lauscher has some of its audio.
+fn Desk.audio_sublicense(self) -> (Int, Int) {
+  adler = @license("Adler", "de / AT DE / ebook audio @ 2027-01-01..2033-12-31")
+  (adler, @license("Lauscher", "de / DE / audio @ 2028-01-01..2032-12-31", sole_at(20), adler))
+}
+
+test "amendments divide and rejoin a contract's records, and leave its sublicense and expiries alone" {
+  with_desk(desk => {
+    (adler, lauscher) = desk.audio_sublicense()
+    (adlers, lauschers) = (desk.grants_body(adler), desk.grants_body(lauscher))
+
+    amended = desk.amend(adler, "de / * / audio", sole_at(12))
+    expect amended.status() == 201 and changed_by(amended) == [adler]
+    expect amended.json_at("changed.0") == desk.grants_body(adler)
+    expect desk.held(adler) == [
+      "sole 8.00: de / AT DE / ebook @ 2027-01-01..2033-12-31",
+      "sole 12.00: de / AT DE / audio @ 2027-01-01..2033-12-31",
+    ]
+    expect desk.grants_body(lauscher) == lauschers
+
+    listed = desk.history()
+    expect listed.int_at("items.size") == 3 and listed.text_at("items.2.kind") == "amendment"
+    expect listed.int_at("items.2.contract") == adler
+    expect listed.json_at("items.2.rights")
+      == `{"languages":["de"],"territories":["*"],"formats":["audio"]}`
+    expect json.decode<Terms>(listed.json_at("items.2.terms")) == sole_at(12)
+
+    expect desk.amend(adler, "* / * / * @ 2031-01-01..", sole_at(10)).status() == 201
+    expect desk.held(adler) == [
+      "sole 8.00: de / AT DE / ebook @ 2027-01-01..2030-12-31",
+      "sole 12.00: de / AT DE / audio @ 2027-01-01..2030-12-31",
+      "sole 10.00: de / AT DE / ebook audio @ 2031-01-01..2033-12-31",
+    ]
+    expect desk.expiries("")
+      == ["2032-12-31 Lauscher: de / DE / audio", "2033-12-31 Adler: de / AT DE / ebook audio"]
+
+    expect changed_by(desk.amend(adler, "* / * / *", sole)) == [adler]
+    expect desk.grants_body(adler) == adlers and desk.grants_body(lauscher) == lauschers
+
+    again = desk.amend(adler, "* / * / *", sole)
+    expect again.status() == 201 and changed_by(again) == []
+    expect desk.history().int_at("items.size") == 6
+  })
+}
+
+test "an amendment needs a manager, a contract that holds some of the rights, and valid terms" {
+  with_desk(desk => {
+    (adler, _) = desk.audio_sublicense()
+    before = saved_rows()
+    expect_conflict(desk.amend(adler, "fr / FR / ebook", sole), "not_held")
+    expect_conflict(desk.amend(adler, "de / DE / ebook @ 2034-01-01..", sole), "not_held")
+    for terms in ["", `,"terms":{"exclusive":true,"royalty_percent":101}`] {
+      body = "\{{audio_in_austria}{terms}}"
+      expect desk.manager.post("/contracts/{adler}/amendments", body).status() == 400
+    }
+
+    expect_refused(desk.amend(adler, "de / UK / audio", sole), "territories[0]")
+    expect_refused(desk.amend(adler, "* / * / * @ 2030-01-02..2030-01-01", sole), "until")
+    as_agent = Desk { ..copy desk, manager: desk.agent }
+    expect as_agent.amend(adler, "* / * / *", sole_at(12)).status() == 403
+    expect desk.amend(99, "* / * / *", sole).status() == 404
+    expect saved_rows() == before
+  })
+}
+
+test "new terms replace the old ones whole, and a right that's no longer exclusive can be shared" {
+  with_desk(desk => {
+    unabridged = Terms { ..sole, conditions: "Unabridged" }
+    roux = desk.license("Roux", "fr / FR / ebook", unabridged)
+    named = json.encode(rights(french(["2030-01-01.."])))
+    body = "\{\"rights\":{named},\"terms\":\{\"exclusive\":false,\"royalty_percent\":5}}"
+    amended = desk.manager.post("/contracts/{roux}/amendments", body)
+    expect desk.held(roux)
+      == ["sole 8.00: {french(["..2029-12-31"])}", "open 5.00: {french(["2030-01-01.."])}"]
+    expect amended.text_at("changed.0.grants.0.terms.conditions") == "Unabridged"
+    expect amended.text_at("changed.0.grants.1.terms.conditions") == ""
+
+    free = desk.free("languages=fr&territories=FR&formats=ebook&exclusive=false")
+    expect free == french(["2030-01-01.."])
+    expect desk.grant(desk.contract("Blanc"), free, open).status() == 201
+  })
+}
+
+test "an amendment can't make a right exclusive that's shared, or isn't exclusive above" {
+  with_desk(desk => {
+    roux = desk.license("Roux", "fr / BE FR / ebook", open)
+    petit = desk.license("Petit", "fr / BE FR / ebook", open, under: roux)
+    blanc = desk.license("Blanc", "fr / CH FR / ebook @ 2030-01-01..", open)
+    before = saved_rows()
+    refused = desk.amend(roux, "* / * / * @ ..2030-01-01", sole)
+    expect_conflict(refused, "blocked")
+    expect refused.text_at("error") == "Contract {blanc} holds some of those rights."
+    expect_conflict(desk.amend(petit, "fr / BE / ebook", sole), "beyond_grantor")
+    expect saved_rows() == before
+
+    // Its own sublicense doesn't block it, and nor does a right that it names but doesn't hold.
+    expect changed_by(desk.amend(roux, "* / * / * @ ..2029-12-31", sole)) == [roux]
+    expect changed_by(desk.amend(roux, "fr / BE CH / ebook", sole)) == [roux]
+    expect changed_by(desk.amend(petit, "fr / BE / ebook", sole)) == [petit]
+  })
+}
+
+test "a right stays exclusive while a sublicense has it exclusively" {
+  with_desk(desk => {
+    (adler, lauscher) = desk.audio_sublicense()
+    before = saved_rows()
+    refused = desk.amend(adler, "* / * / * @ 2032-12-31..", open)
+    expect_conflict(refused, "blocked")
+    expect refused.text_at("error")
+      == "Contract {lauscher} has an exclusive sublicense of some of those rights."
+    expect saved_rows() == before
+
+    expect changed_by(desk.amend(adler, "* / * / * @ 2033-01-01..", open)) == [adler]
+    expect changed_by(desk.amend(lauscher, "* / * / *", open)) == [lauscher]
+    expect changed_by(desk.amend(adler, "* / * / *", open)) == [adler]
+  })
+}
+
+test "rights that were saved before there were amendments can be amended, once for each key" {
+  before_amendments = database.Migrations.steps[..25]
+  test_db.run(main, before_amendments, inserts: one_old_grant, () => {
+    desk = Desk { manager: admin().with_header("idempotency-key", "k"), agent: admin(), book: 1 }
+    listed = desk.history()
+    expect listed.int_at("items.size") == 1 and listed.text_at("items.0.kind") == "grant"
+
+    first = desk.amend(1, "de / DE / audio", sole_at(9))
+    second = desk.amend(1, "de / DE / audio", sole_at(9))
+    expect first.status() == 201 and second.status() == 201
+    expect changed_by(first) == [1] and second.body == first.body
+    expect desk.held(1) == ["sole 9.00: de / DE / audio"]
+    expect desk.history().int_at("items.size") == 2
+    expect desk.history().json_at("items.0") == listed.json_at("items.0")
   })
 }
 
@@ -1503,6 +1653,7 @@ fn set_up_desk(name: Str) -> Customer {
   _ = desk.grant(biene, "fr it / CH LU / ebook audio", open)
   _ = desk.take_back(adler, "de fr / AT LI / ebook audio")
   _ = desk.resell(adler, biene, "de fr / CH LU / ebook audio")
+  _ = desk.amend(adler, "de fr / BE DE / ebook audio", Terms { ..copy terms, royalty_percent: 12 })
   query = "languages=de&languages=fr&territories=AT&territories=CH&formats=ebook&formats=audio"
   for route in ["free", "blockers"] { _ = desk.agent.get("/books/{desk.book}/{route}?{query}") }
   Customer {
@@ -1545,6 +1696,12 @@ const writes: List<(Text, Text, Text, Text)> = [
   ("manager", "POST", "/contracts/2/grants", "\{{audio_in_austria},\"terms\":{json.encode(open)}}"),
   ("manager", "POST", "/contracts/1/returns", "\{{audio_in_austria}}"),
   ("manager", "POST", "/contracts/1/resales", "\{{audio_in_austria},\"buyer\":2}"),
+  (
+    "manager",
+    "POST",
+    "/contracts/1/amendments",
+    "\{{audio_in_austria},\"terms\":{json.encode(sole)}}",
+  ),
 ]
 
 test "once an admin is told that a token has ended, nothing more is saved with it" {
