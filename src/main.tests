@@ -1340,6 +1340,24 @@ test "a right stays exclusive while a sublicense has it exclusively" {
   })
 }
 
+test "an amendment is saved whole or not at all, and a retry completes it, whatever fails" {
+  set_time_limit(5m)
+  with_desk(desk => {
+    adler = desk.license("Adler", "de / AT DE / audio")
+    keyed = Desk { ..copy desk, manager: desk.manager.with_header("idempotency-key", "k") }
+    first = simulate(() => keyed.amend(adler, "de / AT / audio", sole_at(12)))
+
+    found = desk.held(adler)
+    after: List<Text> = ["sole 8.00: de / DE / audio", "sole 12.00: de / AT / audio"]
+    expect found == after
+      or (found == ["sole 8.00: de / AT DE / audio"] and first.end is not :status(201))
+
+    wait(1m)  // A write goes on after its client is cut off.
+    expect changed_by(keyed.amend(adler, "de / AT / audio", sole_at(12))) == [adler]
+    expect desk.held(adler) == after and desk.history().int_at("items.size") == 2
+  })
+}
+
 test "rights that were saved before there were amendments can be amended, once for each key" {
   before_amendments = database.Migrations.steps[..25]
   test_db.run(main, before_amendments, inserts: one_old_grant, () => {
@@ -1444,6 +1462,8 @@ fn SmallBook.send(self, step: Step) -> Reply {
       @desk.grant(@ids[contract], shown([area.names()]), terms_of(deal))
     :take_back(contract, area) => @desk.take_back(@ids[contract], shown([area.names()]))
     :resell(seller, buyer, area) => @desk.resell(@ids[seller], @ids[buyer], shown([area.names()]))
+    :amend(contract, deal, area) =>
+      @desk.amend(@ids[contract], shown([area.names()]), terms_of(deal))
   }
 }
 
@@ -1515,14 +1535,14 @@ const rivals_of_resale: List<Step> = [
   :resell(:a1, :a2, first_corner),
   :take_back(:a, Area { ..first_corner, when: :from_2 }),
   :resell(:b, :a, Area { ..first_corner, when: :on_1 }),
+  :amend(:a, :sole_and_dear, first_corner),
 ]
 
-test "a resale that races with another change ends as if one of them came first" {
-  set_time_limit(5m)
-  steps = [Step.resell(:a, :b, first_language), each(rivals_of_resale)]
+// Makes the changes in `start_with`, and then sends two more at once.
+fn expect_one_comes_first(start_with: [Step], steps: [Step]) {
   with_desk(desk => {
     book = desk.small_book()
-    begun = book.begin_with(nested_start[..3])
+    begun = book.begin_with(start_with)
     statuses = statuses_of(desk.race(2, at => book.send(steps[at])))
 
     outcomes = [[0, 1], [1, 0]].map(order => {
@@ -1535,8 +1555,34 @@ test "a resale that races with another change ends as if one of them came first"
     })
 
     expect outcomes.has((statuses, book.holdings()))
-    expect book.history_size() == 3 + statuses.count(status => status == 201)
+    expect book.history_size() == start_with.size + statuses.count(status => status == 201)
   })
+}
+
+test "a resale that races with another change ends as if one of them came first" {
+  set_time_limit(5m)
+  expect_one_comes_first(nested_start[..3], [
+    Step.resell(:a, :b, first_language),
+    each(rivals_of_resale),
+  ])
+}
+
+const unshared = Area { languages: :second }
+const not_sublicensed = Area { languages: :first, formats: :second }
+
+// Either of a pair would be accepted alone.
+const amendment_races: List<(Step, Step)> = [
+  (:amend(:a, :sole, unshared), :grant(:b, :open, unshared)),
+  (:amend(:a, :open, not_sublicensed), :grant(:a2, :sole, not_sublicensed)),
+  (:amend(:a1, :open, Area {}), :amend(:a1x, :sole, Area {})),
+  (:amend(:a, :sole_and_dear, first_language), :amend(:a, :sole_unabridged, first_corner)),
+  (:amend(:a1, :sole, Area {}), :take_back(:a, first_corner)),
+]
+
+test "an amendment that races with another change ends as if one of them came first" {
+  set_time_limit(5m)
+  (amendment, rival) = each(amendment_races)
+  expect_one_comes_first(nested_start[..4], [amendment, rival])
 }
 
 // Asks both of an agent's questions, and returns `can_be_granted`.
@@ -1774,6 +1820,8 @@ fn Desk.trade(self, contracts: [Int], royalties: [Percent]) -> Reply {
     expect @grant(contract, scope, terms).status() == 201
   }
 
+  // This changes nothing where the two royalties are equal, and otherwise divides a record.
+  expect @amend(adler, "de / DE / audio @ 2029-01-01..", sole_at(royalties[1])).status() == 201
   expect @take_back(adler, "de / CH / audio").status() == 201
   @resell(adler, corvo, "de / AT DE / ebook")
 }

@@ -195,16 +195,31 @@ fn Model.resell(edit self, seller: Contract, buyer: Contract, area: Area) -> Boo
   @take_back(seller, area)
 }
 
+fn Model.amend(edit self, contract: Contract, deal: Deal, area: Area) -> Bool {
+  named = area.rights()
+  if not named.any(right => @has(contract, right)) { return false }
+  var amended = copy self
+  for edit entry in amended.entries {
+    if entry.contract == contract and named.has(entry.right) { entry.deal = deal }
+  }
+
+  if not amended.is_sound() { return false }
+  @entries = amended.entries
+  true
+}
+
 pub type Step =
   | grant(Contract, Deal, Area)
   | take_back(Contract, Area)
   | resell(Contract, Contract, Area)
+  | amend(Contract, Deal, Area)
 
 pub fn Model.apply(edit self, step: Step) -> Bool {
   match step {
     :grant(contract, deal, area) => @grant(contract, deal, area)
     :take_back(contract, area) => @take_back(contract, area)
     :resell(seller, buyer, area) => @resell(seller, buyer, area)
+    :amend(contract, deal, area) => @amend(contract, deal, area)
   }
 }
 

@@ -2,7 +2,8 @@
 import bitset { BitSet }
 import ./spans { Span }
 import ./model {
-  Area, Contract, Deal, Entry, Model, Step, chain_of, codes_of, nested_start, terms_of,
+  Area, Contract, Deal, Entry, Model, Pick, Step, When, chain_of, codes_of, dated_start,
+  nested_start, terms_of,
 }
 
 const day_count = 4
@@ -43,6 +44,7 @@ fn apply(edit register: Register, step: Step) -> Bool {
       :grant(contract, deal, area) => register.grant(grant_of(contract, deal), scope_of(area))
       :take_back(contract, area) => register.take_back(chain_of(contract), scope_of(area))
       :resell(from, to, area) => register.resell(chain_of(from), chain_of(to), scope_of(area))
+      :amend(contract, deal, area) => register.amend(grant_of(contract, deal), scope_of(area))
     }
   } catch _ {
     return false
@@ -166,4 +168,14 @@ test "an amendment to the same terms leaves even untidy records as they are" {
   before = copy register
   register.amend(grant_of(:a, :sole), scope_of(Area {}))
   expect changed_contracts(before, register).is_empty()
+}
+
+test "every amendment of a book with dates and sublicenses agrees with the plain list" {
+  var register = Register(Grants()), plain = Model {}
+  for step in nested_start + dated_start { expect apply(edit register, step) and plain.apply(step) }
+
+  area = Area { languages: each(Pick.all), territories: each(Pick.all), when: each(When.all) }
+  step = Step.amend(each(Contract.all), each(Deal.all), area)
+  expect apply(edit register, step) == plain.apply(step)
+  expect_entries(register.grants, plain.entries)
 }
