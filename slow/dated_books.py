@@ -30,7 +30,7 @@ def book_with(records):
     return book, holder, buyer
 
 
-def try_routes(name, records):
+def try_routes(name, records, fits_on_one_set_of_terms=True):
     print(name, flush=True)
     book, holder, buyer = book_with(records)
     timed(200, f"/books/{book}/free")
@@ -40,6 +40,11 @@ def try_routes(name, records):
     timed(201, f"/contracts/{holder}/grants", grant_of({**rights(), "from": "2200-01-01"}, True))
     resale = {"rights": {**rights(), "from": "2027-01-01"}, "buyer": buyer}
     timed(201, f"/contracts/{holder}/resales", resale)
+    amendment = (f"/contracts/{buyer}/amendments", grant_of(rights(), False, 50))
+    if fits_on_one_set_of_terms:
+        assert len(timed(201, *amendment)["changed"][0]["grants"]) == 1
+    else:
+        assert timed(409, *amendment)["code"] == "too_many_records"
     timed(201, f"/contracts/{buyer}/returns", {"rights": rights()})
 
 
@@ -68,4 +73,6 @@ with two_servers():
             for format in formats
             for language in languages
         ],
+        # Joined, each territory's runs end at its own gaps, which makes more records than before.
+        fits_on_one_set_of_terms=False,
     )

@@ -114,6 +114,9 @@ def widest_records(codes):
     timed(201, f"/contracts/{last}/grants", grant_of(rights("de"), False))
     refusal = timed(409, f"/contracts/{head}/returns", {"rights": rights("de", "AT", "audio")})
     assert refusal["code"] == "too_many_records"
+    amendments = f"/contracts/{head}/amendments"
+    assert timed(409, amendments, grant_of(rights("de"), True, 12))["code"] == "too_many_records"
+    assert len(timed(201, amendments, grant_of(rights(), True, 12))["changed"]) == 1
 
     assert timed(200, f"/books/{book}/free")["free"] == []
     assert len(timed(200, f"/books/{book}/blockers")["blockers"]) == MAX_RECORDS
@@ -147,6 +150,7 @@ def most_divided_records(codes):
 
     timed(200, f"/books/{book}/free?under={head}")
     assert len(timed(200, f"/books/{book}/blockers")["blockers"]) == 6
+    timed(201, f"/contracts/{subs[0]}/amendments", grant_of(rights(), False, 12))
     timed(201, f"/contracts/{subs[0]}/resales", {"rights": rights(), "buyer": subs[5]})
     reply = timed(201, f"/contracts/{head}/returns", {"rights": rights(territories="AT")})
     assert len(reply["changed"]) == 6
@@ -171,6 +175,8 @@ def most_compared_records(codes):
         union all select id, true, 8, 0, {scope} from added""")
 
     timed(201, f"/contracts/{head}/grants", grant_of(rights(formats="ebook"), True))
+    assert timed(409, f"/contracts/{head}/amendments", grant_of(rights(), False))["code"] == "blocked"
+    assert len(timed(201, f"/contracts/{head}/amendments", grant_of(rights(), True))["changed"]) == 1
 
 
 with two_servers() as servers:

@@ -54,6 +54,7 @@ def staggered_sublicenses(codes):
 
     year = {**rights(), "from": "2150-01-01", "until": "2150-12-31"}
     assert timed(409, f"/contracts/{head}/returns", {"rights": year})["code"] == "too_many_records"
+    assert len(timed(201, f"/contracts/{head}/amendments", grant_of(year, False))["changed"]) == 1
     body = {"rights": {**rights(), "from": "2150-01-01"}, "buyer": buyer}
     assert len(timed(201, f"/contracts/{head}/resales", body)["changed"]) == MAX_RECORDS - 2
 

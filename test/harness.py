@@ -60,8 +60,9 @@ def rights(languages="*", territories="*", formats="*"):
     return {"languages": [languages], "territories": [territories], "formats": [formats]}
 
 
-def grant_of(scope, exclusive):
-    return {"rights": scope, "terms": {"exclusive": exclusive, "royalty_percent": 8}}
+def grant_of(scope, exclusive, royalty=8):
+    """The body of a grant or an amendment."""
+    return {"rights": scope, "terms": {"exclusive": exclusive, "royalty_percent": royalty}}
 
 
 def psql(statement):
