@@ -128,6 +128,17 @@ pub spec fn is_free(grants: Grants, offer: Offer, right: Right) -> Bool {
     and every grant: Grant { not blocks(grants, grant, offer, right) }
 }
 
+// Whether `other`, which holds a right, keeps a contract from having it as `new`. A sublicense does
+// if it would be the more exclusive, and an unrelated contract does if either would be exclusive.
+pub spec fn stands_against(other: Grant, new: Grant) -> Bool {
+  not other.chain.is_prefix_of(new.chain)
+    and if new.chain.is_prefix_of(other.chain) {
+      other.terms.exclusive and not new.terms.exclusive
+    } else {
+      other.terms.exclusive or new.terms.exclusive
+    }
+}
+
 // ## Questions
 
 // Whether a new contract could be granted a whole offer, and if not, what's in the way. `blockers`
@@ -437,9 +448,54 @@ fn are_side_by_side(a: [Int], b: [Int]) -> Bool {
   a.size >= 1 and a.size == b.size and a[..a.size - 1] == b[..b.size - 1] and a != b
 }
 
-// Puts the rights in `scope` that a contract holds on new terms. Nobody else's change, so it's
-// refused if the new exclusivity doesn't fit with theirs.
+// Gives new terms to the rights in `scope` that a contract holds. No other contract changes, so
+// it's refused if the new exclusivity doesn't fit with theirs.
 pub fn Register.amend(edit self, new: Grant, scope: Scope) {
+  claim succeeds
+    == ((any right: Right { is_amended(old @grants, new, scope, right) }) and every right: Right {
+      if is_amended(old @grants, new, scope, right) {
+        can_give(old @grants, new.offer_of(scope).grantor, new.terms.exclusive, right)
+          and every other: Grant {
+            not (holds(old @grants, other, right) and stands_against(other, new))
+          }
+      }
+    })
+
+  claim every grant: Grant, right: Right {
+    holds(@grants, grant, right)
+      == if succeeds and grant.chain == new.chain and scope.covers(right) {
+        grant == new and contract_holds(old @grants, new.chain, right)
+      } else {
+        holds(old @grants, grant, right)
+      }
+  }
+
+  claim is_same_outside(old @grants, @grants, scope.days)
+
+  // Nobody gains or loses a right.
+  claim every chain: Chain, right: Right {
+    contract_holds(@grants, chain, right) == contract_holds(old @grants, chain, right)
+  }
+
+  // A royalty or conditions can always be corrected, whoever else holds the rights.
+  claim if is_sound(old @grants) and keeps_exclusivity(old @grants, new, scope) {
+    succeeds or fails :not_held
+  }
+
+  claim (fails :not_held) == every right: Right { not is_amended(old @grants, new, scope, right) }
+
+  prove every top: Grant, sub: Grant, right: Right {
+    if is_sound(@grants)
+        and top.chain.is_prefix_of(sub.chain)
+        and sub.terms.exclusive
+        and holds(@grants, top, right)
+        and holds(@grants, sub, right) {
+      top.terms.exclusive
+    }
+  } by {
+    is_exclusive_above(@grants, top, sub, right)
+  }
+
   held = held_within(@grants, new.chain, scope)
   if scopes.are_empty(held) { fail Refusal.not_held }
   if not scopes.are_empty(not_to_give(@grants, new.grantor(), new.terms.exclusive, held)) {
@@ -454,8 +510,43 @@ pub fn Register.amend(edit self, new: Grant, scope: Scope) {
   move_to_terms(edit @grants, new, scope)
 }
 
+spec fn is_amended(grants: Grants, new: Grant, scope: Scope, right: Right) -> Bool {
+  scope.covers(right) and contract_holds(grants, new.chain, right)
+}
+
+spec fn keeps_exclusivity(grants: Grants, new: Grant, scope: Scope) -> Bool {
+  every grant: Grant, right: Right {
+    if grant.chain == new.chain and scope.covers(right) and holds(grants, grant, right) {
+      grant.terms.exclusive == new.terms.exclusive
+    }
+  }
+}
+
+// If a sublicense at any depth has a right exclusively, so does `top`.
+proof fn is_exclusive_above(grants: Grants, top: Grant, sub: Grant, right: Right) {
+  require is_sound(grants), top.chain.is_prefix_of(sub.chain), sub.terms.exclusive
+  require holds(grants, top, right), holds(grants, sub, right)
+  claim top.terms.exclusive
+  decreases sub.chain.size
+
+  if sub.chain.size > top.chain.size {
+    prove every above: Grant {
+      if above.chain == sub.chain[..sub.chain.size - 1]
+          and holds(grants, above, right)
+          and above.terms.exclusive {
+        top.terms.exclusive
+      }
+    } by {
+      is_exclusive_above(grants, top, above, right)
+    }
+  }
+}
+
 // Why a right that this grant has can't be amended to `new`, if it can't.
 fn Grant.objection_to(self, new: Grant) -> Refusal? {
+  claim (result is not none) == stands_against(self, new)
+  claim result is not some(:not_held)
+
   if is_under(new.chain, @chain) { return none }
   if is_under(@chain, new.chain) {
     if @terms.exclusive and not new.terms.exclusive { return :exclusive_sublicense(@contract()) }
@@ -467,6 +558,15 @@ fn Grant.objection_to(self, new: Grant) -> Refusal? {
 }
 
 fn move_to_terms(edit grants: Grants, new: Grant, scope: Scope) {
+  claim every grant: Grant, right: Right {
+    holds(grants, grant, right)
+      == if grant.chain == new.chain and scope.covers(right) {
+        grant == new and contract_holds(old grants, new.chain, right)
+      } else {
+        holds(old grants, grant, right)
+      }
+  }
+
   moved =
     scopes.clip(rights_where(grants, grant => grant.chain == new.chain and grant != new), scope)
   if scopes.are_empty(moved) { return }
@@ -474,6 +574,12 @@ fn move_to_terms(edit grants: Grants, new: Grant, scope: Scope) {
   taken = [scope]
   for grant, edit records in grants {
     if grant.chain == new.chain and grant != new { records = scopes.subtract(records, taken) }
+  }
+
+  prove every grant: Grant, right: Right {
+    holds(grants, grant, right)
+      == (holds(old grants, grant, right)
+        and not (grant.chain == new.chain and grant != new and scope.covers(right)))
   }
 
   add(edit grants, new, moved)

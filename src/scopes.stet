@@ -87,6 +87,19 @@ pub fn overlap(a: [Scope], b: [Scope]) -> Bool {
 fn Scope.overlaps(self, other: Scope) -> Bool {
   claim result == any right: Right { @covers(right) and other.covers(right) }
 
+  prove every language: Size, territory: Size, format: Size {
+    if @languages.has(language)
+        and other.languages.has(language)
+        and @territories.has(territory)
+        and other.territories.has(territory)
+        and @formats.has(format)
+        and other.formats.has(format)
+        and @days.intersection(other.days) is some(days) {
+      @covers(Right { language, territory, format, day: days.from })
+        and other.covers(Right { language, territory, format, day: days.from })
+    }
+  }
+
   @days.intersection(other.days) is not none
     and @languages.has_any(other.languages)
     and @territories.has_any(other.territories)
