@@ -1,6 +1,6 @@
 # Book rights register
 
-An HTTP service on Postgres that records who holds each book's rights, by language, territory, format and day. A rights manager records a grant, a return or a resale as one change. The service divides the grant, trims the sublicenses beneath it, and rejoins pieces whose terms are identical. Agents ask what's free, which contracts block an offer, and what's about to expire.
+An HTTP service on Postgres that records who holds each book's rights, by language, territory, format and day. A rights manager records a grant, a return or a resale as one change. The service divides the grant, trims the sublicenses beneath it, and rejoins pieces whose terms are identical. An amendment changes a contract's terms in place, and leaves its sublicenses alone. Agents ask what's free, which contracts block an offer, and what's about to expire.
 
 ## Running it
 It needs Postgres 14 or later. Build it with `stet build`, and then:
@@ -12,7 +12,7 @@ That serves http://127.0.0.1:8080 on a development database. To use your own, se
 
 When it adds its rules to an older database, it checks the saved rows against them, and doesn't start if any breaks one. At each start it also indexes any books that an older version or a hand edit wrote, which takes about 8 s for 100,000. Restart it after a large import, since until then each new book is compared with all of those.
 
-**Stop every copy from before there were dates before you start this one.** An older copy would erase the dates of the records that it changes. It won't start again on the upgraded database.
+**Stop every copy from before there were dates before you start this one.** An older copy would erase the dates of the records that it changes. It won't start again on the upgraded database. A copy from before there were amendments does no harm, but gives 500 for a page of history that has one.
 
 ## An example
 Adler licenses German in three countries, sublicenses the audio, and then hands back audio in two of them.
@@ -43,6 +43,12 @@ A license can run for a term, and an agent can list what ends in a year:
       "terms": {"exclusive": true, "royalty_percent": 8}}'
     api '/expiries?from=2033-01-01&until=2033-12-31'
 
+If terms are renegotiated or were mistyped, amend them. Here Adler's audio rises to 12 percent from 2031, and Lauscher keeps its rights and its own terms:
+
+    api /contracts/1/amendments '{
+      "rights": {"languages": ["de"], "territories": ["*"], "formats": ["audio"], "from": "2031-01-01"},
+      "terms": {"exclusive": true, "royalty_percent": 12}}'
+
 ## Routes
 Send a token as `Authorization: Bearer …`. A manager may do all that an agent may, and an admin all that a manager may.
 
@@ -59,6 +65,7 @@ Send a token as `Authorization: Bearer …`. A manager may do all that an agent 
 | manager | `POST /contracts/:id/grants` | `{rights, terms}` |
 | manager | `POST /contracts/:id/returns` | `{rights}` |
 | manager | `POST /contracts/:id/resales` | `{rights, buyer}`, where the buyer is a contract's id |
+| manager | `POST /contracts/:id/amendments` | `{rights, terms}` |
 | manager | `GET /contracts/:id/grants` | The contract's records, for each set of terms |
 | manager | `GET /books/:id/history` | Each change, who recorded it and which contracts it touched |
 | admin | `GET /accounts`, `POST /accounts` | `{name, role}` |
@@ -66,9 +73,11 @@ Send a token as `Authorization: Bearer …`. A manager may do all that an agent 
 
 - **A book that's already there** gets 409 `book_exists`, and the message has the earliest such book's id. Two entries are the same book if their titles match and their authors match. Matching ignores case and white space at either end, and reads a run of white space as one space. Any other difference makes another book, so **a misspelt second entry isn't noticed,** and its rights can be sold again. Tell an edition that has rights of its own apart in its title. Both are saved and shown as they were typed.
 - **`rights`** is `{languages, territories, formats}`, and means every combination of the three lists. `["*"]` is all of a list's codes.
-- **`from` and `until`** may be in `rights`, as `YYYY-MM-DD`, and both days are included. Leave one out for no start or no end, which is the same as 1900-01-01 or 9999-12-31. Any other text gets 400 with its name in `field`, and so does an `until` before its `from`. Every rule applies to each day by itself, so a return or a resale moves only the days that it names, or every day if it names none.
+- **`from` and `until`** may be in `rights`, as `YYYY-MM-DD`, and both days are included. Leave one out for no start or no end, which is the same as 1900-01-01 or 9999-12-31. Any other text gets 400 with its name in `field`, and so does an `until` before its `from`. Every rule applies to each day by itself, so a return, a resale or an amendment changes only the days that it names, or every day if it names none.
 - **A record** is a `rights` with the whole unbroken run of days for which its rights are held on those terms. An open end is left out.
 - **`terms`** is `{exclusive, royalty_percent}`, and optionally `conditions`, which is free text.
+- **An amendment** gives the new terms to those of the named rights that the contract holds, and gets 409 `not_held` if that's none. They replace the old terms whole, so leaving out `conditions` clears them. If the rights have those terms already, it's accepted and `changed` is empty. Its `kind` in the history is "amendment".
+- **An amendment that changes exclusivity** has to fit everyone else's rights. Making a right exclusive gets `beyond_grantor` if it isn't exclusive in the contract above, and `blocked` if an unrelated contract holds it too. Making it non-exclusive gets `blocked` while a sublicense has it exclusively, so amend that first.
 - **`free` and `blockers`** take `languages`, `territories` and `formats`, with commas between codes. A list that's left out means all. They take `from` and `until` too, and their records are cut to those days. A blocker's runs are joined across its terms. They ask about an exclusive license from the publisher, unless you add `exclusive=false`, or `under=ID` for a sublicense.
 - **A right expires** under a contract on a day if the contract holds it that day, and doesn't hold it the next on any terms. So a renewal or a change of terms isn't an expiry. `from` and `until` bound that last day. Items are in order of `last_day` and then of the contract's id, and their records have no dates.
 - **A query name that a question or a list doesn't take** gets 400 `unknown_name`, with that name in `field`. An empty `under=`, `from=` or `until=` gets 400 too. An empty `title=` or `after=` is the same as leaving it out.
@@ -83,6 +92,8 @@ These are proved of one book's register in memory (src/register.stet, src/scopes
 - A sublicense never covers more than the contract above it, and is exclusive only where that is.
 - No contract holds a right on two sets of terms.
 - A grant adds exactly the named rights. A return removes exactly those, from the contract and all beneath it. A resale does the same, and gives them to the buyer on the terms that they had. Nothing else changes, however records are divided or rejoined, and a refusal changes nobody's rights.
+- An amendment never gives anyone a right or takes one away. The named rights that the contract holds get exactly the new terms, and no other terms change.
+- An amendment is accepted exactly when the contract holds some of the named rights, and the new exclusivity fits the contract above, its sublicenses and unrelated contracts. So one that changes only a royalty or conditions is refused only if it holds none. Which contract a refused amendment blames, and whether it says `blocked` or `beyond_grantor`, is only tested.
 - No change alters anyone's rights or terms on a day that it doesn't name.
 - A grant is accepted exactly when its rights are free and the contract has none of them yet. If it's refused, the reason is true, and a contract that's blamed does block it.
 - The rights found free, the contracts found to block an offer, the rights in dispute with each, and those `beyond_grantor` are exactly those that are.
@@ -114,7 +125,7 @@ The compiler checks that a route reaches records only through src/storage.stet, 
 - **That no part of a query is ignored.** Each question and list is sent every name that any route takes, and drawn misspellings.
 - **That the database's checks are right.** It has to accept exactly the drawn writes that the plain list says keep the rules.
 - **That records are tidy,** give whole runs of days, and are the same however their rights were divided before.
-- **That a change is saved whole and once.** A resale is tried with crashes, lost replies and retries. Grants, returns and resales are raced against each other, in simulation and on two real servers.
+- **That a change is saved whole and once.** A resale and an amendment are tried with crashes, lost replies and retries. Grants, returns and resales are raced against each other, in simulation and on two real servers. Amendments are raced against each kind of change in simulation.
 - **That no reply to an agent depends on a royalty,** even in how its records are divided. Every route is called in two worlds whose royalties differ, and the replies have to be the same. How long a reply takes isn't compared.
 - **That nothing is saved with a token that has ended.** Each route that writes is raced against a revocation and a replacement.
 - **What else each role may see and do,** reading codes and dates, and refusing blank names.
@@ -124,7 +135,8 @@ A change to a book of 60 records takes about 15 ms, and half of that is the run-
 
 With 2,000 books of ten dated contracts each, a page of expiries takes under 0.1 s. Its time goes by the records that it shows, and is about 2 s for 18,000 that each have nearly every territory. Far more would run out of memory and get 507, so ask for a smaller `limit`.
 
-Three contrived kinds of book are worse:
+Four contrived kinds of book are worse:
 - The database's checks compare pairs of records that have different sets of languages. With 2,500 such sublicenses under 2,500 records, a change takes about 12 s. With 5,000 exclusive records in one contract it takes about 17 s on a quiet machine, of the 30 s that a request has.
 - To find expiries, it compares a contract's records that end on one day with those that begin on the next. With five terms in a row of 915 records each, a change takes about 12 s.
 - `blockers` joins each contract's records across its terms, which can make far more of them. With 60 contracts of 11 crosswise grants each, a question about all rights runs out of memory and gets 507. Ask about fewer at a time.
+- An amendment that gives crosswise records the same terms joins them too, and can get `too_many_records`. If 4,763 records would join into about 500,000, it runs out of memory first and gets 500. Nothing is saved either way.
