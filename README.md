@@ -87,24 +87,31 @@ Send a token as `Authorization: Bearer …`. A manager may do all that an agent 
 
 ## What's proved, what's checked and what's only tested
 ### Proved
-These are proved of one book's register in memory (src/register.stet, src/scopes.stet and src/spans.stet), and for each day by itself. The first three hold after any series of changes that starts from an empty one.
+These are proved of one book's rights in memory, for each day by itself (src/register.stet, src/scopes.stet and src/spans.stet).
+
+After any series of changes to a new book:
 - An exclusive right is never held by two contracts unless one is beneath the other.
 - A sublicense never covers more than the contract above it, and is exclusive only where that is.
 - No contract holds a right on two sets of terms.
-- A grant adds exactly the named rights. A return removes exactly those, from the contract and all beneath it. A resale does the same, and gives them to the buyer on the terms that they had. Nothing else changes, however records are divided or rejoined, and a refusal changes nobody's rights.
-- An amendment never gives anyone a right or takes one away. The named rights that the contract holds get exactly the new terms, and no other terms change.
-- An amendment is accepted exactly when the contract holds some of the named rights, and the new exclusivity fits the contract above, its sublicenses and unrelated contracts. So one that changes only a royalty or conditions is refused only if it holds none. Which contract a refused amendment blames, and whether it says `blocked` or `beyond_grantor`, is only tested.
-- No change alters anyone's rights or terms on a day that it doesn't name.
-- A grant is accepted exactly when its rights are free and the contract has none of them yet. If it's refused, the reason is true, and a contract that's blamed does block it.
-- The rights found free, the contracts found to block an offer, the rights in dispute with each, and those `beyond_grantor` are exactly those that are.
-- `can_be_granted` is true exactly when the register would accept that grant to a contract that has no rights yet. If it's false, the answer has a blocker or something `beyond_grantor`.
-- Which rights and contracts those answers name doesn't depend on royalties or conditions.
 
-Of the records that are loaded for an expiry, it's proved that it shows exactly the rights that they have on that day and not on the next. Finding the expiries and their records is only tested.
+For each change:
+- A grant adds exactly the named rights. It's accepted exactly when they're free and the contract has none of them yet. If it's refused, the reason is true, and a contract that's blamed does block it.
+- A return removes exactly the named rights, from the contract and all beneath it.
+- A resale removes them as a return does, and gives the buyer those that the seller had, on the same terms. Which contracts may buy is only tested.
+- An amendment never gives anyone a right or takes one away. The named rights that the contract holds get exactly the new terms.
+- An amendment is accepted exactly when the contract holds some of the named rights, and the new exclusivity fits the contract above, its sublicenses and unrelated contracts. So no other contract can block a new royalty or new conditions. Whether a refusal says `blocked` or `beyond_grantor`, and whom it blames, is only tested.
+- No other rights or terms change, on any day, however records are divided or rejoined. A refused change alters none.
 
-It's also proved that a change asks for its book's lock before it reads the book (src/storage.stet).
+For an agent's questions:
+- `free` gives exactly the rights that are free. `blockers` gives exactly the contracts that block the offer, the rights in dispute with each, and the rights that are `beyond_grantor`.
+- `can_be_granted` is true exactly when that grant would be accepted for a contract that has no rights yet. If it's false, the answer has a blocker or something `beyond_grantor`.
+- The rights and contracts in those answers don't depend on royalties or conditions.
+- An expiry shows exactly the rights that its records have on that day and not on the next. Finding the expiries and their records is only tested.
 
-The proofs stop at the register. They don't cover what a SQL statement does, or the code that reads a request and writes its reply. Nor do they cover the limits on a chain's length and a book's records, so a full book can still refuse a grant that `can_be_granted` allowed (NOTES.md).
+**What the proofs leave out:**
+- **The limits on a book's records and a chain's length.** A change that would take a book past 5,000 records is refused, whatever the rules above say. That can be a grant that `can_be_granted` allowed, a return, or an amendment of only a royalty (NOTES.md).
+- **A book that's entered twice.** Each entry has rights of its own, so a right can be sold under both.
+- **Reading a request, loading and saving records, and writing the reply.** It's proved that a change asks for its book's lock before it reads the book's records (src/storage.stet). That the lock keeps other changes out is only tested.
 
 ### Checked at run time
 The database checks these before each commit, whoever writes to it, and rolls back a transaction that breaks one (src/database.stet). A request would then get 500.
