@@ -1,9 +1,7 @@
 # Notes
 
 ## Open questions about the spec
-- **What should an amendment do if it changes exclusivity and would break rule 1 or 2?** The ticket names only `not_held`, and says that nobody's rights and no sublicense's terms change. So here the whole amendment is refused with 409:
-  - Making a right exclusive gets `beyond_grantor` if the contract above doesn't have it exclusively, and `blocked` if an unrelated contract holds it too.
-  - Making it non-exclusive gets `blocked` while a sublicense holds it exclusively. Amend the sublicenses first, from the bottom up.
+None.
 
 ## Rules that must always hold
 A *right* is one book in one language, territory and format. Every rule about rights applies to each day by itself.
@@ -21,6 +19,7 @@ A *right* is one book in one language, territory and format. Every rule about ri
 12. The expiries list every right that ends in the days I asked about, once, and no right that carries on.
 13. An amendment never gives anyone a right, or takes one away, on any day.
 14. An amendment alters the terms of only the contract, the rights and the days that I named.
+15. An amendment whose exclusivity would break rule 1 or 2 is refused whole, with `beyond_grantor` or `blocked`.
 
 ## Other rules
 - A return or a resale may name more than the contract holds, and moves the part that it does hold. It's refused if that's nothing.

@@ -71,7 +71,7 @@ Send a token as `Authorization: Bearer …`. A manager may do all that an agent 
 | admin | `GET /accounts`, `POST /accounts` | `{name, role}` |
 | admin | `POST` or `DELETE /accounts/:id/token` | Replaces or revokes the account's token |
 
-- **A book that's already there** gets 409 `book_exists`, and the message has the earliest such book's id. Two entries are the same book if their titles match and their authors match. Matching ignores case and white space at either end, and reads a run of white space as one space. Any other difference makes another book, so **a misspelt second entry isn't noticed,** and its rights can be sold again. Tell an edition that has rights of its own apart in its title. Both are saved and shown as they were typed.
+- **A book that's already there** gets 409 `book_exists`, and the message has the earliest such book's id. Two entries are the same book if their titles match and their authors match. Matching ignores case and white space at either end, and reads a run of white space as one space. Any other difference makes another book, so **a misspelt second entry isn't noticed,** and its rights can be sold again. A curly apostrophe in place of a straight one, or an invisible character, makes another book too. Tell an edition that has rights of its own apart in its title. Both are saved and shown as they were typed.
 - **`rights`** is `{languages, territories, formats}`, and means every combination of the three lists. `["*"]` is all of a list's codes.
 - **`from` and `until`** may be in `rights`, as `YYYY-MM-DD`, and both days are included. Leave one out for no start or no end, which is the same as 1900-01-01 or 9999-12-31. Any other text gets 400 with its name in `field`, and so does an `until` before its `from`. Every rule applies to each day by itself, so a return, a resale or an amendment changes only the days that it names, or every day if it names none.
 - **A record** is a `rights` with the whole unbroken run of days for which its rights are held on those terms. An open end is left out.
@@ -109,7 +109,7 @@ For an agent's questions:
 - An expiry shows exactly the rights that its records have on that day and not on the next. Finding the expiries and their records is only tested.
 
 **What the proofs leave out:**
-- **The limits on a book's records and a chain's length.** A change that would take a book past 5,000 records is refused, whatever the rules above say. That can be a grant that `can_be_granted` allowed, a return, or an amendment of only a royalty (NOTES.md).
+- **The limits on a book's records and a chain's length.** A change that would take a book past 5,000 records is refused, whatever the rules above say. That can be a grant that `can_be_granted` allowed, a return, or an amendment of only a royalty (NOTES.md). Dated changes divide records, so a few hundred can fill a book that has many sublicenses.
 - **A book that's entered twice.** Each entry has rights of its own, so a right can be sold under both.
 - **Reading a request, loading and saving records, and writing the reply.** It's proved that a change asks for its book's lock before it reads the book's records (src/storage.stet). That the lock keeps other changes out is only tested.
 
@@ -117,7 +117,7 @@ For an agent's questions:
 The database checks these before each commit, whoever writes to it, and rolls back a transaction that breaks one (src/database.stet). A request would then get 500.
 - The first three rules above, of the saved records, on every day.
 - A saved record's days are in order, and between 1900-01-01 and 9999-12-31.
-- A saved record spells its codes out, with no `*`. The database doesn't know which codes exist, so a hand edit can still misspell one. Every request for that book's rights, and a page of expiries that reads that record, then gets 500 until it's mended.
+- A saved record spells its codes out, with no `*`. The database doesn't know which codes exist, so a hand edit can still misspell one. Every request for that book's rights, and a page of expiries that reads that record, then gets 500 until it's mended. Conditions of over 500 characters aren't refused either, and give 500 for that book's grants and changes.
 - A contract's stored chain of title is its parent's, followed by that parent. It never changes, and nor does the contract's book.
 
 Before it commits, each change also reads its book back, and is undone unless that has exactly the rights and terms that were worked out. It's proved that no change succeeds without that check. A hand edit doesn't get it, so the database would let one add or remove rights within the rules, with no entry in the history.
@@ -140,10 +140,13 @@ The compiler checks that a route reaches records only through src/storage.stet, 
 ## Speed
 A change to a book of 60 records takes about 15 ms, and half of that is the run-time checks. In the books that test/built_server.py fills with the most records allowed, a question takes up to about 1.5 s, and a change that rewrites every record about 5 s. A question holds its core meanwhile, so 16 agents asking about such a book delay other requests by seconds, and that change to over 20 s. Full books with dates take about as long (test/dated_catalog.py, and slow/dated_books.py, which the gate doesn't run).
 
+A change holds a connection to the database while it waits for its book. So about 16 changes waiting on one book delay requests about other books too.
+
 With 2,000 books of ten dated contracts each, a page of expiries takes under 0.1 s. Its time goes by the records that it shows, and is about 2 s for 18,000 that each have nearly every territory. Far more would run out of memory and get 507, so ask for a smaller `limit`.
 
-Four contrived kinds of book are worse:
+Five contrived kinds of book are worse:
 - The database's checks compare pairs of records that have different sets of languages. With 2,500 such sublicenses under 2,500 records, a change takes about 12 s. With 5,000 exclusive records in one contract it takes about 17 s on a quiet machine, of the 30 s that a request has.
 - To find expiries, it compares a contract's records that end on one day with those that begin on the next. With five terms in a row of 915 records each, a change takes about 12 s.
 - `blockers` joins each contract's records across its terms, which can make far more of them. With 60 contracts of 11 crosswise grants each, a question about all rights runs out of memory and gets 507. Ask about fewer at a time.
+- `free` can fail with 500 or 507 if a book has a thousand or more dated contracts that each have many languages and territories. Ask about one language at a time.
 - An amendment that gives crosswise records the same terms joins them too, and can get `too_many_records`. If 4,763 records would join into about 500,000, it runs out of memory first and gets 500. Nothing is saved either way.
