@@ -1375,6 +1375,52 @@ test "rights that were saved before there were amendments can be amended, once f
   })
 }
 
+// ## A query on a write
+
+test "a return or an amendment whose date is in its query is refused, and takes no days" {
+  with_desk(desk => {
+    adler = desk.license("Adler", "de / DE / audio @ 2027-01-01..2033-12-31")
+    lauscher = desk.license("Lauscher", "de / DE / audio @ 2028-01-01..2032-12-31", under: adler)
+    named = json.encode(rights("de / DE / audio"))
+    (path, body) = ("/contracts/{adler}/returns?from=2030-01-01", "\{\"rights\":{named}}")
+    amendment = "\{\"rights\":{named},\"terms\":{json.encode(sole_at(12))}}"
+    before = saved_rows()
+    expect_unknown(desk.manager.post(path, body), "from")
+    expect_unknown(
+      desk.manager.post("/contracts/{adler}/amendments?from=2031-01-01", amendment),
+      "from",
+    )
+    expect desk.agent.post(path, body).status() == 403
+    expect anonymous().post(path, body).status() == 401
+    expect saved_rows() == before
+
+    expect desk.take_back(adler, "de / DE / audio @ 2030-01-01..").status() == 201
+    expect desk.held(adler) == ["sole 8.00: de / DE / audio @ 2027-01-01..2029-12-31"]
+    expect desk.held(lauscher) == ["sole 8.00: de / DE / audio @ 2028-01-01..2029-12-31"]
+  })
+}
+
+test "a field that's sent in a query is refused, and nothing is saved" {
+  with_desk(desk => {
+    _ = (desk.license("Adler", "de / AT / audio", open), desk.contract("Biene"))
+    grant = "\{{audio_in_austria},\"terms\":{json.encode(open)}}"
+    resale = "\{{audio_in_austria},\"buyer\":2}"
+    before = saved_rows()
+    expect_unknown(admin().post("/contracts/2/grants?until=2033-12-31", grant), "until")
+    expect_unknown(admin().post("/contracts/1/resales?buyer=2", resale), "buyer")
+    expect_unknown(
+      admin().post("/books/1/contracts?under=1", `{"reference":"C","licensee":"C"}`),
+      "under",
+    )
+    expect_unknown(admin().post("/books?title=x", `{"title":"Tide","author":"Ida"}`), "title")
+    expect_unknown(admin().post("/accounts?role=agent", `{"name":"Eve","role":"admin"}`), "role")
+    expect_unknown(admin().get("/books/1?title=x"), "title")
+    expect_unknown(admin().post("/accounts/2/token?x=1", ""), "x")
+    expect_unknown(admin().delete("/accounts/2/token?x=1"), "x")
+    expect saved_rows() == before and desk.history().status() == 200
+  })
+}
+
 // ## The server against a plain list
 
 fn numbers_of(names: [Text], known: [Text]) -> List<Size> {
