@@ -828,12 +828,12 @@ fn names_taken(route: Str) -> List<Text> {
 }
 
 // This finds each route by itself, including any that are added later.
-test "a question or a list is answered exactly if it takes every name in its query" (drawn: Text) {
+test "a read is answered exactly if it takes every name in its query" (drawn: Text) {
   set_time_limit(2m)
   with_desk(desk => {
     _ = desk.license("Adler", "de / DE / audio")
     for (method, route) in served_routes() {
-      if method != "GET" or route is "/healthz" | "/books/:book_id" { continue }
+      if method != "GET" or route == "/healthz" { continue }
       path = route.replace(":book_id", "1").replace(":id", "1")
       taken = names_taken(route)
       (near, _) = sim.one_of(query_values)
@@ -1795,6 +1795,32 @@ const writes: List<(Text, Text, Text, Text)> = [
     "\{{audio_in_austria},\"terms\":{json.encode(sole)}}",
   ),
 ]
+
+// This finds each route by itself, so one that's added later needs a request in `writes`.
+test "a write is carried out only if its query has no names" (drawn: Text) {
+  set_time_limit(2m)
+  (role, method, path, body) = each(writes)
+  with_desk(desk => {
+    _ = (desk.license("Adler", "de / AT DE / audio", open), desk.contract("Biene"))
+    expect served_routes().count(route => route.0 != "GET") == writes.size
+
+    keyed = admin().with_header("idempotency-key", "k")
+    before = saved_rows()
+    for (name, value) in query_values + [("x{drawn.first_bytes(40)}", "")] {
+      target = "{path}?{name.percent_encode()}{sim.one_of(["={value}", "=", ""])}"
+      expect_unknown(keyed.call(method, target, body), name)
+    }
+
+    too_low = if role == "admin" { desk.manager } else { desk.agent }
+    expect too_low.call(method, "{path}?x=1", body).status() == 403
+    expect anonymous().call(method, "{path}?x=1", body).status() == 401
+    expect saved_rows() == before
+
+    // The refusals haven't used the key up, and a used key doesn't excuse a query.
+    expect keyed.call(method, path + sim.one_of(["", "?", "?&"]), body).status() is 201 | 204
+    expect_unknown(keyed.call(method, "{path}?x=1", body), "x")
+  })
+}
 
 test "once an admin is told that a token has ended, nothing more is saved with it" {
   set_time_limit(5m)
