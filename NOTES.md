@@ -15,7 +15,7 @@ A *right* is one book in one language, territory and format. Every rule about ri
 8. A contract's chain of title is that of the contract above it, followed by that contract, and never changes.
 9. Once I'm told that a token is revoked or replaced, nothing more is saved with it.
 10. I can't add a book that's already in the register, even if someone else is adding it at the same moment.
-11. A question or a list is answered as I wrote it, or refused. No part of its query is silently ignored.
+11. Any request is carried out as I wrote it, or refused. No part of its query is silently ignored.
 12. The expiries list every right that ends in the days I asked about, once, and no right that carries on.
 13. An amendment never gives anyone a right, or takes one away, on any day.
 14. An amendment alters the terms of only the contract, the rights and the days that I named.
@@ -39,7 +39,7 @@ A *right* is one book in one language, territory and format. Every rule about ri
 - Pieces rejoin only within one contract, and only if exclusivity, royalty and the exact text of the conditions all match.
 - Tidy means that the same rights always look the same, and not that the records are fewest. They're divided by their runs of days, and then by language and format, so `de fr` in CH and `fr nl` in BE become three records. They're in order of their first days, and then longest first.
 - Books are matched by Unicode's usual rules. So `é` is the same whether it's sent as one character or two, and `ß` matches `SS` and `ss`. Turkish `ı` and `İ` don't match `I` and `i`, so "Işık" and "IŞIK" are two books.
-- The lists of rule 11 are the routes that have pages, `GET /codes` and `GET /contracts/:id/grants`. `GET /books/:id` and the routes that write ignore a query, so a contract's `under` counts only in the body.
+- `/healthz` isn't one of the register's routes, and ignores a query.
 - Books that were saved twice before rule 10 keep their own ids, contracts and rights, so a right can still be sold under each.
 - A contract stays listed when it has no rights left. Books and contracts can't be edited or deleted, and a contract's reference is unique within its book.
 - Codes have one spelling, and case matters. Languages are ISO 639-1, with `zh-Hans` and `zh-Hant` in place of `zh`, `nb` and `nn` but not `no`, and no `bh`. Territories are ISO 3166-1, with `XK`. There are no regions.

@@ -80,7 +80,7 @@ Send a token as `Authorization: Bearer …`. A manager may do all that an agent 
 - **An amendment that changes exclusivity** has to fit everyone else's rights. Making a right exclusive gets `beyond_grantor` if it isn't exclusive in the contract above, and `blocked` if an unrelated contract holds it too. Making it non-exclusive gets `blocked` while a sublicense has it exclusively, so amend that first.
 - **`free` and `blockers`** take `languages`, `territories` and `formats`, with commas between codes. A list that's left out means all. They take `from` and `until` too, and their records are cut to those days. A blocker's runs are joined across its terms. They ask about an exclusive license from the publisher, unless you add `exclusive=false`, or `under=ID` for a sublicense.
 - **A right expires** under a contract on a day if the contract holds it that day, and doesn't hold it the next on any terms. So a renewal or a change of terms isn't an expiry. `from` and `until` bound that last day. Items are in order of `last_day` and then of the contract's id, and their records have no dates.
-- **A query name that a question or a list doesn't take** gets 400 `unknown_name`, with that name in `field`. An empty `under=`, `from=` or `until=` gets 400 too. An empty `title=` or `after=` is the same as leaving it out.
+- **A query name that a route doesn't take** gets 400 `unknown_name`, with that name in `field`, and nothing is saved. Writes take none, so a change's dates go in its `rights`. An empty `under=`, `from=` or `until=` gets 400 too. An empty `title=` or `after=` is the same as leaving it out.
 - **A refused change** gets 409 and changes nothing. Its `code` is `blocked`, `beyond_grantor`, `already_held`, `not_held`, `not_side_by_side` or `too_many_records`.
 - **To retry a write safely,** send it with an `Idempotency-Key` header, within a day. If the first reply was over 1 MiB, the retry gets 409 `already_done`, which means that the change was saved.
 - **A list** has up to 100 `items`. For more, pass its `next` as `after`, and for fewer, a `limit`.
@@ -129,7 +129,7 @@ The compiler checks that a route reaches records only through src/storage.stet, 
 - **That the expiries list every right that ends, once, and none that carries on.** The database keeps the days on which each contract has one, whoever writes its records. Those days are compared with the plain list after drawn writes, and so is the whole list, in drawn windows and sizes of page.
 - **Which contracts may buy in a resale.** The proof uses the code's own test of that, so it would still hold if every buyer were refused.
 - **That a book isn't entered twice.** Drawn spellings are compared with the words that they spell, and entries are raced in simulation and on two real servers. The server checks this, so a hand edit can still add a duplicate.
-- **That no part of a query is ignored.** Each question and list is sent every name that any route takes, and drawn misspellings.
+- **That no part of a query is ignored.** Each route is sent every name that any route takes, and drawn ones.
 - **That the database's checks are right.** It has to accept exactly the drawn writes that the plain list says keep the rules.
 - **That records are tidy,** give whole runs of days, and are the same however their rights were divided before.
 - **That a change is saved whole and once.** A resale and an amendment are tried with crashes, lost replies and retries. Grants, returns and resales are raced against each other, in simulation and on two real servers. Amendments are raced against each kind of change in simulation.

@@ -12,6 +12,7 @@ import server/row_ids { Id }
 import server/tables
 import server/verbs
 import ./codes { SavedScope }
+import ./query
 import ./register { Terms }
 
 // ## Callers
@@ -27,18 +28,21 @@ pub type Identity { account_id: Int, token_hash: [u8; 32]? }
 // The library keeps idempotency keys under this, so they outlast a token.
 fn id_text(identity: Identity) -> Text { "{identity.account_id}" }
 
-// Each kind of caller includes those of higher rank. Only a Manager or an Admin can write, and
-// their token can't end until their transaction has.
+// Each kind of caller includes those of higher rank. Only a Manager or an Admin can write, so
+// admitting one refuses a write's query. Their token can't end until their transaction has.
 pub type Agent = SignedIn<Identity>
 pub check Manager { pub caller: Agent }
 pub check Admin { staff: Staff<Identity> }
+
+data Asked { request: http.Request }
 
 pub Manager is verbs.Caller<Identity> {
   checks = ["current token"]
   role = Int(Role.manager)
 
-  fn admit(take by: Agent, _given: (), edit tx: Tx) -> Manager {
+  fn admit(take by: Agent, given: Asked, edit tx: Tx) -> Manager {
     hold_token(by, edit tx)
+    query.refuse_on_write(given.request)
     Manager { caller: by }
   }
 }
@@ -46,8 +50,9 @@ pub Manager is verbs.Caller<Identity> {
 pub Admin is verbs.Caller<Identity> {
   checks = ["current token"]
 
-  fn admit(take by: Staff<Identity>, _given: (), edit tx: Tx) -> Admin {
+  fn admit(take by: Staff<Identity>, given: Asked, edit tx: Tx) -> Admin {
     hold_token(http.caller_of_staff(by), edit tx)
+    query.refuse_on_write(given.request)
     Admin { staff: by }
   }
 }

@@ -99,7 +99,8 @@ fn list_books(
   db.page<Book>(books, "id", paging.page())
 }
 
-fn show_book(agent: Agent, book_id: Int) -> Book {
+fn show_book(agent: Agent, request: http.Request, book_id: Int) -> Book {
+  query.allow_only(request, [])
   error.found(db.find<Book>(access.books(agent), book_id))
 }
 

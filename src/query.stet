@@ -1,5 +1,5 @@
-// The library skips a query's unknown names, so a misspelt question would get the answer to another
-// one. Each question and list refuses them here instead.
+// The library skips a query's unknown names, so a request would be carried out as if it were
+// another one. Each route refuses them here instead.
 import error
 import format
 import url
@@ -16,4 +16,9 @@ pub fn allow_only(request: http.Request, known: [Str]) {
     unknown = error.bad_request("isn't a known query name", code: "unknown_name")
     fail error.with_field(unknown, param.name)
   }
+}
+
+// A write takes all that it needs from its path and its body.
+pub fn refuse_on_write(request: http.Request) {
+  if request.may_write() { allow_only(request, []) }
 }
