@@ -175,6 +175,45 @@ test "only admins hand out tokens, and a token ends when it's replaced or revoke
   })
 }
 
+// Accounts 1 and 2 are admins, and each has a stored token.
+const old_tokens: List<Sql> = [
+  "update account set token_hash = sha256('the first token') where id = 1",
+  "insert into account (name, role, token_hash) values ('eve', 'admin', sha256('the second token'))",
+]
+
+test "account 1 signs in only by ADMIN_TOKEN, and nobody is told that its token has ended" {
+  before_refusing = database.Migrations.steps[..25]
+  test_db.run(main, before_refusing, inserts: old_tokens, () => {
+    eve = with_token("eve", "the second token")
+    mia = add_user("mia", "manager")
+    for method in ["DELETE", "POST"] {
+      for caller in [admin(), eve] {
+        refused = caller.call(method, "/accounts/1/token", "")
+        expect_conflict(refused, "admin_token")
+        expect refused.contains("ADMIN_TOKEN") and refused.contains("restart")
+      }
+
+      expect mia.call(method, "/accounts/1/token", "").status() == 403
+    }
+
+    expect with_token("first", "the first token").get("/accounts").status() == 401
+    expect eve.get("/accounts").status() == 200 and admin().get("/accounts").status() == 200
+    expect admin().delete("/accounts/2/token").status() == 204
+    expect eve.get("/accounts").status() == 401
+  })
+}
+
+test "a revocation that repeats an idempotency key ends the token that the account has now" {
+  with_server(() => {
+    _ = add_user("mia", "manager")
+    keyed = admin().with_header("idempotency-key", "k")
+    expect keyed.delete("/accounts/2/token").status() == 204
+    mia = with_token("mia", admin().post("/accounts/2/token", "").text_at("token"))
+    expect keyed.delete("/accounts/2/token").status() == 204
+    expect mia.get("/books").status() == 401
+  })
+}
+
 test "an admin can't outlast a revocation by replacing their own token at that moment" {
   with_desk(desk => {
     eve = add_user("eve", "admin")
