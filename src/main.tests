@@ -214,6 +214,64 @@ test "a revocation that repeats an idempotency key ends the token that the accou
   })
 }
 
+// An older copy of the server stores a token for any account, as a hand edit does.
+type TokenStep = replace | revoke | store_by_hand | restart
+type TokenSteps = List<TokenStep> where it.size <= 12
+
+test "once an admin is told that an account's token has ended, no earlier one signs in" (
+  steps: TokenSteps,
+) {
+  set_time_limit(2m)
+  with_server(() => {
+    for name in ["eve", "ivo"] {
+      _ = admin().post("/accounts", json.object().text("name", name).text("role", "admin").finish())
+    }
+
+    // Each token that there has been, with its account and whether it should sign in.
+    var tokens: List<(Text, Int, Bool)> = [(admin_token, 1, true)]
+    for at, step in steps {
+      id = Sim.below(3) + 1
+      caller = sim.one_of([admin(), admin().with_header("idempotency-key", "{step.name} {id}")])
+      var new: Text? = none
+      match step {
+        :replace | :revoke => {
+          reply = caller.call(
+            if step == :replace { "POST" } else { "DELETE" },
+            "/accounts/{id}/token",
+            "",
+          )
+          if id == 1 and reply.status() == 409 { continue }
+          expect reply.status() == if step == :replace { 201 } else { 204 }
+          if step == :replace { new = reply.text_at("token") }
+          for edit token in tokens {
+            if token.1 == id { token.2 = false }
+          }
+        }
+        :store_by_hand => with db.Pool = db.new_pool(), db.Db = test_db.of_scene() {
+          stored = "stored token {at}"
+          _ = db.execute(
+            "update account set token_hash = sha256(convert_to({stored}, 'UTF8')) where id = {id}"
+          )
+          new = stored
+          for edit token in tokens[1..] {
+            if token.1 == id { token.2 = false }
+          }
+        }
+        :restart => {
+          kill()
+          start([])
+        }
+      }
+
+      if new is some(token) { tokens.push((token, id, id != 1)) }
+      for (token, _, signs_in) in tokens {
+        status = with_token("holder", token).get("/accounts").status()
+        expect status == if signs_in { 200 } else { 401 }
+      }
+    }
+  })
+}
+
 test "an admin can't outlast a revocation by replacing their own token at that moment" {
   with_desk(desk => {
     eve = add_user("eve", "admin")
