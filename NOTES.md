@@ -13,7 +13,7 @@ A *right* is one book in one language, territory and format. Every rule about ri
 6. A change is saved whole or not at all, and only once, even if others are made at the same moment.
 7. Only a rights manager changes the register or sees a contract's royalties. Nothing that an agent is sent depends on one.
 8. A contract's chain of title is that of the contract above it, followed by that contract, and never changes.
-9. Once I'm told that a token is revoked or replaced, nothing more is saved with it.
+9. If I'm told that an account's token is revoked or replaced, no earlier token signs in as that account, and nothing more is saved with one.
 10. I can't add a book that's already in the register, even if someone else is adding it at the same moment.
 11. Any request is carried out as I wrote it, or refused. No part of its query is silently ignored.
 12. The expiries list every right that ends in the days I asked about, once, and no right that carries on.
@@ -48,6 +48,5 @@ A *right* is one book in one language, territory and format. Every rule about ri
 - A book has at most 5,000 records. Any change that would go past that is refused, even a return or an amendment that divides records. Agents aren't told of the limit: `free` and `can_be_granted` go by the rights alone.
 - A royalty is 0 to 100 percent, with two decimal places. Conditions have up to 500 characters, a title or an author 300, a reference or a licensee 200, and an account's name 100.
 - A title, an author, a reference, a licensee or an account's name can't be all white space, which here includes zero-width spaces. One that's already saved stays readable.
-- `ADMIN_TOKEN` always signs in as account 1, and is only revoked by changing that setting. Account 1 can have a stored token as well, which has to be revoked separately.
 - Revoking or replacing a token waits for the changes that its account has begun. A read that had already arrived may still be answered.
 - A request has 30 s. If a copy of the server freezes during a change, other changes to that book wait for up to that long.

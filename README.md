@@ -71,6 +71,7 @@ Send a token as `Authorization: Bearer …`. A manager may do all that an agent 
 | admin | `GET /accounts`, `POST /accounts` | `{name, role}` |
 | admin | `POST` or `DELETE /accounts/:id/token` | Replaces or revokes the account's token |
 
+- **Account 1 signs in only by `ADMIN_TOKEN`,** so replacing or revoking its token gets 409 `admin_token`. Change that setting, and restart every copy. A stored token that an older version gave account 1 gets 401. If you hold one, use an admin account of your own, which `POST /accounts` adds.
 - **A book that's already there** gets 409 `book_exists`, and the message has the earliest such book's id. Two entries are the same book if their titles match and their authors match. Matching ignores case and white space at either end, and reads a run of white space as one space. Any other difference makes another book, so **a misspelt second entry isn't noticed,** and its rights can be sold again. A curly apostrophe in place of a straight one, or an invisible character, makes another book too. Tell an edition that has rights of its own apart in its title. Both are saved and shown as they were typed.
 - **`rights`** is `{languages, territories, formats}`, and means every combination of the three lists. `["*"]` is all of a list's codes.
 - **`from` and `until`** may be in `rights`, as `YYYY-MM-DD`, and both days are included. Leave one out for no start or no end, which is the same as 1900-01-01 or 9999-12-31. Any other text gets 400 with its name in `field`, and so does an `until` before its `from`. Every rule applies to each day by itself, so a return, a resale or an amendment changes only the days that it names, or every day if it names none.
@@ -82,7 +83,7 @@ Send a token as `Authorization: Bearer …`. A manager may do all that an agent 
 - **A right expires** under a contract on a day if the contract holds it that day, and doesn't hold it the next on any terms. So a renewal or a change of terms isn't an expiry. `from` and `until` bound that last day. Items are in order of `last_day` and then of the contract's id, and their records have no dates.
 - **A query name that a route doesn't take** gets 400 `unknown_name`, with that name in `field`, and nothing is saved. Writes take none, so a change's dates go in its `rights`. An empty `under=`, `from=` or `until=` gets 400 too. An empty `title=` or `after=` is the same as leaving it out.
 - **A refused change** gets 409 and changes nothing. Its `code` is `blocked`, `beyond_grantor`, `already_held`, `not_held`, `not_side_by_side` or `too_many_records`.
-- **To retry a write safely,** send it with an `Idempotency-Key` header, within a day. If the first reply was over 1 MiB, the retry gets 409 `already_done`, which means that the change was saved.
+- **To retry a write safely,** send it with an `Idempotency-Key` header, within a day. If the first reply was over 1 MiB, the retry gets 409 `already_done`, which means that the change was saved. Replacing or revoking a token ignores the key, and always ends the token that the account has then.
 - **A list** has up to 100 `items`. For more, pass its `next` as `after`, and for fewer, a `limit`.
 
 ## What's proved, what's checked and what's only tested
@@ -134,7 +135,7 @@ The compiler checks that a route reaches records only through src/storage.stet, 
 - **That records are tidy,** give whole runs of days, and are the same however their rights were divided before.
 - **That a change is saved whole and once.** A resale and an amendment are tried with crashes, lost replies and retries. Grants, returns and resales are raced against each other, in simulation and on two real servers. Amendments are raced against each kind of change in simulation.
 - **That no reply to an agent depends on a royalty,** even in how its records are divided. Every route is called in two worlds whose royalties differ, and the replies have to be the same. How long a reply takes isn't compared.
-- **That nothing is saved with a token that has ended.** Each route that writes is raced against a revocation and a replacement.
+- **That a token that has ended doesn't sign in, and saves nothing.** Drawn replacements and revocations are compared with a list of every token. Each route that writes is raced against a revocation and a replacement.
 - **What else each role may see and do,** reading codes and dates, and refusing blank names.
 
 ## Speed

@@ -57,7 +57,7 @@ pub Admin is verbs.Caller<Identity> {
   }
 }
 
-// The first migration adds this account, which is an admin.
+// The first migration adds this account, which is an admin. It signs in only by ADMIN_TOKEN.
 const admin_id = 1
 
 data TokenOwner is Row { id: Int, role: Role }
@@ -78,6 +78,9 @@ pub fn sign_in(request: http.SignInRequest, admin_token: keys.Key) -> auth.SignI
 
 fn find_owner(hash: [u8; 32]) -> auth.LookupResult<Identity> {
   owner = Accounts.whole().find_by_token<TokenOwner>("token_hash", hash) else return :unknown
+
+  // An older copy of the server can still store one for this account.
+  if owner.id == admin_id { return :unknown }
   :found(Identity { account_id: owner.id, token_hash: hash }, Int(owner.role))
 }
 
@@ -99,8 +102,15 @@ fn hold_token(caller: Agent, edit tx: Tx) {
 }
 
 // Ends an account's token, and gives it another unless `hash` is none. Fails with 404 if there's no
-// such account.
+// such account, and with 409 if its token is the setting.
 pub fn set_token(admin: Admin, edit tx: Tx, id: Int, hash: [u8; 32]?) {
+  if id == admin_id {
+    fail error.conflict(
+      "Account 1 signs in only by ADMIN_TOKEN. Change that setting and restart the server.",
+      code: "admin_token",
+    )
+  }
+
   _ = tx.one<Int>("select 1 from pg_advisory_xact_lock(hashtextextended('token', {id}))")
   tx.must_change("update {accounts(admin)} set token_hash = {hash} where id = {id}")
 }

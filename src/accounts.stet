@@ -16,7 +16,9 @@ pub fn add_routes(edit router: http.Router<Identity>) {
 
   // A token is never stored, so a retry can't be sent the same one. It gets a new one.
   router.change("POST /accounts/:id/token", replace_token, key: :ignored)
-  router.change("DELETE /accounts/:id/token", revoke_token)
+
+  // Repeating the first reply would tell an admin that a token issued since then had ended.
+  router.change("DELETE /accounts/:id/token", revoke_token, key: :ignored)
 }
 
 type Name = Text where 1 <= it.char_count() <= 100, not it.is_blank(), "can't be blank"

@@ -396,5 +396,7 @@ pub Migrations is db.Schema {
           referencing new table as touched execute function find_expiries()
         """,
     ),
+    // Nobody can revoke this any more, and an older copy of the server would still accept it.
+    db.step("clear_stored_admin_token", "update account set token_hash = null where id = 1"),
   ]
 }

@@ -197,6 +197,7 @@ test "account 1 signs in only by ADMIN_TOKEN, and nobody is told that its token 
     }
 
     expect with_token("first", "the first token").get("/accounts").status() == 401
+    expect test_db.rows("select id from account where id = 1 and token_hash is null").size == 1
     expect eve.get("/accounts").status() == 200 and admin().get("/accounts").status() == 200
     expect admin().delete("/accounts/2/token").status() == 204
     expect eve.get("/accounts").status() == 401
