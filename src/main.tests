@@ -1229,6 +1229,39 @@ test "rights that were saved before there were dates have no start and no end" {
   })
 }
 
+// Replaces some contracts' records as a copy of the server from before dates does, which names no
+// days. Returns whether that was saved.
+fn save_without_days(contracts: [Int], records: [(Int, Terms, Rights)]) -> Bool {
+  with db.Pool = db.new_pool(), db.Db = test_db.of_scene() {
+    db.transaction(tx => {
+      tx.execute("delete from grant_record where contract_id = any({contracts})")
+      for (contract, terms, listed) in records {
+        tx.execute("""
+          insert into grant_record
+            (contract_id, exclusive, royalty_percent, conditions, languages, territories, formats)
+          values ({contract}, {terms.exclusive}, {terms.royalty_percent}, {terms.conditions},
+            {listed.languages}::text[], {listed.territories}::text[], {listed.formats}::text[])
+          """)
+      }
+    }) catch _ {
+      return false
+    }
+  }
+
+  true
+}
+
+test "a return through a copy from before dates doesn't make the rest of a license perpetual" {
+  before_dates = database.Migrations.steps[..17]
+  test_db.run(main, before_dates, () => {
+    desk = Desk { manager: admin(), agent: admin(), book: add_book(admin()) }
+    adler = desk.license("Adler", "de / DE / ebook audio @ 2027-01-01..2030-12-31")
+    before = saved_rows()
+    expect not save_without_days([adler], [(adler, sole, rights("de / DE / ebook"))])
+    expect saved_rows() == before
+  })
+}
+
 // ## Expiries
 
 // Follows `next` to the end of the list, and returns each item's JSON.
