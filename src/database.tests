@@ -256,6 +256,17 @@ test "a record's days are in order, and in the calendar" {
   })
 }
 
+// A default would make up rights or terms for a writer who doesn't know of its column.
+test "no column of a record but its id has a default" {
+  test_db.connect(db.all_read_committed(), opened => with db.Pool = db.new_pool(), Db = opened {
+    with_defaults = db.all<Text?>("""
+      select column_name::text from information_schema.columns
+      where table_name = 'grant_record' and column_default is not null order by ordinal_position
+      """)
+    expect with_defaults == ["id"]
+  })
+}
+
 test "a wildcard or a null in a hand edit doesn't get a right past the rules" {
   test_db.connect(db.all_read_committed(), opened => with db.Pool = db.new_pool(), Db = opened {
     add_small_book()

@@ -15,7 +15,7 @@ import server/test_db
 import server/two_worlds
 import ./codes { Rights }
 import ./model {
-  Area, Contract, Deal, Model, Step, When, dated_start, nested_start, parent_of, small_world,
+  Area, Contract, Deal, Model, Pick, Step, When, dated_start, nested_start, parent_of, small_world,
   terms_of,
 }
 import ./register { Percent, Terms }
@@ -1694,6 +1694,57 @@ test "the routes and the database agree with a plain list of rights" (
 
     expect book.history_size() == entries
     expect bystander.holdings() == untouched.holdings()
+  })
+}
+
+// Makes a change as a copy from before dates does, and returns whether it was saved. That copy
+// reads each record as being for every day, so one day stands for them all.
+fn SmallBook.send_without_days(self, plain: Model, step: Step) -> Bool {
+  undated = plain.entries.map(it => model.Entry { ..it, right: Right { ..it.right, day: 0 } })
+  seen = Model { entries: Set.of(undated).keys() }
+  var left = copy seen
+  if not left.apply(step) { return false }
+
+  changed = model.changed_between(seen, left)
+  var records = List<(Int, Terms, Rights)>()
+  for (contract, deal), held in left.entries.group_by(it => (it.contract, it.deal)) {
+    if not changed.has(contract) { continue }
+    pieces = held.map(it => Rights {
+      languages: [small_world.languages[it.right.language]],
+      territories: [small_world.territories[it.right.territory]],
+      formats: [small_world.formats[it.right.format]],
+    })
+
+    for record in scopes.tidy(pieces.map(piece => piece.scope())) {
+      records.push((@ids[contract], terms_of(deal), codes.spell(record)))
+    }
+  }
+
+  save_without_days(changed.map(it => @ids[it]), records)
+}
+
+test "a change through a copy from before dates is right, or saves nothing" (steps: Steps) {
+  set_time_limit(2m)
+  with_desk(desk => {
+    book = desk.small_book()
+    var plain = book.begin_with(nested_start + dated_start)
+    for step in steps {
+      expect (book.send(step).status() == 201) == plain.apply(step)
+    }
+
+    for contract in Contract.all.reversed() {
+      area = Area { languages: sim.one_of(Pick.all), territories: sim.one_of(Pick.all) }
+      for step in [
+        Step.take_back(contract, Area { ..area, formats: :first }),
+        :resell(contract, sim.one_of(Contract.all), area),
+        :grant(contract, :open, area),
+        :take_back(contract, area),
+      ] {
+        if book.send_without_days(plain, step) { expect plain.apply(step) }
+      }
+
+      expect book.holdings() == plain.holdings()
+    }
   })
 }
 
