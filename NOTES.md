@@ -20,6 +20,7 @@ A *right* is one book in one language, territory and format. Every rule about ri
 13. An amendment never gives anyone a right, or takes one away, on any day.
 14. An amendment alters the terms of only the contract, the rights and the days that I named.
 15. An amendment whose exclusivity would break rule 1 or 2 is refused whole, with `beyond_grantor` or `blocked`.
+16. A change through a copy of the server from before dates is right, or fails and saves nothing.
 
 ## Other rules
 - A return or a resale may name more than the contract holds, and moves the part that it does hold. It's refused if that's nothing.

@@ -12,7 +12,7 @@ That serves http://127.0.0.1:8080 on a development database. To use your own, se
 
 When it adds its rules to an older database, it checks the saved rows against them, and doesn't start if any breaks one. At each start it also indexes any books that an older version or a hand edit wrote, which takes about 8 s for 100,000. Restart it after a large import, since until then each new book is compared with all of those.
 
-**Stop every copy from before there were dates before you start this one.** An older copy would erase the dates of the records that it changes. It won't start again on the upgraded database. A copy from before there were amendments does no harm, but gives 500 for a page of history that has one.
+Stop older copies when you upgrade, since they keep their own faults. One from before there were dates can't erase any, because the database refuses the records that it saves. But most of its changes then get 500, its answers ignore dates, and it won't start again. A copy from before there were amendments gives 500 for a page of history that has one.
 
 ## An example
 Adler licenses German in three countries, sublicenses the audio, and then hands back audio in two of them.
@@ -117,7 +117,7 @@ For an agent's questions:
 ### Checked at run time
 The database checks these before each commit, whoever writes to it, and rolls back a transaction that breaks one (src/database.stet). A request would then get 500.
 - The first three rules above, of the saved records, on every day.
-- A saved record's days are in order, and between 1900-01-01 and 9999-12-31.
+- A saved record gives both its first and its last day, in order, and between 1900-01-01 and 9999-12-31. So a hand edit has to give those two dates for no start and no end.
 - A saved record spells its codes out, with no `*`. The database doesn't know which codes exist, so a hand edit can still misspell one. Every request for that book's rights, and a page of expiries that reads that record, then gets 500 until it's mended. Conditions of over 500 characters aren't refused either, and give 500 for that book's grants and changes.
 - A contract's stored chain of title is its parent's, followed by that parent. It never changes, and nor does the contract's book.
 
@@ -131,6 +131,7 @@ The compiler checks that a route reaches records only through src/storage.stet, 
 - **Which contracts may buy in a resale.** The proof uses the code's own test of that, so it would still hold if every buyer were refused.
 - **That a book isn't entered twice.** Drawn spellings are compared with the words that they spell, and entries are raced in simulation and on two real servers. The server checks this, so a hand edit can still add a duplicate.
 - **That no part of a query is ignored.** Each route is sent every name that any route takes, and drawn ones.
+- **That a copy from before dates saves nothing wrong.** Drawn changes are saved as it would save them, and have to be refused or agree with the plain list.
 - **That the database's checks are right.** It has to accept exactly the drawn writes that the plain list says keep the rules.
 - **That records are tidy,** give whole runs of days, and are the same however their rights were divided before.
 - **That a change is saved whole and once.** A resale and an amendment are tried with crashes, lost replies and retries. Grants, returns and resales are raced against each other, in simulation and on two real servers. Amendments are raced against each kind of change in simulation.

@@ -398,5 +398,12 @@ pub Migrations is db.Schema {
     ),
     // Nobody can revoke this any more, and an older copy of the server would still accept it.
     db.step("clear_stored_admin_token", "update account set token_hash = null where id = 1"),
+    // A copy from before dates that's still running saves records without their days, and these
+    // defaults would make them perpetual. All that it can still save is a return that leaves no
+    // records in the contracts that it changes, which is right whatever their days were.
+    db.step(
+      "drop_default_days",
+      "alter table grant_record alter first_day drop default, alter last_day drop default",
+    ),
   ]
 }

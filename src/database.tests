@@ -273,9 +273,10 @@ test "a wildcard or a null in a hand edit doesn't get a right past the rules" {
     add([Record { contract: :a, deal: :sole, area: Area {} }])
     for territories in [`{*}`, `{AT,NULL}`] {
       expect send("""
-        insert into grant_record
-          (contract_id, exclusive, royalty_percent, conditions, languages, territories, formats)
-        values ({Contract.b.id()}, true, 8, '', array['de'], {territories}::text::text[], array['audio'])
+        insert into grant_record (contract_id, exclusive, royalty_percent, conditions,
+          languages, territories, formats, first_day, last_day)
+        values ({Contract.b.id()}, true, 8, '', array['de'], {territories}::text::text[], array['audio'],
+          '1900-01-01', '9999-12-31')
         """) fails error.Error { cause: :constraint("codes_are_spelled_out"), .. }
     }
 

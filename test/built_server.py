@@ -12,6 +12,8 @@ from harness import (
     two_servers,
 )
 
+EVERY_DAY = "date '1900-01-01', date '9999-12-31'"
+
 
 def race_entries():
     def enter(n, title):
@@ -106,10 +108,10 @@ def widest_records(codes):
           insert into contract (book_id, reference, licensee, above)
           select {book}, n, repeat('📖', 200), '{{{head}}}' from generate_series(3, {MAX_RECORDS}) n
           returning id)
-        insert into grant_record
-          (contract_id, exclusive, royalty_percent, conditions, languages, territories, formats)
+        insert into grant_record (contract_id, exclusive, royalty_percent, conditions,
+          languages, territories, formats, first_day, last_day)
         select id, false, 8, repeat('📖', 500), {array(codes["languages"])},
-          {array(codes["territories"])}, {array(codes["formats"])} from added""")
+          {array(codes["territories"])}, {array(codes["formats"])}, {EVERY_DAY} from added""")
     last = add_contract(book, "Last", head)
     timed(201, f"/contracts/{last}/grants", grant_of(rights("de"), False))
     refusal = timed(409, f"/contracts/{head}/returns", {"rights": rights("de", "AT", "audio")})
@@ -138,14 +140,14 @@ def most_divided_records(codes):
     subs = [add_contract(book, f"Sub {n}", head) for n in range(6)]
     rows = [
         f"({sub}, false, 8, '', {array([language])}, "
-        f"{array(choose(codes['territories'], 245))}, {array([format])})"
+        f"{array(choose(codes['territories'], 245))}, {array([format])}, {EVERY_DAY})"
         for sub in subs[:5]
         for format in codes["formats"]
         for language in codes["languages"]
     ]
     psql(f"""
-        insert into grant_record
-          (contract_id, exclusive, royalty_percent, conditions, languages, territories, formats)
+        insert into grant_record (contract_id, exclusive, royalty_percent, conditions,
+          languages, territories, formats, first_day, last_day)
         values {",".join(rows)}""")
 
     timed(200, f"/books/{book}/free?under={head}")
@@ -163,14 +165,14 @@ def most_compared_records(codes):
     languages = f"({array(codes['languages'])}::text[])"
     territories = f"({array(codes['territories'])}::text[])"
     scope = f"""array[{languages}[n % 90 + 1], {languages}[n / 90 + 91]],
-        array[{territories}[(n % 90 + n / 90) + 1]], '{{audio}}'::text[]"""
+        array[{territories}[(n % 90 + n / 90) + 1]], '{{audio}}'::text[], {EVERY_DAY}"""
     psql(f"""
         with added as (
           insert into contract (book_id, reference, licensee, above)
           select {book}, n, n, '{{{head}}}' from generate_series(1, {MAX_RECORDS // 2 - 1}) n
           returning id, reference::int as n)
-        insert into grant_record
-          (contract_id, exclusive, royalty_percent, conditions, languages, territories, formats)
+        insert into grant_record (contract_id, exclusive, royalty_percent, conditions,
+          languages, territories, formats, first_day, last_day)
         select {head}, true, 8, n, {scope} from added
         union all select id, true, 8, 0, {scope} from added""")
 
