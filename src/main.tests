@@ -473,6 +473,59 @@ test "a book is refused exactly if the register has one with the same words" (
   })
 }
 
+// ## The search
+
+// Follows `next` to the end of a search, and returns the titles that it finds.
+fn titles_found(text: Str, limit: Int = 100) -> List<Text> {
+  var titles = List<Text>(), after = ""
+  loop {
+    reply = admin().get("/books?title={text.percent_encode()}&limit={limit}&after={after}")
+    page = json.parse(reply.body)
+    items = page.at("items").items().list()
+    expect after.is_empty() or not items.is_empty()
+    for item in items { titles.push(item.at("title").text()) }
+    after = page.at("next").opt_text() else return titles
+    expect items.size == limit
+  }
+}
+
+fn save_by_hand(title: Str, author: Str) {
+  with db.Pool = db.new_pool(), db.Db = test_db.of_scene() {
+    _ = db.execute("insert into book (title, author) values ({title}, {author})")
+  }
+}
+
+// Each title, and a search that finds just it.
+const searches: List<(Text, Text)> = [
+  ("Le Cafe\u{301} bleu", "Le Caf\u{e9} bleu"),
+  ("Qui a tué\u{a0}?", "tué ?"),
+  ("The Long  Tide", " long tide "),
+  ("Die Straße", "STRASSE"),
+  ("Ο ξένος", "ΞΈΝΟΣ"),
+  ("100% Wool", "%"),
+]
+
+type Arrival = entered | by_hand | before_upgrade
+
+test "the search reads a title as it's read for duplicates, however the book was saved" {
+  arrival = each(Arrival.all)
+  before_keys = database.Migrations.steps[..16]
+  test_db.run(main, before_keys, autostart: arrival != :before_upgrade, () => {
+    for (title, _) in searches {
+      if arrival == :entered {
+        expect post_book(admin(), title, "Ann Roux").status() == 201
+      } else {
+        save_by_hand(title, "Ann Roux")
+      }
+    }
+
+    if arrival == :before_upgrade { start([]) }
+    for (title, text) in searches { expect titles_found(text) == [title] }
+    for text in ["cafe", "roux", "_"] { expect titles_found(text) == [] }
+    expect titles_found(" ") == searches.map(search => search.0)
+  })
+}
+
 test "agents can list the codes" {
   with_server(() => {
     expect add_user("abe", "agent").get("/codes").text_at("territories.0") == "AD"
