@@ -526,6 +526,77 @@ test "the search reads a title as it's read for duplicates, however the book was
   })
 }
 
+// The ways to write each piece of a title, and an ASCII stand-in for how they all read.
+table Piece  | reads_as: Str | spellings: List<Text> {
+  e          | "e"           | ["e", "E"]
+  e_acute    | "E"           | ["é", "É", "e\u{301}", "E\u{301}"]
+  s          | "s"           | ["s", "S"]
+  double_s   | "ss"          | ["ß", "ss", "SS"]
+  sigma      | "o"           | ["σ", "ς", "Σ"]
+  percent    | "%"           | ["%"]
+  underscore | "_"           | ["_"]
+  backslash  | "/"           | ["\\"]
+  gap        | " "           | gaps
+}
+
+type Pieces = List<Piece> where it.size <= 5
+type Shelf = List<(Pieces, Bool)> where it.size <= 6
+
+fn spell_pieces(pieces: [Piece]) -> Text {
+  pieces.map(piece => sim.one_of(piece.spellings)).join("")
+}
+
+fn reading_of(pieces: [Piece]) -> Text {
+  pieces.map(piece => piece.reads_as).join("").words().list().join(" ")
+}
+
+test "a search finds exactly the books whose titles have its text, in order" (
+  shelf: Shelf,
+  other: Pieces,
+  limit: PageSize,
+) {
+  set_time_limit(2m)
+  with_server(() => {
+    var saved = List<(Text, List<Piece>)>()
+    for at, (drawn, is_by_hand) in shelf + [(Piece.all[..5], false), (Piece.all[4..], true)] {
+      (title, author) = (spell_pieces(drawn), "{spell_pieces(Piece.all)} {at}")
+      if is_by_hand or title.is_blank() {
+        save_by_hand(title, author)
+      } else {
+        expect post_book(admin(), title, author).status() == 201
+      }
+
+      saved.push((title, drawn))
+    }
+
+    var texts: List<List<Piece>> = [other] + Piece.all.map(piece => [piece])
+    for (_, pieces) in saved {
+      from = Sim.below(pieces.size + 1)
+      texts.push(pieces[from..from + Sim.below(pieces.size - from + 1)])
+    }
+
+    for text in texts {
+      expected = saved.filter(book => reading_of(book.1).contains(reading_of(text)))
+      expect titles_found(spell_pieces(text), limit) == expected.map(book => book.0)
+    }
+  })
+}
+
+test "a search goes through thousands of books that were added by hand" {
+  with_server(() => {
+    with db.Pool = db.new_pool(), db.Db = test_db.of_scene() {
+      _ = db.execute("""
+        insert into book (title, author)
+        select case when n % 500 = 1 then 'Long  Tide ' else 'Other ' end || n, 'Ann Roux'
+        from generate_series(1, 2600) n
+        """)
+    }
+
+    expected = [1, 501, 1001, 1501, 2001, 2501].map(n => "Long  Tide {n}")
+    for limit in [1, 2, 6, 100] { expect titles_found("long tide", limit) == expected }
+  })
+}
+
 test "agents can list the codes" {
   with_server(() => {
     expect add_user("abe", "agent").get("/codes").text_at("territories.0") == "AD"
