@@ -10,7 +10,7 @@ It needs Postgres 14 or later. Build it with `stet build`, and then:
 
 That serves http://127.0.0.1:8080 on a development database. To use your own, set `DATABASE_URL` and run `tmp/main` directly. `HOST` and `PORT` say where it listens, and `HOSTS` lists the names that it answers to. Several copies can share a database.
 
-When it adds its rules to an older database, it checks the saved rows against them, and doesn't start if any breaks one. At each start it also indexes any books that an older version or a hand edit wrote, which takes about 8 s for 100,000. Restart it after a large import, since until then each new book is compared with all of those.
+When it adds its rules to an older database, it checks the saved rows against them, and doesn't start if any breaks one. At each start it also indexes any books that an older version or a hand edit wrote, which takes about 8 s for 100,000. Restart it after a large import, since until then each new book and each search is compared with all of those.
 
 Stop older copies when you upgrade, since they keep their own faults. One from before there were dates can't erase any, because the database refuses the records that it saves. But most of its changes then get 500, its answers ignore dates, and it won't start again. A copy from before there were amendments gives 500 for a page of history that has one.
 
@@ -73,6 +73,7 @@ Send a token as `Authorization: Bearer …`. A manager may do all that an agent 
 
 - **Account 1 signs in only by `ADMIN_TOKEN`,** so replacing or revoking its token gets 409 `admin_token`. Change that setting, and restart every copy. A stored token that an older version gave account 1 gets 401. If you hold one, use an admin account of your own, which `POST /accounts` adds.
 - **A book that's already there** gets 409 `book_exists`, and the message has the earliest such book's id. Two entries are the same book if their titles match and their authors match. Matching ignores case and white space at either end, and reads a run of white space as one space. Any other difference makes another book, so **a misspelt second entry isn't noticed,** and its rights can be sold again. A curly apostrophe in place of a straight one, or an invisible character, makes another book too. Tell an edition that has rights of its own apart in its title. Both are saved and shown as they were typed.
+- **A search** finds the books whose titles have its text, with both read as they are for duplicates. So accents count, and text that's all white space lists every book. Authors aren't searched.
 - **`rights`** is `{languages, territories, formats}`, and means every combination of the three lists. `["*"]` is all of a list's codes.
 - **`from` and `until`** may be in `rights`, as `YYYY-MM-DD`, and both days are included. Leave one out for no start or no end, which is the same as 1900-01-01 or 9999-12-31. Any other text gets 400 with its name in `field`, and so does an `until` before its `from`. Every rule applies to each day by itself, so a return, a resale or an amendment changes only the days that it names, or every day if it names none.
 - **A record** is a `rights` with the whole unbroken run of days for which its rights are held on those terms. An open end is left out.
@@ -130,6 +131,7 @@ The compiler checks that a route reaches records only through src/storage.stet, 
 - **That the expiries list every right that ends, once, and none that carries on.** The database keeps the days on which each contract has one, whoever writes its records. Those days are compared with the plain list after drawn writes, and so is the whole list, in drawn windows and sizes of page.
 - **Which contracts may buy in a resale.** The proof uses the code's own test of that, so it would still hold if every buyer were refused.
 - **That a book isn't entered twice.** Drawn spellings are compared with the words that they spell, and entries are raced in simulation and on two real servers. The server checks this, so a hand edit can still add a duplicate.
+- **That the search finds exactly the right books.** Drawn titles and searches are compared with the letters that they spell, whether the books were entered or added by hand.
 - **That no part of a query is ignored.** Each route is sent every name that any route takes, and drawn ones.
 - **That a copy from before dates saves nothing wrong.** Drawn changes are saved as it would save them, and have to be refused or agree with the plain list.
 - **That the database's checks are right.** It has to accept exactly the drawn writes that the plain list says keep the rules.

@@ -3,7 +3,7 @@ import error
 import json { Json }
 import sql { Row }
 import unicode
-import server/db { Page, Tx }
+import server/db { Page, PageRequest, Tx }
 import server/http { Created, Staff }
 import server/owned
 import server/row
@@ -13,7 +13,7 @@ import ./access { Agent, Books, Identity, Manager }
 import ./query
 
 pub fn add_routes(edit router: http.Router<Identity>) {
-  router.read("GET /books", list_books)
+  router.query("GET /books", list_books)
   router.change("POST /books", add_book)
   router.read("GET /books/:book_id", show_book)
 }
@@ -25,12 +25,13 @@ pub data Book { id: Id<Books>, title: Text, author: Text }
 pub Book is Json
 pub Book is Row
 
-// Two entries are the same book if they have the same key. It's worked out here because Postgres's
-// own idea of case depends on its locale. Keys are saved, so a change to this needs a migration
-// that clears them.
-fn match_key(title: Str, author: Str) -> Text {
-  [title, author].map(name => unicode.name_key(unicode.words(name).join(" "))).join("\n")
-}
+// How a title, an author or a search is read. It's worked out here because Postgres's own idea of
+// case depends on its locale. Keys are saved, so a change to this needs a migration that clears
+// them.
+fn key_of(text: Str) -> Text { unicode.name_key(unicode.words(text).join(" ")) }
+
+// Two entries are the same book if they have the same key. Neither of its parts has a line break.
+fn match_key(title: Str, author: Str) -> Text { "{key_of(title)}\n{key_of(author)}" }
 
 fn add_book(manager: Manager, edit tx: Tx, new: NewBook) -> Created<Book> {
   key = match_key(new.title, new.author)
@@ -86,6 +87,7 @@ data Search is http.Query { title: TitlePart? = none }
 
 fn list_books(
   agent: Agent,
+  edit tx: Tx,
   request: http.Request,
   search: Search,
   paging: owned.Wanted<100>,
@@ -93,10 +95,29 @@ fn list_books(
   query.allow_only(request, query.names<Search> + query.names<owned.Wanted<100>>)
   var books = access.books(agent)
   if search.title is some(part) {
-    books = books.where("title ilike '%' || {db.escape_like(part)} || '%'")
+    ids = ids_with_title(agent, edit tx, key_of(part), paging.page())
+    books = books.where("id = any({ids})")
   }
 
-  db.page<Book>(books, "id", paging.page())
+  tx.page<Book>(books, "id", paging.page())
+}
+
+// Returns enough of the books whose titles have `part` to fill a page, and to tell if there's
+// another. Those with no saved key are compared here, in batches since an import can leave many.
+fn ids_with_title(agent: Agent, edit tx: Tx, part: Str, wanted: PageRequest) -> List<Int> {
+  candidates = access.books(agent)
+    .where("match_key is null or strpos(split_part(match_key, chr(10), 1), {part}) > 0")
+  var ids = List<Int>(), after = wanted.after
+  while ids.size <= wanted.limit {
+    batch = tx.page<Book>(candidates, "id", PageRequest { after, limit: 1000 })
+    for book in batch.items {
+      if key_of(book.title).contains(part) { ids.push(book.id.value) }
+    }
+
+    after = batch.next else break
+  }
+
+  ids
 }
 
 fn show_book(agent: Agent, request: http.Request, book_id: Int) -> Book {

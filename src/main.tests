@@ -519,7 +519,11 @@ test "the search reads a title as it's read for duplicates, however the book was
       }
     }
 
-    if arrival == :before_upgrade { start([]) }
+    if arrival == :before_upgrade {
+      start([])
+      expect becomes_true(1m, () => admin().get("/codes").end is :status(200))
+    }
+
     for (title, text) in searches { expect titles_found(text) == [title] }
     for text in ["cafe", "roux", "_"] { expect titles_found(text) == [] }
     expect titles_found(" ") == searches.map(search => search.0)

@@ -6,6 +6,7 @@ import signal
 import subprocess
 import time
 from concurrent.futures import ThreadPoolExecutor
+from urllib.parse import quote
 
 from harness import (
     MAX_RECORDS, PORTS, add_book, add_contract, array, call, full_book, grant_of, psql, rights, timed,
@@ -181,6 +182,17 @@ def most_compared_records(codes):
     assert len(timed(201, f"/contracts/{head}/amendments", grant_of(rights(), True))["changed"]) == 1
 
 
+def search_an_import():
+    """These have no saved keys until the next start, so the server reads each title itself."""
+    psql("""
+        insert into book (title, author)
+        select 'Les Étés  de la Straße ' || n, 'Backlist' from generate_series(1, 100000) n
+        union all select repeat('📖', 300), repeat('📖', 300) from generate_series(1, 2000)""")
+    assert len(timed(200, "/books?title=STRASSE")["items"]) == 100
+    assert len(timed(200, "/books?title=s+de+la+strasse+100000")["items"]) == 1
+    assert len(timed(200, f"/books?title={quote('📖' * 300)}")["items"]) == 100
+
+
 with two_servers() as servers:
     all_codes = call("/codes")[1]
     race_entries()
@@ -191,3 +203,4 @@ with two_servers() as servers:
     widest_records(all_codes)
     most_divided_records(all_codes)
     most_compared_records(all_codes)
+    search_an_import()
