@@ -1,6 +1,7 @@
 // These tests run the real server beside an empty database, on a simulated network and clock.
 import json
 import keys { FakeKeys }
+import random
 import sim
 import sql
 import tasks
@@ -1631,6 +1632,66 @@ test "rights that were saved before there were amendments can be amended, once f
     expect desk.held(1) == ["sole 9.00: de / DE / audio"]
     expect desk.history().int_at("items.size") == 2
     expect desk.history().json_at("items.0") == listed.json_at("items.0")
+  })
+}
+
+// ## The order of a contract's terms
+
+test "undoing a correction leaves a contract's grants reading as they did" {
+  with_desk(desk => {
+    (early, late) = ("de / DE / ebook @ ..2029-12-31", "de / DE / ebook @ 2030-01-01..")
+    adler = desk.license("Adler", late, sole_at(12))
+    expect desk.grant(adler, early).status() == 201
+    expect desk.held(adler) == ["sole 8.00: {early}", "sole 12.00: {late}"]
+    before = desk.grants_body(adler)
+
+    amended = desk.amend(adler, early, sole_at(15))
+    expect amended.json_at("changed.0") == desk.grants_body(adler)
+    expect desk.held(adler) == ["sole 15.00: {early}", "sole 12.00: {late}"]
+    expect desk.amend(adler, early, sole).json_at("changed.0") == before
+    expect desk.grants_body(adler) == before
+  })
+}
+
+const five_grants: List<(Text, Terms)> = [
+  ("de / DE / large_print @ 2030-01-01..", sole_at(2)),
+  ("de / DE / hardcover", Terms { ..open, royalty_percent: 5 }),
+  ("de / DE / ebook", sole_at(10)),
+  ("de / DE / audio", Terms { ..sole, conditions: "Unabridged" }),
+  ("de / DE / paperback", sole),
+]
+
+const five_in_order: List<Text> = [
+  "sole 8.00: de / DE / paperback",
+  "sole 8.00: de / DE / audio",
+  "sole 10.00: de / DE / ebook",
+  "open 5.00: de / DE / hardcover",
+  "sole 2.00: de / DE / large_print @ 2030-01-01..",
+]
+
+test "sets of terms are listed by first day, exclusivity, royalty and conditions" (seed: u64) {
+  with_desk(desk => {
+    var grants = copy five_grants, rng = random.new(seed)
+    rng.shuffle(edit grants)
+    adler = desk.contract("Adler")
+    for (scope, terms) in grants { expect desk.grant(adler, scope, terms).status() == 201 }
+    expect desk.held(adler) == five_in_order
+  })
+}
+
+test "sets of terms that were saved before they had an order are listed in it" {
+  before_ordering = database.Migrations.steps[..25]
+  records: Sql = """
+    insert into grant_record (contract_id, exclusive, royalty_percent, conditions,
+      languages, territories, formats, first_day)
+    select 1, exclusive, royalty, conditions, array['de'], array['DE'], array[format], day::date
+    from (values (true, 2, '', 'large_print', '2030-01-01'), (false, 5, '', 'hardcover', '1900-01-01'),
+      (true, 10, '', 'ebook', '1900-01-01'), (true, 8, 'Unabridged', 'audio', '1900-01-01'),
+      (true, 8, '', 'paperback', '1900-01-01')) saved (exclusive, royalty, conditions, format, day)
+    """
+
+  test_db.run(main, before_ordering, inserts: one_old_grant[..2] + [records], () => {
+    expect Desk { manager: admin(), agent: admin(), book: 1 }.held(1) == five_in_order
   })
 }
 
