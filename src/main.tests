@@ -1679,6 +1679,20 @@ test "sets of terms are listed by first day, exclusivity, royalty and conditions
   })
 }
 
+test "sets of terms that differ only in their conditions are listed by code point" {
+  with_desk(desk => {
+    in_order: List<Text> = ["", "10", "9", "Z", "a", "a ", "é", "\u{ff5e}", "\u{1f4d6}"]
+    adler = desk.contract("Adler")
+    for at, conditions in in_order.reversed() {
+      scope = "de / {codes.all().territories[at]} / audio"
+      expect desk.grant(adler, scope, Terms { ..sole, conditions }).status() == 201
+    }
+
+    listed = terms_listed(json.parse(desk.grants_body(adler)).root())
+    expect listed.map(terms => Text(terms.conditions)) == in_order
+  })
+}
+
 test "sets of terms that were saved before they had an order are listed in it" {
   before_ordering = database.Migrations.steps[..25]
   records: Sql = """
@@ -1886,6 +1900,73 @@ test "the routes and the database agree with a plain list of rights" (
   })
 }
 
+fn codes_of_right(right: Right) -> Rights {
+  Rights {
+    languages: [small_world.languages[right.language]],
+    territories: [small_world.territories[right.territory]],
+    formats: [small_world.formats[right.format]],
+  }
+}
+
+fn terms_listed(holdings: json.Node) -> List<Terms> {
+  holdings.at("grants").items().map(grant => grant.at("terms").decode<Terms>())
+}
+
+// Gives a new book's contract the same rights, one at a time and in a drawn order. Returns its
+// grants.
+fn Desk.twin_grants(self, title: Str, entries: [model.Entry], is_by_hand: Bool) -> Text {
+  twin = Desk { ..copy self, book: add_book(@manager, title) }.contract("Twin")
+  var left = copy entries
+  while not left.is_empty() {
+    entry = left.swap_remove(Sim.below(left.size))
+    (from, until) = model.calendar[entry.right.day]
+    (one, terms) = (Rights { ..codes_of_right(entry.right), from, until }, terms_of(entry.deal))
+    if not is_by_hand {
+      expect @grant(twin, shown([one]), terms).status() == 201
+      continue
+    }
+
+    with db.Pool = db.new_pool(), db.Db = test_db.of_scene() {
+      _ = db.execute("""
+        insert into grant_record (contract_id, exclusive, royalty_percent, conditions,
+          languages, territories, formats, first_day, last_day)
+        values ({twin}, {terms.exclusive}, {terms.royalty_percent}, {terms.conditions},
+          {one.languages}::text[], {one.territories}::text[], {one.formats}::text[],
+          {from else "1900-01-01"}::text::date, {until else "9999-12-31"}::text::date)
+        """)
+    }
+  }
+
+  @manager.get("/contracts/{twin}/grants").json_at("grants")
+}
+
+test "contracts with the same rights and terms read the same, whatever their history" (
+  steps: Steps,
+) {
+  set_time_limit(2m)
+  with_desk(desk => {
+    book = desk.small_book()
+    var plain = book.begin_with(nested_start + dated_start)
+    amendments = Deal.all.map(deal => {
+      Step.amend(:a, deal, Area { formats: sim.one_of(Pick.all), when: sim.one_of(When.all) })
+    })
+
+    for step in steps + amendments {
+      before = copy plain
+      reply = book.send(step)
+      if not plain.apply(step) { continue }
+      expect json.parse(reply.body).at("changed").items().map(item => terms_listed(item))
+        == model.changed_between(before, plain).map(contract => plain.terms_in_order(contract))
+    }
+
+    grants = desk.manager.get("/contracts/{book.ids[:a]}/grants")
+    expect terms_listed(json.parse(grants.body).root()) == plain.terms_in_order(:a)
+    held = plain.entries.filter(entry => entry.contract == :a)
+    expect desk.twin_grants("Granted", held, is_by_hand: false) == grants.json_at("grants")
+    expect desk.twin_grants("Edited", held, is_by_hand: true) == grants.json_at("grants")
+  })
+}
+
 // Makes a change as a copy from before dates does, and returns whether it was saved. That copy
 // reads each record as being for every day, so one day stands for them all.
 fn SmallBook.send_without_days(self, plain: Model, step: Step) -> Bool {
@@ -1898,13 +1979,7 @@ fn SmallBook.send_without_days(self, plain: Model, step: Step) -> Bool {
   var records = List<(Int, Terms, Rights)>()
   for (contract, deal), held in left.entries.group_by(it => (it.contract, it.deal)) {
     if not changed.has(contract) { continue }
-    pieces = held.map(it => Rights {
-      languages: [small_world.languages[it.right.language]],
-      territories: [small_world.territories[it.right.territory]],
-      formats: [small_world.formats[it.right.format]],
-    })
-
-    for record in scopes.tidy(pieces.map(piece => piece.scope())) {
+    for record in scopes.tidy(held.map(it => codes_of_right(it.right).scope())) {
       records.push((@ids[contract], terms_of(deal), codes.spell(record)))
     }
   }

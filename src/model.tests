@@ -121,6 +121,21 @@ pub fn Model.held_by(self, contract: Contract) -> Set<(Terms, Right)> {
   Set.of(own.map(entry => (terms_of(entry.deal), entry.right)))
 }
 
+// Those that begin on the same day have the exclusive first, then the lower royalty, and then the
+// earlier conditions.
+pub fn Model.terms_in_order(self, contract: Contract) -> List<Terms> {
+  var listed = List<Terms>()
+  for day in When.always.first..=When.always.last {
+    for deal in [Deal.sole, :sole_unabridged, :sole_and_dear, :open] {
+      if @entries.any(it => it.contract == contract and it.deal == deal and it.right.day == day) {
+        listed.push_unique(terms_of(deal))
+      }
+    }
+  }
+
+  listed
+}
+
 pub fn Model.holdings(self) -> List<Set<(Terms, Right)>> {
   Contract.all.map(contract => @held_by(contract))
 }
