@@ -22,6 +22,7 @@ A *right* is one book in one language, territory and format. Every rule about ri
 15. An amendment whose exclusivity would break rule 1 or 2 is refused whole, with `beyond_grantor` or `blocked`.
 16. A change through a copy of the server from before dates is right, or fails and saves nothing.
 17. The search finds a book exactly when my text is part of its title, with both read as they are for duplicates.
+18. Contracts with the same rights and terms read the same, whatever their history.
 
 ## Other rules
 - A return or a resale may name more than the contract holds, and moves the part that it does hold. It's refused if that's nothing.
@@ -40,6 +41,7 @@ A *right* is one book in one language, territory and format. Every rule about ri
 - Non-exclusive licenses may overlap each other, and may be sublicensed non-exclusively. An offer that's exclusive is blocked by them.
 - Pieces rejoin only within one contract, and only if exclusivity, royalty and the exact text of the conditions all match.
 - Tidy means that the same rights always look the same, and not that the records are fewest. They're divided by their runs of days, and then by language and format, so `de fr` in CH and `fr nl` in BE become three records. They're in order of their first days, and then longest first.
+- Records that a hand edit left untidy are shown tidy, though they stay as they were saved until a change touches them.
 - Books are matched by Unicode's usual rules. So `é` is the same whether it's sent as one character or two, and `ß` matches `SS` and `ss`. Turkish `ı` and `İ` don't match `I` and `i`, so "Işık" and "IŞIK" are two books.
 - A search has up to 300 characters. An accent that Unicode can't join to its letter counts as a character of its own, so a search for `x` finds `x́`, though `e` doesn't find `é`.
 - `/healthz` isn't one of the register's routes, and ignores a query.

@@ -78,6 +78,7 @@ Send a token as `Authorization: Bearer …`. A manager may do all that an agent 
 - **`from` and `until`** may be in `rights`, as `YYYY-MM-DD`, and both days are included. Leave one out for no start or no end, which is the same as 1900-01-01 or 9999-12-31. Any other text gets 400 with its name in `field`, and so does an `until` before its `from`. Every rule applies to each day by itself, so a return, a resale or an amendment changes only the days that it names, or every day if it names none.
 - **A record** is a `rights` with the whole unbroken run of days for which its rights are held on those terms. An open end is left out.
 - **`terms`** is `{exclusive, royalty_percent}`, and optionally `conditions`, which is free text.
+- **A contract's sets of terms,** in its grants and in `changed`, are in order of their earliest day, with no start first. Ties go to the exclusive, then the lower royalty, and then the conditions by code point.
 - **An amendment** gives the new terms to those of the named rights that the contract holds, and gets 409 `not_held` if that's none. They replace the old terms whole, so leaving out `conditions` clears them. If the rights have those terms already, it's accepted and `changed` is empty. Its `kind` in the history is "amendment".
 - **An amendment that changes exclusivity** has to fit everyone else's rights. Making a right exclusive gets `beyond_grantor` if it isn't exclusive in the contract above, and `blocked` if an unrelated contract holds it too. Making it non-exclusive gets `blocked` while a sublicense has it exclusively, so amend that first.
 - **`free` and `blockers`** take `languages`, `territories` and `formats`, with commas between codes. A list that's left out means all. They take `from` and `until` too, and their records are cut to those days. A blocker's runs are joined across its terms. They ask about an exclusive license from the publisher, unless you add `exclusive=false`, or `under=ID` for a sublicense.
@@ -136,6 +137,7 @@ The compiler checks that a route reaches records only through src/storage.stet, 
 - **That a copy from before dates saves nothing wrong.** Drawn changes are saved as it would save them, and have to be refused or agree with the plain list.
 - **That the database's checks are right.** It has to accept exactly the drawn writes that the plain list says keep the rules.
 - **That records are tidy,** give whole runs of days, and are the same however their rights were divided before.
+- **That contracts with the same rights and terms read the same.** After drawn changes, a contract is compared with twins that got its rights one at a time, through the server and by hand.
 - **That a change is saved whole and once.** A resale and an amendment are tried with crashes, lost replies and retries. Grants, returns and resales are raced against each other, in simulation and on two real servers. Amendments are raced against each kind of change in simulation.
 - **That no reply to an agent depends on a royalty,** even in how its records are divided. Every route is called in two worlds whose royalties differ, and the replies have to be the same. How long a reply takes isn't compared.
 - **That a token that has ended doesn't sign in, and saves nothing.** Drawn replacements and revocations are compared with a list of every token. Each route that writes is raced against a revocation and a replacement.
@@ -153,4 +155,4 @@ Five contrived kinds of book are worse:
 - To find expiries, it compares a contract's records that end on one day with those that begin on the next. With five terms in a row of 915 records each, a change takes about 12 s.
 - `blockers` joins each contract's records across its terms, which can make far more of them. With 60 contracts of 11 crosswise grants each, a question about all rights runs out of memory and gets 507. Ask about fewer at a time.
 - `free` can fail with 500 or 507 if a book has a thousand or more dated contracts that each have many languages and territories. Ask about one language at a time.
-- An amendment that gives crosswise records the same terms joins them too, and can get `too_many_records`. If 4,763 records would join into about 500,000, it runs out of memory first and gets 500. Nothing is saved either way.
+- An amendment that gives crosswise records the same terms joins them too, and can get `too_many_records`. If 4,763 records would join into about 500,000, it runs out of memory first and gets 500. Nothing is saved either way. If a hand edit saves such records on the same terms, reading that contract's grants has to join them as well.

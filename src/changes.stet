@@ -11,6 +11,8 @@ import ./contracts
 import ./history { Request }
 import ./query
 import ./register { Grant, Refusal, Register, Terms }
+import ./scopes
+import ./spans { Day }
 import ./storage
 
 pub fn add_routes(edit router: http.Router<Identity>) {
@@ -27,13 +29,24 @@ Holdings is row_ids.Searchable { skip grants }
 
 data GrantView is Json { terms: Terms, records: List<Rights> }
 
+// This depends only on the contract's rights and terms, and not on how they were saved. A hand edit
+// can leave records untidy.
 fn holdings_of(book: Register, contract: Int) -> Holdings {
-  var grants = List<GrantView>()
-  for held, records in book.grants {
-    if held.contract() != contract or records.is_empty() { continue }
-    grants.push(GrantView { terms: copy held.terms, records: records.map(codes.abbreviate) })
+  var sets = List<(Day, GrantView)>()
+  for held, saved in book.grants {
+    if held.contract() != contract { continue }
+    records = scopes.tidy(saved)
+    earliest = records.map(record => record.days.from).min() else continue
+    sets.push(
+      (earliest, GrantView { terms: copy held.terms, records: records.map(codes.abbreviate) })
+    )
   }
 
+  sets.sort_by(((earliest, GrantView { terms, .. })) => {
+    (earliest, not terms.exclusive, terms.royalty_percent, terms.conditions[..])
+  })
+
+  grants = sets.map(set => set.1)
   Holdings { contract: Id<Contracts>(contract), grants }
 }
 

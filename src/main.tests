@@ -715,8 +715,8 @@ test "grants are rejoined only if their terms are identical" {
     _ = desk.grant(adler, "de / LU / ebook audio", open)
     expect desk.held(adler) == [
       "sole 8.00: de / AT DE / ebook audio",
-      "sole 8.01: de / CH / ebook audio",
       "sole 8.00: de / LI / ebook audio",
+      "sole 8.01: de / CH / ebook audio",
       "open 8.00: de / LU / ebook audio",
     ]
   })
