@@ -79,8 +79,8 @@ Send a token as `Authorization: Bearer …`. A manager may do all that an agent 
 - **A record** is a `rights` with the whole unbroken run of days for which its rights are held on those terms. An open end is left out.
 - **`terms`** is `{exclusive, royalty_percent}`, and optionally `conditions`, which is free text.
 - **A contract's sets of terms,** in its grants and in `changed`, are in order of their earliest day, with no start first. Ties go to the exclusive, then the lower royalty, and then the conditions by code point.
-- **An amendment** gives the new terms to those of the named rights that the contract holds, and gets 409 `not_held` if that's none. They replace the old terms whole, so leaving out `conditions` clears them. If the rights have those terms already, it's accepted and `changed` is empty. Its `kind` in the history is "amendment".
-- **An amendment that changes exclusivity** has to fit everyone else's rights. Making a right exclusive gets `beyond_grantor` if it isn't exclusive in the contract above, and `blocked` if an unrelated contract holds it too. Making it non-exclusive gets `blocked` while a sublicense has it exclusively, so amend that first.
+- **An amendment** gives the new terms to those of the named rights that the contract holds, and gets 409 `not_held` if that's none. They replace the old terms whole, so leaving out `conditions` clears them. If the rights have those terms already, it's accepted and `changed` is empty, but it still has an entry in the history, whose `kind` is "amendment".
+- **An amendment that changes exclusivity** has to fit everyone else's rights, in the part that the contract holds. Making a right exclusive gets `beyond_grantor` if it isn't exclusive in the contract above, and `blocked` if an unrelated contract holds it too. Making it non-exclusive gets `blocked` while a sublicense has it exclusively, so amend that first.
 - **`free` and `blockers`** take `languages`, `territories` and `formats`, with commas between codes. A list that's left out means all. They take `from` and `until` too, and their records are cut to those days. A blocker's runs are joined across its terms. They ask about an exclusive license from the publisher, unless you add `exclusive=false`, or `under=ID` for a sublicense.
 - **A right expires** under a contract on a day if the contract holds it that day, and doesn't hold it the next on any terms. So a renewal or a change of terms isn't an expiry. `from` and `until` bound that last day. Items are in order of `last_day` and then of the contract's id, and their records have no dates.
 - **A query name that a route doesn't take** gets 400 `unknown_name`, with that name in `field`, and nothing is saved. Writes take none, so a change's dates go in its `rights`. An empty `under=`, `from=` or `until=` gets 400 too. An empty `title=` or `after=` is the same as leaving it out.
