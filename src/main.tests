@@ -1,6 +1,5 @@
 // These tests run the real server beside an empty database, on a simulated network and clock.
 import json
-import keys { FakeKeys }
 import random
 import sim
 import sql
@@ -9,11 +8,16 @@ import unicode
 import server/access_test { Customer }
 import server/db { Schema }
 import server/row
-import server/scenarios {
-  Reply, Reply, TestClient, anonymous, as_user, becomes_true, kill, served_routes, start, wait,
-}
+import server/scenarios { Reply, anonymous, becomes_true, kill, served_routes, start, wait }
 import server/test_db
 import server/two_worlds
+import /src/helpers/by_hand { save_by_hand, saved_rows }
+import /src/helpers/desk { Desk, add_book, add_user, admin, post_book, with_desk, with_token }
+import /src/helpers/notation { audio_in_austria, french, open, rights, shown, sole, sole_at }
+import /src/helpers/replies {
+  PageSize, changed_by, expect_conflict, expect_exists, expect_refused, expect_unknown, records_at,
+  statuses_of, terms_listed,
+}
 import ./codes { Rights }
 import ./model {
   Area, Contract, Deal, Model, Pick, Step, When, dated_start, nested_start, parent_of, small_world,
@@ -23,143 +27,7 @@ import ./register { Percent, Terms }
 import ./scopes { Right }
 import ./spans { Day }
 
-with scenarios
-
-const admin_token: Str = "the admin's token for tests"
-
-// The test database accepts any client, so its password is empty.
-with Keys, KeyChecks =
-  FakeKeys.with_keys([("DATABASE_URL", "".bytes), ("ADMIN_TOKEN", admin_token.bytes)])
-
-fn with_server(scene: fn()) { test_db.run(main, database.Migrations.steps, scene) }
-
-fn with_token(name: Str, token: Str) -> TestClient {
-  as_user(name).with_header("authorization", "Bearer {token}")
-}
-
-fn admin() -> TestClient { with_token("admin", admin_token) }
-
-fn add_user(name: Str, role: Str) -> TestClient {
-  body = json.object().text("name", name).text("role", role).finish()
-  id = admin().post("/accounts", body).int_at("id")
-  with_token(name, admin().post("/accounts/{id}/token", "").text_at("token"))
-}
-
-fn post_book(manager: TestClient, title: Str, author: Str = "Ida Marsh") -> Reply {
-  manager.post("/books", json.object().text("title", title).text("author", author).finish())
-}
-
-fn add_book(manager: TestClient, title: Str = "The Salt Road") -> Int {
-  post_book(manager, title).int_at("id")
-}
-
-// A new book, and a manager and an agent to work on it.
-data Desk { manager: TestClient, agent: TestClient, book: Int }
-
-fn with_desk(scene: fn(Desk)) {
-  with_server(() => {
-    manager = add_user("mia", "manager")
-    scene(Desk { manager, agent: add_user("abe", "agent"), book: add_book(manager) })
-  })
-}
-
-fn Desk.post_contract(self, reference: Str, under: Int? = none) -> Reply {
-  body = json.object().put("reference", reference).put("licensee", "{reference} Verlag")
-  @manager.post("/books/{@book}/contracts", body.put("under", under).finish())
-}
-
-fn Desk.contract(self, reference: Str, under: Int? = none) -> Int {
-  @post_contract(reference, under).int_at("id")
-}
-
-// Reads a short form of some rights, such as "de / AT DE / audio ebook". Days may follow, as in
-// "de / DE / audio @ 2027-01-01..2033-12-31", and either date may be left out.
-fn rights(text: Str) -> Rights {
-  (listed, days) = text.cut('@')
-  [languages, territories, formats] = listed.split('/')
-      .map(part => part.words().map(word => Text(word)))
-    else panic("rights have three parts")
-  [from, until] = (days else "..").trim()
-      .split_text("..")
-      .map(date => if date.is_empty() { none } else { some(Text(date)) })
-    else panic("days have two ends")
-  Rights { languages, territories, formats, from, until }
-}
-
-// Writes records in that short form.
-fn shown(records: [Rights]) -> Text {
-  records
-    .map(it => {
-      listed = [it.languages, it.territories, it.formats].map(part => part.join(" ")).join(" / ")
-      if it.from is none and it.until is none { return listed }
-      "{listed} @ {it.from else ""}..{it.until else ""}"
-    })
-    .join(" + ")
-}
-
-const sole = Terms { exclusive: true, royalty_percent: 8 }
-const open = Terms { exclusive: false, royalty_percent: 8 }
-
-fn Desk.grant(self, contract: Int, scope: Str, terms: Terms = sole) -> Reply {
-  body = json.object().put("rights", rights(scope)).put("terms", terms).finish()
-  @manager.post("/contracts/{contract}/grants", body)
-}
-
-fn Desk.take_back(self, contract: Int, scope: Str) -> Reply {
-  @manager.post(
-    "/contracts/{contract}/returns",
-    json.object().put("rights", rights(scope)).finish(),
-  )
-}
-
-fn Desk.resell(self, seller: Int, buyer: Int, scope: Str) -> Reply {
-  body = json.object().put("rights", rights(scope)).put("buyer", buyer).finish()
-  @manager.post("/contracts/{seller}/resales", body)
-}
-
-fn Desk.amend(self, contract: Int, scope: Str, terms: Terms) -> Reply {
-  body = json.object().put("rights", rights(scope)).put("terms", terms).finish()
-  @manager.post("/contracts/{contract}/amendments", body)
-}
-
-fn changed_by(reply: Reply) -> List<Int> {
-  json.parse(reply.body).at("changed").items().map(item => item.at("contract").int())
-}
-
-// Adds a contract that has one grant.
-fn Desk.license(self, reference: Str, scope: Str, terms: Terms = sole, under: Int? = none) -> Int {
-  contract = @contract(reference, under)
-  expect @grant(contract, scope, terms).status() == 201
-  contract
-}
-
-// A line for each of the contract's sets of terms.
-fn Desk.held(self, contract: Int) -> List<Text> {
-  var lines = List<Text>()
-  for grant in json.parse(@manager.get("/contracts/{contract}/grants").body).at("grants").items() {
-    terms = grant.at("terms").decode<Terms>()
-    kind = if terms.exclusive { "sole" } else { "open" }
-    lines.push(
-      "{kind} {terms.royalty_percent}: {shown(grant.at("records").decode<List<Rights>>())}"
-    )
-  }
-
-  lines
-}
-
-// Has the server open enough connections to its database for a race between `count` requests, or
-// one would usually end while the next was still connecting.
-fn Desk.open_connections(self, count: Size) {
-  _ = tasks.map_index(2 * count, _ => @manager.get("/books/{@book}/history"))
-}
-
-// Sends some requests at once, in many orders.
-fn Desk.race(self, count: Size, send: concurrent fn(Int) -> Reply) -> List<Reply> {
-  @open_connections(count)
-  simulate(only: [], () => tasks.map_index(count, send))
-}
-
-fn statuses_of(replies: [Reply]) -> List<Int> { replies.map(reply => reply.status()) }
+with main
 
 // ## Accounts and books
 
@@ -311,11 +179,6 @@ test "managers add books, and agents find them by title" {
     expect abe.get("/books?title=salt").int_at("items.size") == 2
     expect abe.get("/books?title=%25").int_at("items.size") == 1
   })
-}
-
-fn expect_exists(reply: Reply, book: Int) {
-  expect reply.status() == 409 and reply.text_at("code") == "book_exists"
-  expect reply.text_at("error") == "Book {book} has that title and author."
 }
 
 test "a book can't be entered again, in any case or spacing" {
@@ -490,12 +353,6 @@ fn titles_found(text: Str, limit: Int = 100) -> List<Text> {
   }
 }
 
-fn save_by_hand(title: Str, author: Str) {
-  with db.Pool = db.new_pool(), db.Db = test_db.of_scene() {
-    _ = db.execute("insert into book (title, author) values ({title}, {author})")
-  }
-}
-
 // Each title, and a search that finds just it.
 const searches: List<(Text, Text)> = [
   ("Le Cafe\u{301} bleu", "Le Caf\u{e9} bleu"),
@@ -637,10 +494,6 @@ test "a chain of title has at most 20 contracts" {
 }
 
 // ## Blank names
-
-fn expect_refused(reply: Reply, field: Str) {
-  expect reply.status() == 400 and reply.text_at("field") == field
-}
 
 test "a blank title, author, reference, licensee or account name isn't saved" {
   with_desk(desk => {
@@ -909,16 +762,6 @@ test "the history has one entry for each change, and none for a refusal" {
 
 // ## Agents' questions
 
-fn records_at(reply: Reply, path: Str) -> Text {
-  shown(json.decode<List<Rights>>(reply.json_at(path)))
-}
-
-fn Desk.free(self, query: Str) -> Text {
-  records_at(@agent.get("/books/{@book}/free?{query}"), "free")
-}
-
-fn Desk.blockers(self, query: Str) -> Reply { @agent.get("/books/{@book}/blockers?{query}") }
-
 test "an agent sees what remains free, from the publisher or from a licensee" {
   with_desk(desk => {
     expect desk.free("") == "* / * / *"
@@ -988,11 +831,6 @@ test "a question about an unknown book, code or contract is refused" {
       }
     }
   })
-}
-
-fn expect_unknown(reply: Reply, name: Str) {
-  expect reply.status() == 400 and reply.text_at("code") == "unknown_name"
-  expect reply.text_at("field") == name
 }
 
 test "a misspelt or empty `under` in a query isn't taken to mean the publisher" {
@@ -1166,10 +1004,6 @@ fn Desk.german_contracts(self) -> (Int, Int, Int) {
   (adler, @contract("Berg"), @contract("Lauscher", under: adler))
 }
 
-fn expect_conflict(reply: Reply, code: Str) {
-  expect reply.status() == 409 and reply.text_at("code") == code
-}
-
 test "licenses clash only on days that they share" {
   with_desk(desk => {
     (adler, berg, _) = desk.german_contracts()
@@ -1232,9 +1066,6 @@ test "a return moves only the days that it names, and the history shows those" {
     expect_conflict(desk.take_back(adler, "de / AT / audio @ 2030-07-01.."), "not_held")
   })
 }
-
-// Writes one French right for each of these spans of days.
-fn french(days: [Str]) -> Text { days.map(span => "fr / FR / ebook @ {span}").join(" + ") }
 
 const dearer = Terms { ..sole, royalty_percent: 10 }
 
@@ -1393,25 +1224,6 @@ test "a return through a copy from before dates doesn't make the rest of a licen
 
 // ## Expiries
 
-// Follows `next` to the end of the list, and returns each item's JSON.
-fn Desk.expiry_items(self, query: Str) -> List<Text> {
-  var items = List<Text>(), after = ""
-  loop {
-    page = json.parse(@agent.get("/expiries?{query}&after={after}").body)
-    for item in page.at("items").items() { items.push(item.json()) }
-    after = page.at("next").opt_text() else return items
-  }
-}
-
-// A line for each item.
-fn Desk.expiries(self, query: Str) -> List<Text> {
-  @expiry_items(query).map(text => {
-    item = json.parse(text)
-    (last_day, name) = (item.at("last_day").text(), item.at("contract").at("reference").text())
-    "{last_day} {name}: {shown(item.at("records").decode<List<Rights>>())}"
-  })
-}
-
 test "expiries are listed by day and then by contract, in pages of any size" {
   with_desk(desk => {
     _ = desk.german_deals()
@@ -1473,14 +1285,6 @@ test "a request for expiries needs a token, and a query that's right" {
 }
 
 // ## Amendments
-
-fn sole_at(royalty_percent: Percent) -> Terms { Terms { ..sole, royalty_percent } }
-
-fn Desk.history(self) -> Reply { @manager.get("/books/{@book}/history") }
-
-fn Desk.grants_body(self, contract: Int) -> Text {
-  @manager.get("/contracts/{contract}/grants").body
-}
 
 // Adler has German, and Lauscher has some of its audio.
 fn Desk.audio_sublicense(self) -> (Int, Int) {
@@ -1908,10 +1712,6 @@ fn codes_of_right(right: Right) -> Rights {
   }
 }
 
-fn terms_listed(holdings: json.Node) -> List<Terms> {
-  holdings.at("grants").items().map(grant => grant.at("terms").decode<Terms>())
-}
-
 // Gives a new book's contract the same rights, one at a time and in a drawn order. Returns its
 // grants.
 fn Desk.twin_grants(self, title: Str, entries: [model.Entry], is_by_hand: Bool) -> Text {
@@ -2141,8 +1941,6 @@ test "agents' answers agree with a plain list, and foretell whether a grant is a
   })
 }
 
-type PageSize = Int where 1 <= it <= 5
-
 test "the expiries of several books agree with a plain list" (
   steps: Steps,
   window: When,
@@ -2212,17 +2010,6 @@ test "agents change nothing and see no terms, and only admins manage accounts" {
   set_time_limit(5m)
   access_test.run(with_server, set_up_desk, [:shared("/*")], read_rows: test_db.rows)
 }
-
-fn saved_rows() -> List<List<Text?>> {
-  test_db.rows("""
-    select account::text from account union all select book::text from book
-    union all select contract::text from contract union all select record::text from grant_record record
-    union all select history::text from history order by 1
-    """)
-}
-
-const audio_in_austria: Str =
-  `"rights":{"languages":["de"],"territories":["AT"],"formats":["audio"]}`
 
 // A request for each route that writes, as its least role, method, path and body.
 const writes: List<(Text, Text, Text, Text)> = [
