@@ -6,7 +6,7 @@ import sql
 import tasks
 import unicode
 import server/access_test { Customer }
-import server/db { Schema }
+import server/db
 import server/row
 import server/scenarios { Reply, anonymous, becomes_true, kill, served_routes, start, wait }
 import server/test_db
@@ -51,8 +51,7 @@ const old_tokens: List<Sql> = [
 ]
 
 test "account 1 signs in only by ADMIN_TOKEN, and nobody is told that its token has ended" {
-  before_refusing = database.Migrations.steps[..25]
-  test_db.run(main, before_refusing, inserts: old_tokens, () => {
+  with_upgrade(database.before_clearing_admin_token, old_tokens, () => {
     eve = with_token("eve", "the second token")
     mia = add_user("mia", "manager")
     for method in ["DELETE", "POST"] {
@@ -225,7 +224,6 @@ test "when several managers enter one book at once, only one succeeds, and may r
 }
 
 test "books that were saved before duplicates were refused go on working, and count" {
-  before_refusing = database.Migrations.steps[..16]
   inserts: List<Sql> = [
     """
       insert into book (title, author)
@@ -242,7 +240,7 @@ test "books that were saved before duplicates were refused go on working, and co
       """,
   ]
 
-  test_db.run(main, before_refusing, inserts: inserts, () => {
+  with_upgrade(database.before_match_keys, inserts, () => {
     desk = Desk { manager: admin(), agent: admin(), book: 2 }
     listed = desk.agent.get("/books")
     expect listed.int_at("items.size") == 3
@@ -367,8 +365,7 @@ type Arrival = entered | by_hand | before_upgrade
 
 test "the search reads a title as it's read for duplicates, however the book was saved" {
   arrival = each(Arrival.all)
-  before_keys = database.Migrations.steps[..16]
-  test_db.run(main, before_keys, autostart: arrival != :before_upgrade, () => {
+  with_upgrade(database.before_match_keys, autostart: arrival != :before_upgrade, () => {
     for (title, _) in searches {
       if arrival == :entered {
         expect post_book(admin(), title, "Ann Roux").status() == 201
@@ -541,7 +538,7 @@ test "blank names that are already saved can be read, and searched for" {
     "insert into contract (book_id, reference, licensee, above) values (1, ' ', ' ', array[]::bigint[])",
   ]
 
-  test_db.run(main, database.Migrations.steps, inserts: inserts, () => {
+  with_saved_rows(inserts, () => {
     desk = Desk { manager: admin(), agent: admin(), book: 1 }
     expect admin().get("/accounts").text_at("items.1.name") == " "
     expect admin().get("/books/1").text_at("author") == " "
@@ -973,7 +970,6 @@ test "a change that doesn't read back as it was saved is undone" {
 }
 
 test "records that were saved before the database had rules are covered by them" {
-  before_rules = database.Migrations.steps[..7]
   inserts: List<Sql> = [
     "insert into book (title, author) values ('The Salt Road', 'Ida Marsh')",
     "insert into contract (book_id, reference, licensee, above) values (1, 'A', 'Adler', array[]::bigint[])",
@@ -984,7 +980,7 @@ test "records that were saved before the database had rules are covered by them"
       """,
   ]
 
-  test_db.run(main, before_rules, inserts: inserts, () => {
+  with_upgrade(database.before_rules, inserts, () => {
     desk = Desk { manager: admin(), agent: admin(), book: 1 }
 
     // The database would refuse this if it didn't see the old record.
@@ -1175,8 +1171,7 @@ const one_old_grant: List<Sql> = [
 ]
 
 test "rights that were saved before there were dates have no start and no end" {
-  before_dates = database.Migrations.steps[..17]
-  test_db.run(main, before_dates, inserts: one_old_grant, () => {
+  with_upgrade(database.before_dates, one_old_grant, () => {
     desk = Desk { manager: admin(), agent: admin(), book: 1 }
     undated = `{"languages":["de"],"territories":["DE"],"formats":["audio"]}`
     expect desk.manager.get("/contracts/1/grants").json_at("grants.0.records") == "[{undated}]"
@@ -1212,8 +1207,7 @@ fn save_without_days(contracts: [Int], records: [(Int, Terms, Rights)]) -> Bool 
 }
 
 test "a return through a copy from before dates doesn't make the rest of a license perpetual" {
-  before_dates = database.Migrations.steps[..17]
-  test_db.run(main, before_dates, () => {
+  with_upgrade(database.before_dates, () => {
     desk = Desk { manager: admin(), agent: admin(), book: add_book(admin()) }
     adler = desk.license("Adler", "de / DE / ebook audio @ 2027-01-01..2030-12-31")
     before = saved_rows()
@@ -1423,8 +1417,7 @@ test "an amendment is saved whole or not at all, and a retry completes it, whate
 }
 
 test "rights that were saved before there were amendments can be amended, once for each key" {
-  before_amendments = database.Migrations.steps[..25]
-  test_db.run(main, before_amendments, inserts: one_old_grant, () => {
+  with_upgrade(database.before_clearing_admin_token, one_old_grant, () => {
     desk = Desk { manager: admin().with_header("idempotency-key", "k"), agent: admin(), book: 1 }
     listed = desk.history()
     expect listed.int_at("items.size") == 1 and listed.text_at("items.0.kind") == "grant"
@@ -1498,7 +1491,6 @@ test "sets of terms that differ only in their conditions are listed by code poin
 }
 
 test "sets of terms that were saved before they had an order are listed in it" {
-  before_ordering = database.Migrations.steps[..25]
   records: Sql = """
     insert into grant_record (contract_id, exclusive, royalty_percent, conditions,
       languages, territories, formats, first_day)
@@ -1508,7 +1500,7 @@ test "sets of terms that were saved before they had an order are listed in it" {
       (true, 8, '', 'paperback', '1900-01-01')) saved (exclusive, royalty, conditions, format, day)
     """
 
-  test_db.run(main, before_ordering, inserts: one_old_grant[..2] + [records], () => {
+  with_upgrade(database.before_clearing_admin_token, one_old_grant[..2] + [records], () => {
     expect Desk { manager: admin(), agent: admin(), book: 1 }.held(1) == five_in_order
   })
 }
