@@ -3,165 +3,32 @@ import json
 import random
 import sim
 import sql
-import tasks
 import unicode
-import server/access_test { Customer }
 import server/db
 import server/row
 import server/scenarios { Reply, anonymous, becomes_true, kill, served_routes, start, wait }
 import server/test_db
-import server/two_worlds
 import /src/helpers/by_hand { save_by_hand, saved_rows }
-import /src/helpers/desk { Desk, add_book, add_user, admin, post_book, with_desk, with_token }
+import /src/helpers/desk { Desk, add_book, add_user, admin, post_book, with_desk }
 import /src/helpers/notation { audio_in_austria, french, open, rights, shown, sole, sole_at }
 import /src/helpers/replies {
   PageSize, changed_by, expect_conflict, expect_exists, expect_refused, expect_unknown, records_at,
   statuses_of, terms_listed,
 }
+import /src/helpers/writes { writes }
 import ./codes { Rights }
+import ./database
 import ./model {
   Area, Contract, Deal, Model, Pick, Step, When, dated_start, nested_start, parent_of, small_world,
   terms_of,
 }
-import ./register { Percent, Terms }
+import ./register { Terms }
 import ./scopes { Right }
 import ./spans { Day }
 
 with main
 
 // ## Accounts and books
-
-test "only admins hand out tokens, and a token ends when it's replaced or revoked" {
-  with_server(() => {
-    (mia, abe) = (add_user("mia", "manager"), add_user("abe", "agent"))
-    expect admin().get("/accounts").text_at("items.2.role") == "agent"
-    expect mia.get("/books").status() == 200 and abe.get("/books").status() == 200
-    expect mia.post("/accounts/2/token", "").status() == 403
-
-    expect admin().post("/accounts/2/token", "").status() == 201
-    expect admin().delete("/accounts/3/token").status() == 204
-    expect mia.get("/books").status() == 401 and abe.get("/books").status() == 401
-  })
-}
-
-// Accounts 1 and 2 are admins, and each has a stored token.
-const old_tokens: List<Sql> = [
-  "update account set token_hash = sha256('the first token') where id = 1",
-  "insert into account (name, role, token_hash) values ('eve', 'admin', sha256('the second token'))",
-]
-
-test "account 1 signs in only by ADMIN_TOKEN, and nobody is told that its token has ended" {
-  with_upgrade(database.before_clearing_admin_token, old_tokens, () => {
-    eve = with_token("eve", "the second token")
-    mia = add_user("mia", "manager")
-    for method in ["DELETE", "POST"] {
-      for caller in [admin(), eve] {
-        refused = caller.call(method, "/accounts/1/token", "")
-        expect_conflict(refused, "admin_token")
-        expect refused.contains("ADMIN_TOKEN") and refused.contains("restart")
-      }
-
-      expect mia.call(method, "/accounts/1/token", "").status() == 403
-    }
-
-    expect with_token("first", "the first token").get("/accounts").status() == 401
-    expect test_db.rows("select id from account where id = 1 and token_hash is null").size == 1
-    expect eve.get("/accounts").status() == 200 and admin().get("/accounts").status() == 200
-    expect admin().delete("/accounts/2/token").status() == 204
-    expect eve.get("/accounts").status() == 401
-  })
-}
-
-test "a revocation that repeats an idempotency key ends the token that the account has now" {
-  with_server(() => {
-    _ = add_user("mia", "manager")
-    keyed = admin().with_header("idempotency-key", "k")
-    expect keyed.delete("/accounts/2/token").status() == 204
-    mia = with_token("mia", admin().post("/accounts/2/token", "").text_at("token"))
-    expect keyed.delete("/accounts/2/token").status() == 204
-    expect mia.get("/books").status() == 401
-  })
-}
-
-// An older copy of the server stores a token for any account, as a hand edit does.
-type TokenStep = replace | revoke | store_by_hand | restart
-type TokenSteps = List<TokenStep> where it.size <= 12
-
-test "once an admin is told that an account's token has ended, no earlier one signs in" (
-  steps: TokenSteps,
-) {
-  set_time_limit(2m)
-  with_server(() => {
-    for name in ["eve", "ivo"] {
-      _ = admin().post("/accounts", json.object().text("name", name).text("role", "admin").finish())
-    }
-
-    // Each token that there has been, with its account and whether it should sign in.
-    var tokens: List<(Text, Int, Bool)> = [(admin_token, 1, true)]
-    for at, step in steps {
-      id = Sim.below(3) + 1
-      caller = sim.one_of([admin(), admin().with_header("idempotency-key", "{step.name} {id}")])
-      var new: Text? = none
-      match step {
-        :replace | :revoke => {
-          reply = caller.call(
-            if step == :replace { "POST" } else { "DELETE" },
-            "/accounts/{id}/token",
-            "",
-          )
-          if id == 1 and reply.status() == 409 { continue }
-          expect reply.status() == if step == :replace { 201 } else { 204 }
-          if step == :replace { new = reply.text_at("token") }
-          for edit token in tokens {
-            if token.1 == id { token.2 = false }
-          }
-        }
-        :store_by_hand => with db.Pool = db.new_pool(), db.Db = test_db.of_scene() {
-          stored = "stored token {at}"
-          _ = db.execute(
-            "update account set token_hash = sha256(convert_to({stored}, 'UTF8')) where id = {id}"
-          )
-          new = stored
-          for edit token in tokens[1..] {
-            if token.1 == id { token.2 = false }
-          }
-        }
-        :restart => {
-          kill()
-          start([])
-        }
-      }
-
-      if new is some(token) { tokens.push((token, id, id != 1)) }
-      for (token, _, signs_in) in tokens {
-        status = with_token("holder", token).get("/accounts").status()
-        expect status == if signs_in { 200 } else { 401 }
-      }
-    }
-  })
-}
-
-test "an admin can't outlast a revocation by replacing their own token at that moment" {
-  with_desk(desk => {
-    eve = add_user("eve", "admin")
-    [revoked, replaced] = desk.race(2, at => {
-      if at == 0 { admin().delete("/accounts/4/token") } else { eve.post("/accounts/4/token", "") }
-    }) else panic("there are two replies")
-
-    expect revoked.status() == 204 and replaced.status() is 201 | 401
-    last = if replaced.status() == 201 { with_token("eve", replaced.text_at("token")) } else { eve }
-    expect last.get("/accounts").status() == 401
-  })
-}
-
-test "of two admins who revoke each other at once, only one succeeds" {
-  with_desk(desk => {
-    admins = [add_user("eve", "admin"), add_user("ivo", "admin")]
-    statuses = statuses_of(desk.race(2, at => admins[at].delete("/accounts/{5 - at}/token")))
-    expect statuses.sorted() == [204, 401]
-    expect admins.map(it => it.get("/accounts").status() == 200) == statuses.map(it => it == 204)
-  })
-}
 
 test "managers add books, and agents find them by title" {
   with_server(() => {
@@ -1973,54 +1840,6 @@ test "the expiries of several books agree with a plain list" (
 
 // ## Roles
 
-fn set_up_desk(name: Str) -> Customer {
-  manager = add_user("{name} manager", "manager")
-  desk = Desk { manager, agent: add_user("{name} agent", "agent"), book: add_book(manager, name) }
-  terms = Terms { ..sole, conditions: "Private conditions of {name}" }
-  (adler, biene) = (desk.license("{name} A", "de / * / *", terms), desk.contract("{name} B"))
-  _ = desk.grant(biene, "fr it / CH LU / ebook audio", open)
-  _ = desk.take_back(adler, "de fr / AT LI / ebook audio")
-  _ = desk.resell(adler, biene, "de fr / CH LU / ebook audio")
-  _ = desk.amend(adler, "de fr / BE DE / ebook audio", Terms { ..copy terms, royalty_percent: 12 })
-  query = "languages=de&languages=fr&territories=AT&territories=CH&formats=ebook&formats=audio"
-  for route in ["free", "blockers"] { _ = desk.agent.get("/books/{desk.book}/{route}?{query}") }
-  Customer {
-    people: [admin(), manager, desk.agent],
-    never_sees: [([desk.agent], "select conditions from grant_record")],
-    refused: [
-      (desk.agent, "POST PUT PATCH DELETE /*"),
-      (desk.agent, "/accounts/*"),
-      (desk.agent, "/contracts/*"),
-      (desk.agent, "GET /books/:book_id/history"),
-      (manager, "/accounts/*"),
-    ],
-  }
-}
-
-// This finds each route by itself, including any that are added later.
-test "agents change nothing and see no terms, and only admins manage accounts" {
-  set_time_limit(5m)
-  access_test.run(with_server, set_up_desk, [:shared("/*")], read_rows: test_db.rows)
-}
-
-// A request for each route that writes, as its least role, method, path and body.
-const writes: List<(Text, Text, Text, Text)> = [
-  ("admin", "POST", "/accounts", `{"name":"Eve again","role":"admin"}`),
-  ("admin", "POST", "/accounts/2/token", `{}`),
-  ("admin", "DELETE", "/accounts/2/token", `{}`),
-  ("manager", "POST", "/books", `{"title":"Another","author":"Ida Marsh"}`),
-  ("manager", "POST", "/books/1/contracts", `{"reference":"Corvo","licensee":"Corvo"}`),
-  ("manager", "POST", "/contracts/2/grants", "\{{audio_in_austria},\"terms\":{json.encode(open)}}"),
-  ("manager", "POST", "/contracts/1/returns", "\{{audio_in_austria}}"),
-  ("manager", "POST", "/contracts/1/resales", "\{{audio_in_austria},\"buyer\":2}"),
-  (
-    "manager",
-    "POST",
-    "/contracts/1/amendments",
-    "\{{audio_in_austria},\"terms\":{json.encode(sole)}}",
-  ),
-]
-
 // This finds each route by itself, so one that's added later needs a request in `writes`.
 test "a write is carried out only if its query has no names" (drawn: Text) {
   set_time_limit(2m)
@@ -2044,108 +1863,5 @@ test "a write is carried out only if its query has no names" (drawn: Text) {
     // The refusals haven't used the key up, and a used key doesn't excuse a query.
     expect keyed.call(method, path + sim.one_of(["", "?", "?&"]), body).status() is 201 | 204
     expect_unknown(keyed.call(method, "{path}?x=1", body), "x")
-  })
-}
-
-test "once an admin is told that a token has ended, nothing more is saved with it" {
-  set_time_limit(5m)
-  (role, method, path, body) = each(writes)
-  ending = each("DELETE", "POST")
-
-  // A body that's held back puts the revocation between the sign-in and the write.
-  delay = each(0s, 1s)
-  with_desk(desk => {
-    _ = (desk.license("Adler", "de / AT DE / audio", open), desk.contract("Biene"))
-    eve = add_user("eve", role).with_slow_body(delay)
-    desk.open_connections(2)
-    outcomes = simulate(only: [], () => tasks.map_index(2, at => {
-      reply = if at == 0 {
-        admin().call(ending, "/accounts/4/token", "")
-      } else {
-        eve.call(method, path, body)
-      }
-
-      (reply.status(), saved_rows())
-    }))
-
-    expect outcomes[0].0 is 201 | 204 and outcomes[1].0 is 201 | 204 | 401
-    expect outcomes[0].1 == saved_rows()
-  })
-}
-
-test "a revocation isn't answered before a change that's waiting for its book" {
-  with_desk(desk => {
-    adler = desk.license("Adler", "de / DE / audio")
-    desk.open_connections(2)
-    _ = tasks.map_index(3, at => match at {
-      0 => with db.Pool = db.new_pool(), db.Db = test_db.of_scene() {
-        db.transaction_no_retry(tx => {
-          _ = tx.one<Int>("select id from book for update")
-          wait(2s)
-        })
-      }
-      1 => {
-        wait(500ms)
-        expect desk.take_back(adler, "* / * / *").status() == 201
-      }
-      else => {
-        wait(1s)
-        expect admin().delete("/accounts/2/token").status() == 204
-        expect test_db.rows("select id from grant_record").is_empty()
-      }
-    })
-  })
-}
-
-// Grants and moves the same rights whatever the royalties are. Where those are equal, records
-// rejoin.
-fn Desk.trade(self, contracts: [Int], royalties: [Percent]) -> Reply {
-  [adler, audio, belin, corvo] = contracts else panic("there are four contracts")
-  grants = [
-    (adler, "de / DE / ebook audio", true),
-    (adler, "de / AT CH / ebook audio", true),
-    (audio, "de / AT DE / audio", true),
-    (belin, "fr / FR / ebook", false),
-    (belin, "fr / CH / ebook", false),
-    (belin, "it / IT / ebook @ 2027-01-01..2029-12-31", false),
-    (belin, "it / IT / ebook @ 2030-01-01..2031-12-31", false),
-    (belin, "it / CH / ebook @ 2030-01-01..2031-12-31", false),
-  ]
-
-  for at, (contract, scope, exclusive) in grants {
-    terms = Terms { exclusive, royalty_percent: royalties[at] }
-    expect @grant(contract, scope, terms).status() == 201
-  }
-
-  // This changes nothing where the two royalties are equal, and otherwise divides a record.
-  expect @amend(adler, "de / DE / audio @ 2029-01-01..", sole_at(royalties[1])).status() == 201
-  expect @take_back(adler, "de / CH / audio").status() == 201
-  @resell(adler, corvo, "de / AT DE / ebook")
-}
-
-// This finds each route by itself, and compares whole replies, including refusals. So it also sees
-// a royalty that shows only in an order, a count or the way that records are divided.
-test "nothing that an agent is sent depends on a royalty" {
-  set_time_limit(10m)
-  two_worlds.run(with_server, worlds => {
-    manager = add_user("mia", "manager")
-    desk = Desk { manager, agent: add_user("abe", "agent"), book: add_book(manager) }
-    adler = desk.contract("Adler")
-    others = [desk.contract("Audio", under: adler), desk.contract("Belin"), desk.contract("Corvo")]
-    _ = worlds.secretly_either(
-      owner: manager,
-      outsiders: [desk.agent, anonymous()],
-      () => desk.trade([adler] + others, [8, 8, 12, 5, 5, 7, 7, 7]),
-      () => desk.trade([adler] + others, [100, 17.25, 0, 61, 33.33, 2, 90, 45]),
-    )
-
-    worlds.also_get(["/expiries", "/expiries?limit=1", "/expiries?until=2029-12-31"])
-    for route in ["free", "blockers"] {
-      for grantor in ["", "&under={adler}", "&under={others[1]}"] {
-        for query in ["exclusive=true", "exclusive=false", "languages=de,fr&territories=AT,CH,DE"] {
-          worlds.also_get(["/books/{desk.book}/{route}?{query}{grantor}"])
-        }
-      }
-    }
   })
 }
