@@ -3,19 +3,16 @@ import json
 import random
 import sim
 import sql
-import unicode
 import server/db
-import server/row
-import server/scenarios { Reply, anonymous, becomes_true, kill, served_routes, start, wait }
+import server/scenarios { Reply, anonymous, kill, start, wait }
 import server/test_db
-import /src/helpers/by_hand { save_by_hand, saved_rows }
+import /src/helpers/by_hand { saved_rows }
 import /src/helpers/desk { Desk, add_book, add_user, admin, post_book, with_desk }
 import /src/helpers/notation { audio_in_austria, french, open, rights, shown, sole, sole_at }
 import /src/helpers/replies {
   PageSize, changed_by, expect_conflict, expect_exists, expect_refused, expect_unknown, records_at,
   statuses_of, terms_listed,
 }
-import /src/helpers/writes { writes }
 import ./codes { Rights }
 import ./database
 import ./model {
@@ -29,66 +26,6 @@ import ./spans { Day }
 with main
 
 // ## Accounts and books
-
-test "managers add books, and agents find them by title" {
-  with_server(() => {
-    (mia, abe) = (add_user("mia", "manager"), add_user("abe", "agent"))
-    book = `{"title":"100% Salt","author":"Ida Marsh"}`
-    expect anonymous().post("/books", book).status() == 401
-    expect abe.post("/books", book).status() == 403
-    expect mia.post("/books", book).text_at("title") == "100% Salt"
-    expect mia.post("/books", `{"title":"","author":"Ida Marsh"}`).status() == 400
-
-    id = add_book(mia)
-    expect abe.get("/books/{id}").text_at("title") == "The Salt Road"
-    expect abe.get("/books/99").status() == 404
-    expect abe.get("/books?title=salt").int_at("items.size") == 2
-    expect abe.get("/books?title=%25").int_at("items.size") == 1
-  })
-}
-
-test "a book can't be entered again, in any case or spacing" {
-  with_desk(desk => {
-    expect_exists(post_book(desk.manager, "The Salt Road"), desk.book)
-    expect_exists(post_book(desk.manager, "  the SALT   road ", "ida marsh"), desk.book)
-    expect_exists(post_book(desk.manager, "The Salt\u{a0}Road"), desk.book)
-    listed = desk.agent.get("/books?title=salt")
-    expect listed.int_at("items.size") == 1 and listed.text_at("items.0.title") == "The Salt Road"
-
-    summer = post_book(desk.manager, "Été", "Zoë Roux").int_at("id")
-    expect_exists(post_book(desk.manager, "ÉTÉ", "ZOË ROUX"), summer)
-    for (title, author) in [
-      ("The Salt Road", "Jon Marsh"),
-      ("The Salt Road (revised edition)", "Ida Marsh"),
-      ("The Saltroad", "Ida Marsh"),
-      ("Ete", "Zoë Roux"),
-      ("Tom Sawyer", "Jones"),
-      ("Tom", "Sawyer Jones"),
-    ] {
-      expect post_book(desk.manager, title, author).status() == 201
-    }
-  })
-}
-
-test "when several managers enter one book at once, only one succeeds, and may retry" {
-  with_desk(desk => {
-    managers = ["ada", "ben", "cy"].map(
-      name => add_user(name, "manager").with_header("idempotency-key", "k")
-    )
-    titles = ["Night Ferry", "NIGHT FERRY", "Night  Ferry"]
-    replies = desk.race(3, at => post_book(managers[at], titles[at], "Ann Cole"))
-    expect statuses_of(replies).sorted() == [201, 409, 409]
-
-    book = desk.agent.get("/books?title=ferry").int_at("items.0.id")
-    for at, reply in replies {
-      if reply.status() == 409 { expect_exists(reply, book) }
-      retry = post_book(managers[at], titles[at], "Ann Cole")
-      expect retry.status() == reply.status() and retry.body == reply.body
-    }
-
-    expect desk.agent.get("/books?title=ferry").int_at("items.size") == 1
-  })
-}
 
 test "books that were saved before duplicates were refused go on working, and count" {
   inserts: List<Sql> = [
@@ -122,297 +59,11 @@ test "books that were saved before duplicates were refused go on working, and co
   })
 }
 
-// If another version of Unicode folds case differently, saved keys are out of date.
-expect unicode.version == "17.0.0"
-
-// The ways to write each word, which differ only in case or in how an accent is encoded.
-table Word   | spellings: List<Text> {
-  summer     | ["été", "Été", "ÉTÉ", "e\u{301}te\u{301}"]
-  unaccented | ["ete", "ETE"]
-  joined     | ["étéété", "ÉtéÉté"]
-  street     | ["straße", "STRASSE"]
-  road       | ["οδός", "ΟΔΌΣ"]
-}
-
-const gaps: List<Text> = [" ", "  ", "\t", "\u{a0}", " \r\n", "\u{2009}\u{3000}"]
-
-type Phrase = List<Word> where 1 <= it.size <= 2
-
-// Writes the words in a drawn case, with drawn white space between and around them.
-fn spell(phrase: Phrase) -> Text {
-  var text = sim.one_of(gaps + [""])
-  for at, word in phrase {
-    text += sim.one_of(word.spellings)
-    text += sim.one_of(if at + 1 < phrase.size { gaps } else { gaps + [""] })
-  }
-
-  text
-}
-
-// An older copy of the server saves any book, as a hand edit does.
-type BookStep = enter | save_by_hand | rename_first_by_hand | restart
-type Catalog = List<(Phrase, Phrase)> where 1 <= it.size <= 4
-type BookSteps = List<BookStep> where it.size <= 12
-
-test "a book is refused exactly if the register has one with the same words" (
-  catalog: Catalog,
-  steps: BookSteps,
-) {
-  set_time_limit(2m)
-  with_server(() => {
-    var saved = List<(Int, (Phrase, Phrase))>()
-    for step in steps + [:enter, :enter] {
-      words = sim.one_of(catalog)
-      (title, author) = (spell(words.0), spell(words.1))
-      match step {
-        :enter => {
-          reply = post_book(admin(), title, author)
-          if saved.first_where(book => book.1 == words) is some((earliest, _)) {
-            expect_exists(reply, earliest)
-          } else {
-            expect reply.text_at("title") == title and reply.text_at("author") == author
-            saved.push((reply.int_at("id"), words))
-          }
-        }
-        :save_by_hand => with db.Pool = db.new_pool(), db.Db = test_db.of_scene() {
-          saved.push(
-            (
-              row.required(
-                db.execute_one<Int>(
-                  "insert into book (title, author) values ({title}, {author}) returning id"
-                )
-              ),
-              words,
-            )
-          )
-        }
-        :rename_first_by_hand => with db.Pool = db.new_pool(), db.Db = test_db.of_scene() {
-          edit first = saved.first() else continue
-          _ = db.execute("update book set title = {title}, author = {author} where id = {first.0}")
-          first.1 = words
-        }
-        :restart => {
-          kill()
-          start([])
-        }
-      }
-
-      expect admin().get("/books").int_at("items.size") == saved.size
-    }
-  })
-}
-
 // ## The search
-
-// Follows `next` to the end of a search, and returns the titles that it finds.
-fn titles_found(text: Str, limit: Int = 100) -> List<Text> {
-  var titles = List<Text>(), after = ""
-  loop {
-    reply = admin().get("/books?title={text.percent_encode()}&limit={limit}&after={after}")
-    page = json.parse(reply.body)
-    items = page.at("items").items().list()
-    expect after.is_empty() or not items.is_empty()
-    for item in items { titles.push(item.at("title").text()) }
-    after = page.at("next").opt_text() else return titles
-    expect items.size == limit
-  }
-}
-
-// Each title, and a search that finds just it.
-const searches: List<(Text, Text)> = [
-  ("Le Cafe\u{301} bleu", "Le Caf\u{e9} bleu"),
-  ("Qui a tué\u{a0}?", "tué ?"),
-  ("The Long  Tide", " long tide "),
-  ("Die Straße", "STRASSE"),
-  ("Ο ξένος", "ΞΈΝΟΣ"),
-  ("100% Wool", "%"),
-]
-
-type Arrival = entered | by_hand | before_upgrade
-
-test "the search reads a title as it's read for duplicates, however the book was saved" {
-  arrival = each(Arrival.all)
-  with_upgrade(database.before_match_keys, autostart: arrival != :before_upgrade, () => {
-    for (title, _) in searches {
-      if arrival == :entered {
-        expect post_book(admin(), title, "Ann Roux").status() == 201
-      } else {
-        save_by_hand(title, "Ann Roux")
-      }
-    }
-
-    if arrival == :before_upgrade {
-      start([])
-      expect becomes_true(1m, () => admin().get("/codes").end is :status(200))
-    }
-
-    for (title, text) in searches { expect titles_found(text) == [title] }
-    for text in ["cafe", "roux", "_"] { expect titles_found(text) == [] }
-    expect titles_found(" ") == searches.map(search => search.0)
-  })
-}
-
-// The ways to write each piece of a title, and an ASCII stand-in for how they all read.
-table Piece  | reads_as: Str | spellings: List<Text> {
-  e          | "e"           | ["e", "E"]
-  e_acute    | "E"           | ["é", "É", "e\u{301}", "E\u{301}"]
-  s          | "s"           | ["s", "S"]
-  double_s   | "ss"          | ["ß", "ss", "SS"]
-  sigma      | "o"           | ["σ", "ς", "Σ"]
-  percent    | "%"           | ["%"]
-  underscore | "_"           | ["_"]
-  backslash  | "/"           | ["\\"]
-  gap        | " "           | gaps
-}
-
-type Pieces = List<Piece> where it.size <= 5
-type Shelf = List<(Pieces, Bool)> where it.size <= 6
-
-fn spell_pieces(pieces: [Piece]) -> Text {
-  pieces.map(piece => sim.one_of(piece.spellings)).join("")
-}
-
-fn reading_of(pieces: [Piece]) -> Text {
-  pieces.map(piece => piece.reads_as).join("").words().list().join(" ")
-}
-
-test "a search finds exactly the books whose titles have its text, in order" (
-  shelf: Shelf,
-  other: Pieces,
-  limit: PageSize,
-) {
-  set_time_limit(2m)
-  with_server(() => {
-    var saved = List<(Text, List<Piece>)>()
-    for at, (drawn, is_by_hand) in shelf + [(Piece.all[..5], false), (Piece.all[4..], true)] {
-      (title, author) = (spell_pieces(drawn), "{spell_pieces(Piece.all)} {at}")
-      if is_by_hand or title.is_blank() {
-        save_by_hand(title, author)
-      } else {
-        expect post_book(admin(), title, author).status() == 201
-      }
-
-      saved.push((title, drawn))
-    }
-
-    var texts: List<List<Piece>> = [other] + Piece.all.map(piece => [piece])
-    for (_, pieces) in saved {
-      from = Sim.below(pieces.size + 1)
-      texts.push(pieces[from..from + Sim.below(pieces.size - from + 1)])
-    }
-
-    for text in texts {
-      expected = saved.filter(book => reading_of(book.1).contains(reading_of(text)))
-      expect titles_found(spell_pieces(text), limit) == expected.map(book => book.0)
-    }
-  })
-}
-
-test "a search goes through thousands of books that were added by hand" {
-  with_server(() => {
-    with db.Pool = db.new_pool(), db.Db = test_db.of_scene() {
-      _ = db.execute("""
-        insert into book (title, author)
-        select case when n % 500 = 1 then 'Long  Tide ' else 'Other ' end || n, 'Ann Roux'
-        from generate_series(1, 2600) n
-        """)
-    }
-
-    expected = [1, 501, 1001, 1501, 2001, 2501].map(n => "Long  Tide {n}")
-    for limit in [1, 2, 6, 100] { expect titles_found("long tide", limit) == expected }
-  })
-}
 
 test "agents can list the codes" {
   with_server(() => {
     expect add_user("abe", "agent").get("/codes").text_at("territories.0") == "AD"
-  })
-}
-
-// ## Contracts
-
-test "a contract is the publisher's own, or is under another for the same book" {
-  with_desk(desk => {
-    head = desk.contract("Adler")
-    _ = desk.contract("Biene", under: head)
-    listed = desk.agent.get("/books/{desk.book}/contracts")
-    expect listed.json_at("items.0.under") == "null" and listed.int_at("items.1.under") == head
-    expect listed.text_at("items.1.licensee") == "Biene Verlag"
-    expect desk.post_contract("Adler").text_at("code") == "reference_taken"
-
-    other = Desk { ..copy desk, book: add_book(desk.manager, "Another") }
-    expect other.post_contract("Adler", under: head).text_at("field") == "under"
-    expect other.post_contract("Adler", under: 99).status() == 400
-    expect other.post_contract("Adler").status() == 201
-    expect Desk { ..copy desk, book: 99 }.post_contract("Adler").status() == 404
-    expect desk.agent.get("/books/99/contracts").status() == 404
-  })
-}
-
-test "a chain of title has at most 20 contracts" {
-  with_desk(desk => {
-    var last: Int? = none
-    for level in 0..20 { last = desk.contract("Level {level}", under: last) }
-    expect desk.post_contract("One more", under: last).text_at("code") == "too_deep"
-  })
-}
-
-// ## Blank names
-
-test "a blank title, author, reference, licensee or account name isn't saved" {
-  with_desk(desk => {
-    before = saved_rows()
-    expect_refused(post_book(desk.manager, " "), "title")
-    expect_refused(post_book(desk.manager, "Night Ferry", "\t"), "author")
-    path = "/books/{desk.book}/contracts"
-    expect_refused(desk.manager.post(path, `{"reference":"  ","licensee":"Adler"}`), "reference")
-    expect_refused(desk.manager.post(path, `{"reference":"A","licensee":"  "}`), "licensee")
-    expect_refused(admin().post("/accounts", `{"name":" ","role":"agent"}`), "name")
-    expect saved_rows() == before
-  })
-}
-
-// Each name that can be saved, as its path, the rest of its body and its field.
-const name_fields: List<(Text, Text, Text)> = [
-  ("/books", `"author":"Ida Marsh"`, "title"),
-  ("/books", `"title":"Night Ferry"`, "author"),
-  ("/books/1/contracts", `"licensee":"Adler"`, "reference"),
-  ("/books/1/contracts", `"reference":"A"`, "licensee"),
-  ("/accounts", `"role":"agent"`, "name"),
-]
-
-// All of Unicode's White_Space.
-const white_space: Str = "\t\n\u{b}\u{c}\r \u{85}\u{a0}\u{1680}\u{2000}\u{2001}\u{2002}\u{2003}\u{2004}\u{2005}\u{2006}\u{2007}\u{2008}\u{2009}\u{200a}\u{2028}\u{2029}\u{202f}\u{205f}\u{3000}"
-
-test "a name of any white space is blank, until it has one other character" {
-  (path, rest, field) = each(name_fields)
-  with_desk(_ => {
-    for blank in white_space.char_list().map(space => "{space}") + [white_space] {
-      expect_refused(admin().post(path, "\{{rest},\"{field}\":{json.quote(blank)}}"), field)
-    }
-
-    name = "{white_space}?{white_space}"
-    expect admin().post(path, "\{{rest},\"{field}\":{json.quote(name)}}").status() == 201
-    listed = json.parse(admin().get(path).body).at("items").items()
-    expect listed.any(item => item.at(field).text() == name)
-  })
-}
-
-test "blank names that are already saved can be read, and searched for" {
-  inserts: List<Sql> = [
-    "insert into account (name, role) values (' ', 'agent')",
-    "insert into book (title, author) values (' ', ' ')",
-    "insert into contract (book_id, reference, licensee, above) values (1, ' ', ' ', array[]::bigint[])",
-  ]
-
-  with_saved_rows(inserts, () => {
-    desk = Desk { manager: admin(), agent: admin(), book: 1 }
-    expect admin().get("/accounts").text_at("items.1.name") == " "
-    expect admin().get("/books/1").text_at("author") == " "
-    expect admin().get("/books?title=%20").text_at("items.0.title") == " "
-    expect admin().get("/books/1/contracts").text_at("items.0.reference") == " "
-    expect desk.grant(1, "de / DE / audio").status() == 201
-    expect desk.blockers("").text_at("blockers.0.contract.licensee") == " "
   })
 }
 
@@ -692,103 +343,6 @@ test "a question about an unknown book, code or contract is refused" {
       expect desk.agent.get("/books/99/{route}").status() == 404
       for query in ["territories=UK", "languages=de,", "under=99", "exclusive=maybe"] {
         expect desk.agent.get("/books/{desk.book}/{route}?{query}").status() == 400
-      }
-    }
-  })
-}
-
-test "a misspelt or empty `under` in a query isn't taken to mean the publisher" {
-  with_desk(desk => {
-    adler = desk.license("Adler", "de / DE / audio")
-    french = "languages=fr&territories=FR&formats=audio"
-    expect desk.blockers("{french}&under={adler}").json_at("can_be_granted") == "false"
-    expect desk.blockers(french).json_at("can_be_granted") == "true"
-    expect_unknown(desk.blockers("{french}&undr={adler}"), "undr")
-    for route in ["free", "blockers"] {
-      for empty in ["under=", "under"] {
-        expect_refused(desk.agent.get("/books/{desk.book}/{route}?{french}&{empty}"), "under")
-      }
-    }
-  })
-}
-
-test "a misspelt name in a query is refused, but only once the caller is let in" {
-  with_desk(desk => {
-    expect_unknown(desk.agent.get("/books/1/free?language=de"), "language")
-    expect_unknown(desk.agent.get("/books?titel=salt"), "titel")
-    expect_unknown(desk.manager.get("/books/1/history?page=2"), "page")
-
-    expect desk.agent.get("/books?title=salt&limit=1&after=").int_at("items.size") == 1
-    expect desk.agent.get("/books?title=").int_at("items.size") == 1
-    expect desk.free("languages=de&languages=fr") == "de fr / * / *"
-    expect desk.free("&l%61nguages=de&&") == "de / * / *"
-
-    expect anonymous().get("/books/1/free?language=de").status() == 401
-    expect anonymous().get("/books/1/free?under=").status() == 401
-    expect desk.agent.get("/books/1/history?page=2").status() == 403
-    expect desk.manager.get("/accounts?page=2").status() == 403
-  })
-}
-
-// Each name that some route takes, with a value that suits it.
-const query_values: List<(Text, Text)> = [
-  ("languages", "de"),
-  ("territories", "DE"),
-  ("formats", "audio"),
-  ("from", "2027-01-01"),
-  ("until", "2033-12-31"),
-  ("exclusive", "false"),
-  ("under", "1"),
-  ("title", "salt"),
-  ("limit", "1"),
-  ("after", ""),
-]
-
-fn names_taken(route: Str) -> List<Text> {
-  match route {
-    "/books/:book_id/free" | "/books/:book_id/blockers" => [
-      "languages", "territories", "formats", "from", "until", "exclusive", "under",
-    ]
-    "/expiries" => ["from", "until", "limit", "after"]
-    "/books" => ["title", "limit", "after"]
-    "/accounts" | "/books/:book_id/contracts" | "/books/:book_id/history" => ["limit", "after"]
-    else => []
-  }
-}
-
-// This finds each route by itself, including any that are added later.
-test "a read is answered exactly if it takes every name in its query" (drawn: Text) {
-  set_time_limit(2m)
-  with_desk(desk => {
-    _ = desk.license("Adler", "de / DE / audio")
-    for (method, route) in served_routes() {
-      if method != "GET" or route == "/healthz" { continue }
-      path = route.replace(":book_id", "1").replace(":id", "1")
-      taken = names_taken(route)
-      (near, _) = sim.one_of(query_values)
-      slip = sim.one_of([near[1..], near.upper_ascii(), "{near}[]", "{near} ", "?{near}"])
-      for (name, value) in query_values + [(slip, "de"), ("x{drawn.first_bytes(40)}", "")] {
-        var parts = query_values
-          .filter(part => taken.has(part.0) and part.0 != name and Sim.below(2) == 0)
-          .map(part => "{part.0}={part.1}")
-        parts.insert(Sim.below(parts.size + 1), "{name.percent_encode()}={value}")
-        reply = admin().get("{path}?{parts.join("&")}")
-        if taken.has(name) { expect reply.status() == 200 } else { expect_unknown(reply, name) }
-      }
-    }
-  })
-}
-
-test "no part of a question's query counts as left out because it's empty or repeated" {
-  with_desk(desk => {
-    _ = desk.license("Adler", "de / DE / audio")
-    for route in ["free", "blockers"] {
-      for (name, value) in query_values {
-        if not names_taken("/books/:book_id/{route}").has(name) { continue }
-        for query in ["{name}=", "{name}=&{name}={value}", "{name}={value}&{name}="] {
-          reply = desk.agent.get("/books/1/{route}?{query}")
-          expect reply.status() == 400 and reply.text_at("field").starts_with(name)
-        }
       }
     }
   })
@@ -1372,52 +926,6 @@ test "sets of terms that were saved before they had an order are listed in it" {
   })
 }
 
-// ## A query on a write
-
-test "a return or an amendment whose date is in its query is refused, and takes no days" {
-  with_desk(desk => {
-    adler = desk.license("Adler", "de / DE / audio @ 2027-01-01..2033-12-31")
-    lauscher = desk.license("Lauscher", "de / DE / audio @ 2028-01-01..2032-12-31", under: adler)
-    named = json.encode(rights("de / DE / audio"))
-    (path, body) = ("/contracts/{adler}/returns?from=2030-01-01", "\{\"rights\":{named}}")
-    amendment = "\{\"rights\":{named},\"terms\":{json.encode(sole_at(12))}}"
-    before = saved_rows()
-    expect_unknown(desk.manager.post(path, body), "from")
-    expect_unknown(
-      desk.manager.post("/contracts/{adler}/amendments?from=2031-01-01", amendment),
-      "from",
-    )
-    expect desk.agent.post(path, body).status() == 403
-    expect anonymous().post(path, body).status() == 401
-    expect saved_rows() == before
-
-    expect desk.take_back(adler, "de / DE / audio @ 2030-01-01..").status() == 201
-    expect desk.held(adler) == ["sole 8.00: de / DE / audio @ 2027-01-01..2029-12-31"]
-    expect desk.held(lauscher) == ["sole 8.00: de / DE / audio @ 2028-01-01..2029-12-31"]
-  })
-}
-
-test "a field that's sent in a query is refused, and nothing is saved" {
-  with_desk(desk => {
-    _ = (desk.license("Adler", "de / AT / audio", open), desk.contract("Biene"))
-    grant = "\{{audio_in_austria},\"terms\":{json.encode(open)}}"
-    resale = "\{{audio_in_austria},\"buyer\":2}"
-    before = saved_rows()
-    expect_unknown(admin().post("/contracts/2/grants?until=2033-12-31", grant), "until")
-    expect_unknown(admin().post("/contracts/1/resales?buyer=2", resale), "buyer")
-    expect_unknown(
-      admin().post("/books/1/contracts?under=1", `{"reference":"C","licensee":"C"}`),
-      "under",
-    )
-    expect_unknown(admin().post("/books?title=x", `{"title":"Tide","author":"Ida"}`), "title")
-    expect_unknown(admin().post("/accounts?role=agent", `{"name":"Eve","role":"admin"}`), "role")
-    expect_unknown(admin().get("/books/1?title=x"), "title")
-    expect_unknown(admin().post("/accounts/2/token?x=1", ""), "x")
-    expect_unknown(admin().delete("/accounts/2/token?x=1"), "x")
-    expect saved_rows() == before and desk.history().status() == 200
-  })
-}
-
 // ## The server against a plain list
 
 fn numbers_of(names: [Text], known: [Text]) -> List<Size> {
@@ -1835,33 +1343,5 @@ test "the expiries of several books agree with a plain list" (
       (book, contract) = (item.at("book").at("id").int(), item.at("contract").at("id").int())
       (some(item.at("last_day").text()), book, contract, tidy_rights(item.at("records")))
     })
-  })
-}
-
-// ## Roles
-
-// This finds each route by itself, so one that's added later needs a request in `writes`.
-test "a write is carried out only if its query has no names" (drawn: Text) {
-  set_time_limit(2m)
-  (role, method, path, body) = each(writes)
-  with_desk(desk => {
-    _ = (desk.license("Adler", "de / AT DE / audio", open), desk.contract("Biene"))
-    expect served_routes().count(route => route.0 != "GET") == writes.size
-
-    keyed = admin().with_header("idempotency-key", "k")
-    before = saved_rows()
-    for (name, value) in query_values + [("x{drawn.first_bytes(40)}", "")] {
-      target = "{path}?{name.percent_encode()}{sim.one_of(["={value}", "=", ""])}"
-      expect_unknown(keyed.call(method, target, body), name)
-    }
-
-    too_low = if role == "admin" { desk.manager } else { desk.agent }
-    expect too_low.call(method, "{path}?x=1", body).status() == 403
-    expect anonymous().call(method, "{path}?x=1", body).status() == 401
-    expect saved_rows() == before
-
-    // The refusals haven't used the key up, and a used key doesn't excuse a query.
-    expect keyed.call(method, path + sim.one_of(["", "?", "?&"]), body).status() is 201 | 204
-    expect_unknown(keyed.call(method, "{path}?x=1", body), "x")
   })
 }

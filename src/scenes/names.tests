@@ -1,0 +1,66 @@
+// What a title, an author, a reference, a licensee or an account's name may be.
+import json
+import sql
+import /src/helpers/by_hand { saved_rows }
+import /src/helpers/desk { Desk, admin, post_book, with_desk }
+import /src/helpers/replies { expect_refused }
+import /src/main { with_saved_rows }
+
+with main
+
+test "a blank title, author, reference, licensee or account name isn't saved" {
+  with_desk(desk => {
+    before = saved_rows()
+    expect_refused(post_book(desk.manager, " "), "title")
+    expect_refused(post_book(desk.manager, "Night Ferry", "\t"), "author")
+    path = "/books/{desk.book}/contracts"
+    expect_refused(desk.manager.post(path, `{"reference":"  ","licensee":"Adler"}`), "reference")
+    expect_refused(desk.manager.post(path, `{"reference":"A","licensee":"  "}`), "licensee")
+    expect_refused(admin().post("/accounts", `{"name":" ","role":"agent"}`), "name")
+    expect saved_rows() == before
+  })
+}
+
+// Each name that can be saved, as its path, the rest of its body and its field.
+const name_fields: List<(Text, Text, Text)> = [
+  ("/books", `"author":"Ida Marsh"`, "title"),
+  ("/books", `"title":"Night Ferry"`, "author"),
+  ("/books/1/contracts", `"licensee":"Adler"`, "reference"),
+  ("/books/1/contracts", `"reference":"A"`, "licensee"),
+  ("/accounts", `"role":"agent"`, "name"),
+]
+
+// All of Unicode's White_Space.
+const white_space: Str = "\t\n\u{b}\u{c}\r \u{85}\u{a0}\u{1680}\u{2000}\u{2001}\u{2002}\u{2003}\u{2004}\u{2005}\u{2006}\u{2007}\u{2008}\u{2009}\u{200a}\u{2028}\u{2029}\u{202f}\u{205f}\u{3000}"
+
+test "a name of any white space is blank, until it has one other character" {
+  (path, rest, field) = each(name_fields)
+  with_desk(_ => {
+    for blank in white_space.char_list().map(space => "{space}") + [white_space] {
+      expect_refused(admin().post(path, "\{{rest},\"{field}\":{json.quote(blank)}}"), field)
+    }
+
+    name = "{white_space}?{white_space}"
+    expect admin().post(path, "\{{rest},\"{field}\":{json.quote(name)}}").status() == 201
+    listed = json.parse(admin().get(path).body).at("items").items()
+    expect listed.any(item => item.at(field).text() == name)
+  })
+}
+
+test "blank names that are already saved can be read, and searched for" {
+  inserts: List<Sql> = [
+    "insert into account (name, role) values (' ', 'agent')",
+    "insert into book (title, author) values (' ', ' ')",
+    "insert into contract (book_id, reference, licensee, above) values (1, ' ', ' ', array[]::bigint[])",
+  ]
+
+  with_saved_rows(inserts, () => {
+    desk = Desk { manager: admin(), agent: admin(), book: 1 }
+    expect admin().get("/accounts").text_at("items.1.name") == " "
+    expect admin().get("/books/1").text_at("author") == " "
+    expect admin().get("/books?title=%20").text_at("items.0.title") == " "
+    expect admin().get("/books/1/contracts").text_at("items.0.reference") == " "
+    expect desk.grant(1, "de / DE / audio").status() == 201
+    expect desk.blockers("").text_at("blockers.0.contract.licensee") == " "
+  })
+}
