@@ -4,24 +4,22 @@ import random
 import sim
 import sql
 import server/db
-import server/scenarios { Reply, anonymous, kill, start, wait }
+import server/scenarios { kill, start, wait }
 import server/test_db
 import /src/helpers/by_hand { saved_rows }
-import /src/helpers/desk { Desk, add_book, add_user, admin, post_book, with_desk }
+import /src/helpers/desk { Desk, add_book, admin, post_book, with_desk }
 import /src/helpers/notation { audio_in_austria, french, open, rights, shown, sole, sole_at }
 import /src/helpers/replies {
-  PageSize, changed_by, expect_conflict, expect_exists, expect_refused, expect_unknown, records_at,
-  statuses_of, terms_listed,
+  changed_by, expect_conflict, expect_exists, expect_refused, statuses_of, terms_listed,
 }
+import /src/helpers/small_book { SmallBook, Steps, codes_of_right, rights_and_terms, small_book }
 import ./codes { Rights }
 import ./database
 import ./model {
-  Area, Contract, Deal, Model, Pick, Step, When, dated_start, nested_start, parent_of, small_world,
-  terms_of,
+  Area, Contract, Deal, Model, Pick, Step, When, dated_start, nested_start, terms_of,
 }
 import ./register { Terms }
 import ./scopes { Right }
-import ./spans { Day }
 
 with main
 
@@ -56,14 +54,6 @@ test "books that were saved before duplicates were refused go on working, and co
     expect desk.held(1) == held and desk.held(2) == ["sole 8.00: de / DE / audio"]
     expect_exists(post_book(desk.manager, "ÉTÉ", "Zoë Roux"), 1)
     expect test_db.rows("select id from book where match_key is null").is_empty()
-  })
-}
-
-// ## The search
-
-test "agents can list the codes" {
-  with_server(() => {
-    expect add_user("abe", "agent").get("/codes").text_at("territories.0") == "AD"
   })
 }
 
@@ -277,77 +267,6 @@ test "the history has one entry for each change, and none for a refusal" {
 
 // ## Agents' questions
 
-test "an agent sees what remains free, from the publisher or from a licensee" {
-  with_desk(desk => {
-    expect desk.free("") == "* / * / *"
-
-    adler = desk.license("Adler", "de / * / *")
-    _ = desk.license("Audio", "de / DE / audio", under: adler)
-    _ = desk.license("Belin", "fr / FR / ebook", open)
-    expect desk.free("languages=de") == ""
-
-    _ = desk.take_back(adler, "* / AT CH / audio")
-    expect desk.free("languages=de") == "de / AT CH / audio"
-    expect desk.free("languages=fr&territories=BE,FR&formats=ebook") == "fr / BE / ebook"
-    expect desk.free("languages=fr&exclusive=false") == "fr / * / *"
-    expect desk.free("under={adler}&territories=AT&territories=DE,LU&formats=audio")
-      == "de / LU / audio"
-  })
-}
-
-test "an agent is told each contract that blocks an offer, and just where" {
-  with_desk(desk => {
-    adler = desk.license("Adler", "de / DE / *")
-    _ = desk.grant(adler, "de / AT / *", Terms { ..sole, royalty_percent: 25 })
-    audio = desk.license("Audio", "de / DE / audio", under: adler)
-    _ = desk.license("Belin", "fr / CH / *", open)
-
-    verdict = desk.blockers("territories=AT,CH,DE&formats=audio")
-    expect verdict.json_at("can_be_granted") == "false" and verdict.int_at("blockers.size") == 3
-    expect verdict.text_at("blockers.0.contract.reference") == "Adler"
-    expect records_at(verdict, "blockers.0.records") == "de / AT DE / audio"
-    expect verdict.int_at("blockers.1.contract.under") == adler
-    expect records_at(verdict, "blockers.2.records") == "fr / CH / audio"
-    expect not verdict.contains("royalty")
-
-    expect desk.blockers("languages=fr&exclusive=false").json_at("can_be_granted") == "true"
-
-    sublicense = desk.blockers("under={adler}&languages=de&territories=CH,DE&formats=audio")
-    expect sublicense.int_at("blockers.size") == 1
-    expect sublicense.int_at("blockers.0.contract.id") == audio
-    expect records_at(sublicense, "beyond_grantor") == "de / CH / audio"
-    expect desk.blockers("under={adler}&languages=it").json_at("can_be_granted") == "false"
-  })
-}
-
-test "an agent is never offered a sublicense that would make the chain of title too long" {
-  with_desk(desk => {
-    var last = desk.license("Level 1", "de / DE / audio")
-    for level in 2..=20 {
-      query = "under={last}&languages=de&territories=DE&formats=audio"
-      expect desk.blockers(query).json_at("can_be_granted") == "true"
-      last = desk.license("Level {level}", "de / DE / audio", under: last)
-    }
-
-    for route in ["free", "blockers"] {
-      query = "under={last}&languages=de&territories=DE&formats=audio"
-      refused = desk.agent.get("/books/{desk.book}/{route}?{query}")
-      expect refused.status() == 409 and refused.text_at("code") == "too_deep"
-    }
-  })
-}
-
-test "a question about an unknown book, code or contract is refused" {
-  with_desk(desk => {
-    for route in ["free", "blockers"] {
-      expect desk.agent.get("/books/99/{route}").status() == 404
-      for query in ["territories=UK", "languages=de,", "under=99", "exclusive=maybe"] {
-        expect desk.agent.get("/books/{desk.book}/{route}?{query}").status() == 400
-      }
-    }
-  })
-}
-
 test "a stored record that can't be read is an error, and never shows its rights as free" {
   with_desk(desk => {
     _ = desk.license("Adler", "en / GB / audio")
@@ -413,169 +332,6 @@ test "records that were saved before the database had rules are covered by them"
 
 // ## Dates
 
-const german_audio: Str = "languages=de&territories=DE&formats=audio"
-
-// Adds Adler, Berg and Lauscher, who is under Adler. Only Adler has rights yet.
-fn Desk.german_contracts(self) -> (Int, Int, Int) {
-  adler = @license("Adler", "de / AT DE / ebook audio @ 2027-01-01..2033-12-31")
-  (adler, @contract("Berg"), @contract("Lauscher", under: adler))
-}
-
-test "licenses clash only on days that they share" {
-  with_desk(desk => {
-    (adler, berg, _) = desk.german_contracts()
-    expect_conflict(desk.grant(berg, "de / DE / audio @ 2033-12-31.."), "blocked")
-    verdict = desk.blockers("{german_audio}&from=2033-12-31")
-    expect verdict.int_at("blockers.size") == 1
-      and verdict.int_at("blockers.0.contract.id") == adler
-    expect records_at(verdict, "blockers.0.records") == "de / DE / audio @ 2033-12-31..2033-12-31"
-
-    expect desk.grant(berg, "de / DE / audio @ 2034-01-01..2040-12-31").status() == 201
-    expect desk.free("{german_audio}&from=2030-01-01") == "de / DE / audio @ 2041-01-01.."
-    expect desk.free(german_audio)
-      == "de / DE / audio @ ..2026-12-31 + de / DE / audio @ 2041-01-01.."
-  })
-}
-
-test "a sublicense that runs longer than the contract above is refused, and not shortened" {
-  with_desk(desk => {
-    (adler, berg, lauscher) = desk.german_contracts()
-    expect desk.grant(berg, "de / DE / audio @ 2034-01-01..2040-12-31").status() == 201
-    expect_conflict(
-      desk.grant(lauscher, "de / AT DE / audio @ 2028-01-01..2034-06-30"),
-      "beyond_grantor",
-    )
-
-    offer = "languages=de&territories=AT,DE&formats=audio&from=2028-01-01&until=2034-06-30"
-    verdict = desk.blockers("{offer}&under={adler}")
-    expect records_at(verdict, "beyond_grantor") == "de / AT DE / audio @ 2034-01-01..2034-06-30"
-    expect verdict.int_at("blockers.size") == 1 and verdict.int_at("blockers.0.contract.id") == berg
-    expect records_at(verdict, "blockers.0.records") == "de / DE / audio @ 2034-01-01..2034-06-30"
-
-    expect_conflict(desk.grant(lauscher, "de / AT DE / audio"), "beyond_grantor")
-    expect desk.held(lauscher) == []
-    expect desk.grant(lauscher, "de / AT DE / audio @ 2028-01-01..2032-12-31").status() == 201
-  })
-}
-
-// Berg follows Adler, Lauscher sublicenses the audio, and Adler then hands some of it back.
-fn Desk.german_deals(self) -> (Int, Int, Int) {
-  (adler, berg, lauscher) = @german_contracts()
-  expect @grant(berg, "de / DE / audio @ 2034-01-01..2040-12-31").status() == 201
-  expect @grant(lauscher, "de / AT DE / audio @ 2028-01-01..2032-12-31").status() == 201
-  expect changed_by(@take_back(adler, "de / AT / audio @ 2030-07-01..")) == [adler, lauscher]
-  (adler, berg, lauscher)
-}
-
-test "a return moves only the days that it names, and the history shows those" {
-  with_desk(desk => {
-    (adler, _, lauscher) = desk.german_deals()
-    expect desk.held(adler) == [
-      "sole 8.00: de / AT DE / ebook @ 2027-01-01..2033-12-31"
-        + " + de / DE / audio @ 2027-01-01..2033-12-31 + de / AT / audio @ 2027-01-01..2030-06-30",
-    ]
-    expect desk.held(lauscher) == [
-      "sole 8.00: de / DE / audio @ 2028-01-01..2032-12-31 + de / AT / audio @ 2028-01-01..2030-06-30",
-    ]
-
-    expect desk.manager.get("/books/{desk.book}/history").json_at("items.3.rights")
-      == `{"languages":["de"],"territories":["AT"],"formats":["audio"],"from":"2030-07-01"}`
-    expect_conflict(desk.take_back(adler, "de / AT / audio @ 2030-07-01.."), "not_held")
-  })
-}
-
-const dearer = Terms { ..sole, royalty_percent: 10 }
-
-// Roux holds one right from 2027 to 2031, and its royalty rises in 2030.
-fn Desk.rising_royalty(self) -> Int {
-  roux = @license("Roux", french(["2027-01-01..2028-02-28"]))
-  expect @grant(roux, french(["2028-03-01..2029-12-31"])).status() == 201
-  expect @held(roux)
-    == ["sole 8.00: {french(["2027-01-01..2028-02-28", "2028-03-01..2029-12-31"])}"]
-  expect @grant(roux, french(["2028-02-29..2028-02-29"])).status() == 201
-  expect @held(roux) == ["sole 8.00: {french(["2027-01-01..2029-12-31"])}"]
-  expect @grant(roux, french(["2030-01-01..2031-12-31"]), dearer).status() == 201
-  roux
-}
-
-test "a renewal on the same terms rejoins, and a blocker's runs are joined across its terms" {
-  with_desk(desk => {
-    roux = desk.rising_royalty()
-    expect desk.held(roux) == [
-      "sole 8.00: {french(["2027-01-01..2029-12-31"])}",
-      "sole 10.00: {french(["2030-01-01..2031-12-31"])}",
-    ]
-
-    verdict = desk.blockers("languages=fr&territories=FR&formats=ebook")
-    expect verdict.int_at("blockers.size") == 1 and verdict.int_at("blockers.0.contract.id") == roux
-    expect records_at(verdict, "blockers.0.records") == french(["2027-01-01..2031-12-31"])
-  })
-}
-
-// Petit sublicenses from Roux across the rise, and Roux then resells a year that spans it to Blanc.
-fn Desk.french_deals(self) -> (Int, Int, Int) {
-  roux = @rising_royalty()
-  petit = @license("Petit", french(["2028-01-01..2031-12-31"]), under: roux)
-  blanc = @contract("Blanc")
-  expect @resell(roux, blanc, french(["2029-07-01..2030-06-30"])).status() == 201
-  (roux, petit, blanc)
-}
-
-test "a buyer gets each day on the terms that it had, and sublicenses lose just those days" {
-  with_desk(desk => {
-    (roux, petit, blanc) = desk.french_deals()
-    expect desk.held(blanc) == [
-      "sole 8.00: {french(["2029-07-01..2029-12-31"])}",
-      "sole 10.00: {french(["2030-01-01..2030-06-30"])}",
-    ]
-    expect desk.held(roux) == [
-      "sole 8.00: {french(["2027-01-01..2029-06-30"])}",
-      "sole 10.00: {french(["2030-07-01..2031-12-31"])}",
-    ]
-    expect desk.held(petit)
-      == ["sole 8.00: {french(["2028-01-01..2029-06-30", "2030-07-01..2031-12-31"])}"]
-  })
-}
-
-test "of licenses that are granted at once, one is refused only if it shares a day" {
-  with_desk(desk => {
-    rivals = ["Adler", "Berg", "Corvo"].map(reference => desk.contract(reference))
-    runs = ["2027-01-01..2029-12-31", "2029-12-31..2031-12-31", "2032-01-01.."]
-    statuses = statuses_of(desk.race(3, at => desk.grant(rivals[at], french([runs[at]]))))
-    expect statuses[..2].sorted() == [201, 409] and statuses[2] == 201
-    expect rivals.map(it => desk.held(it).is_empty()) == statuses.map(it => it == 409)
-  })
-}
-
-test "a wrong date is refused by name, and the calendar's ends are the same as no dates" {
-  with_desk(desk => {
-    adler = desk.contract("Adler")
-    for bad in ["2027-02-29", "2027-1-5", "1899-12-31", ""] {
-      for field in ["from", "until"] {
-        named = `"languages":["de"],"territories":["DE"],"formats":["audio"]`
-        body = "\{\"rights\":\{{named},\"{field}\":\"{bad}\"},\"terms\":{json.encode(sole)}}"
-        expect_refused(desk.manager.post("/contracts/{adler}/grants", body), field)
-        expect_refused(desk.agent.get("/books/{desk.book}/free?{field}={bad}"), field)
-      }
-    }
-
-    backwards = "de / DE / audio @ 2030-01-02..2030-01-01"
-    expect_refused(desk.take_back(adler, backwards), "until")
-    expect_refused(desk.resell(adler, desk.contract("Berg"), backwards), "until")
-    expect_refused(desk.blockers("from=2030-01-02&until=2030-01-01"), "until")
-
-    endless =
-      `{"rights":{"languages":["de"],"territories":["DE"],"formats":["audio"],"until":null}}`
-    expect_refused(desk.manager.post("/contracts/{adler}/returns", endless), "rights.until")
-
-    granted = desk.grant(adler, "de / DE / audio @ 1900-01-01..9999-12-31")
-    undated = `{"languages":["de"],"territories":["DE"],"formats":["audio"]}`
-    expect granted.json_at("changed.0.grants.0.records.0") == undated
-    expect desk.expiries("") == [] and desk.expiries("from=9999-12-31") == []
-    expect desk.manager.get("/books/{desk.book}/history").json_at("items.0.rights") == undated
-  })
-}
-
 const one_old_grant: List<Sql> = [
   "insert into book (title, author) values ('The Salt Road', 'Ida Marsh')",
   "insert into contract (book_id, reference, licensee, above) values (1, 'A', 'Adler', array[]::bigint[])",
@@ -634,68 +390,6 @@ test "a return through a copy from before dates doesn't make the rest of a licen
     before = saved_rows()
     expect not save_without_days([adler], [(adler, sole, rights("de / DE / ebook"))])
     expect saved_rows() == before
-  })
-}
-
-// ## Expiries
-
-test "expiries are listed by day and then by contract, in pages of any size" {
-  with_desk(desk => {
-    _ = desk.german_deals()
-    listed: List<Text> = [
-      "2030-06-30 Adler: de / AT / audio",
-      "2030-06-30 Lauscher: de / AT / audio",
-      "2032-12-31 Lauscher: de / DE / audio",
-      "2033-12-31 Adler: de / AT DE / ebook + de / DE / audio",
-    ]
-
-    window = "from=2030-06-30&until=2033-12-31"
-    expect desk.expiries(window) == listed and desk.expiries("{window}&limit=1") == listed
-    expect desk.expiries("") == listed + ["2040-12-31 Berg: de / DE / audio"]
-    expect desk.expiries("from=2030-07-01&until=2033-12-30") == listed[2..3]
-
-    first = desk.agent.get("/expiries?limit=1")
-    expect first.int_at("items.size") == 1
-    expect first.json_at("items.0.book") == desk.agent.get("/books").json_at("items.0")
-    expect first.json_at("items.0.contract")
-      == desk.agent.get("/books/{desk.book}/contracts").json_at("items.0")
-  })
-}
-
-test "a renewal or a change of terms isn't an expiry, but what it leaves out is" {
-  with_desk(desk => {
-    roux = desk.rising_royalty()
-    expect desk.expiries("") == ["2031-12-31 Roux: fr / FR / ebook"]
-
-    _ = desk.grant(roux, "fr / BE CH / ebook @ ..2031-12-31", open)
-    _ = desk.grant(roux, "fr / BE LU MC / ebook @ 2032-01-01..9999-12-30")
-    expect desk.expiries("")
-      == ["2031-12-31 Roux: fr / CH FR / ebook", "9999-12-30 Roux: fr / BE LU MC / ebook"]
-  })
-}
-
-test "the seller in a dated resale has expiries, as do its sublicense and the buyer" {
-  with_desk(desk => {
-    _ = desk.french_deals()
-    ends = [
-      "2029-06-30 Roux", "2029-06-30 Petit", "2030-06-30 Blanc", "2031-12-31 Roux",
-      "2031-12-31 Petit",
-    ]
-    expect desk.expiries("") == ends.map(end => "{end}: fr / FR / ebook")
-  })
-}
-
-test "a request for expiries needs a token, and a query that's right" {
-  with_desk(desk => {
-    expect anonymous().get("/expiries").status() == 401
-    expect_unknown(desk.agent.get("/expiries?form=2030-01-01"), "form")
-    expect_refused(desk.agent.get("/expiries?from=2030-01-02&until=2030-01-01"), "until")
-    expect desk.agent.get("/expiries?after=2030-01-01").status() == 400
-    for field in ["from", "until"] {
-      for bad in ["", "2027-02-29", "1899-12-31", "2027-01-01&{field}=2028-01-01"] {
-        expect_refused(desk.agent.get("/expiries?{field}={bad}"), field)
-      }
-    }
   })
 }
 
@@ -928,124 +622,13 @@ test "sets of terms that were saved before they had an order are listed in it" {
 
 // ## The server against a plain list
 
-fn numbers_of(names: [Text], known: [Text]) -> List<Size> {
-  names.map(name => known.find(name) else panic("no request named {name}"))
-}
-
-// The model's days that a record's dates stand for.
-fn days_of(record: Rights) -> List<Day> {
-  first = model.calendar.find_where(it => it.0 == record.from) else panic("no request began then")
-  last = model.calendar.find_where(it => it.1 == record.until) else panic("no request ended then")
-  expect first <= last
-  var days = List<Day>()
-  for day in first..=last { days.push(day) }
-  days
-}
-
-fn rights_in(record: Rights) -> List<Right> {
-  var found = List<Right>()
-  for language in numbers_of(record.languages, small_world.languages) {
-    for territory in numbers_of(record.territories, small_world.territories) {
-      for format in numbers_of(record.formats, small_world.formats) {
-        for day in days_of(record) { found.push(Right { language, territory, format, day }) }
-      }
-    }
-  }
-
-  found
-}
-
-// Returns the rights in some records of a reply, and expects the records to be tidy.
-fn tidy_rights(node: json.Node) -> Set<Right> {
-  records = node.decode<List<Rights>>()
-  listed = records.flat_map(rights_in)
-  found = Set.of(listed)
-  expect found.size == listed.size
-  for at, record in records {
-    axes = [record.languages, record.territories, record.formats]
-    expect axes.all(names => not names.is_empty())
-    for other in records[..at] {
-      if days_of(other) != days_of(record) { continue }
-      other_axes = [other.languages, other.territories, other.formats]
-      expect [0, 1, 2].count(axis => axes[axis] == other_axes[axis]) < 2
-    }
-
-    // No run goes on in another record.
-    for right in rights_in(record) {
-      for day in [right.day - 1, right.day + 1] {
-        expect found.has(Right { ..right, day }) == days_of(record).has(day)
-      }
-    }
-  }
-
-  found
-}
-
-fn rights_and_terms(holdings: json.Node) -> Set<(Terms, Right)> {
-  var found = Set<(Terms, Right)>()
-  for grant in holdings.at("grants").items() {
-    terms = grant.at("terms").decode<Terms>()
-    expect not found.any(((earlier, _)) => earlier == terms)
-    for right in tidy_rights(grant.at("records")) { found.add((terms, right)) }
-  }
-
-  found
-}
-
-// A book that has the model's contracts, and their ids.
-data SmallBook { desk: Desk, ids: Map<Contract, Int> }
-
-fn Desk.small_book(self, title: Str = "A Small Book") -> SmallBook {
-  var book = SmallBook { desk: Desk { ..copy self, book: add_book(@manager, title) }, ids: Map() }
-  for contract in Contract.all {
-    id = book.desk.contract(contract.name, under: book.id_of(parent_of(contract)))
-    book.ids[contract] = id
-  }
-
-  book
-}
-
-fn SmallBook.id_of(self, contract: Contract?) -> Int? { @ids[try contract] }
-
-fn SmallBook.send(self, step: Step) -> Reply {
-  match step {
-    :grant(contract, deal, area) =>
-      @desk.grant(@ids[contract], shown([area.names()]), terms_of(deal))
-    :take_back(contract, area) => @desk.take_back(@ids[contract], shown([area.names()]))
-    :resell(seller, buyer, area) => @desk.resell(@ids[seller], @ids[buyer], shown([area.names()]))
-    :amend(contract, deal, area) =>
-      @desk.amend(@ids[contract], shown([area.names()]), terms_of(deal))
-  }
-}
-
-// Makes changes that are all valid, and returns the model that they lead to.
-fn SmallBook.begin_with(self, steps: [Step]) -> Model {
-  var plain = Model {}
-  for step in steps { expect plain.apply(step) and @send(step).status() == 201 }
-  plain
-}
-
-// What each contract holds, in the order of `Contract.all`.
-fn SmallBook.holdings(self) -> List<Set<(Terms, Right)>> {
-  Contract.all.map(contract => {
-    reply = @desk.manager.get("/contracts/{@ids[contract]}/grants")
-    rights_and_terms(json.parse(reply.body).root())
-  })
-}
-
-fn SmallBook.history_size(self) -> Int {
-  @desk.manager.get("/books/{@desk.book}/history").int_at("items.size")
-}
-
-type Steps = List<Step> where it.size <= 16
-
 test "the routes and the database agree with a plain list of rights" (
   is_nested: Bool,
   steps: Steps,
 ) {
   set_time_limit(2m)
   with_desk(desk => {
-    (book, bystander) = (desk.small_book(), desk.small_book("A Bystander"))
+    (book, bystander) = (small_book(desk), small_book(desk, "A Bystander"))
     untouched = bystander.begin_with(nested_start)
     var plain = book.begin_with(if is_nested { nested_start } else { [] })
     var entries = book.history_size()
@@ -1069,14 +652,6 @@ test "the routes and the database agree with a plain list of rights" (
     expect book.history_size() == entries
     expect bystander.holdings() == untouched.holdings()
   })
-}
-
-fn codes_of_right(right: Right) -> Rights {
-  Rights {
-    languages: [small_world.languages[right.language]],
-    territories: [small_world.territories[right.territory]],
-    formats: [small_world.formats[right.format]],
-  }
 }
 
 // Gives a new book's contract the same rights, one at a time and in a drawn order. Returns its
@@ -1112,7 +687,7 @@ test "contracts with the same rights and terms read the same, whatever their his
 ) {
   set_time_limit(2m)
   with_desk(desk => {
-    book = desk.small_book()
+    book = small_book(desk)
     var plain = book.begin_with(nested_start + dated_start)
     amendments = Deal.all.map(deal => {
       Step.amend(:a, deal, Area { formats: sim.one_of(Pick.all), when: sim.one_of(When.all) })
@@ -1157,7 +732,7 @@ fn SmallBook.send_without_days(self, plain: Model, step: Step) -> Bool {
 test "a change through a copy from before dates is right, or saves nothing" (steps: Steps) {
   set_time_limit(2m)
   with_desk(desk => {
-    book = desk.small_book()
+    book = small_book(desk)
     var plain = book.begin_with(nested_start + dated_start)
     for step in steps {
       expect (book.send(step).status() == 201) == plain.apply(step)
@@ -1200,7 +775,7 @@ const rivals_of_resale: List<Step> = [
 // Makes the changes in `start_with`, and then sends two more at once.
 fn expect_one_comes_first(start_with: [Step], steps: [Step]) {
   with_desk(desk => {
-    book = desk.small_book()
+    book = small_book(desk)
     begun = book.begin_with(start_with)
     statuses = statuses_of(desk.race(2, at => book.send(steps[at])))
 
@@ -1242,106 +817,4 @@ test "an amendment that races with another change ends as if one of them came fi
   set_time_limit(5m)
   (amendment, rival) = each(amendment_races)
   expect_one_comes_first(nested_start[..4], [amendment, rival])
-}
-
-// Asks both of an agent's questions, and returns `can_be_granted`.
-fn SmallBook.expect_answers(
-  self,
-  plain: Model,
-  grantor: Contract?,
-  deal: Deal,
-  area: Area,
-) -> Bool {
-  Rights { languages, territories, formats, from, until } = area.names()
-  var query = "languages={languages.join(",")}&territories={territories.join(",")}"
-  query += "&formats={formats.join(",")}&exclusive={deal != :open}"
-  if from is some(date) { query += "&from={date}" }
-  if until is some(date) { query += "&until={date}" }
-  if @id_of(grantor) is some(id) { query += "&under={id}" }
-
-  free = area.rights().filter(right => plain.is_free(grantor, deal, right))
-  reply = json.parse(@desk.agent.get("/books/{@desk.book}/free?{query}").body)
-  expect tidy_rights(reply.at("free")) == Set.of(free)
-
-  var rivals = List<(Int, Set<Right>)>()
-  for contract, id in @ids {
-    disputed = area.rights().filter(right => {
-      plain.rivals(grantor, deal, right).any(entry => entry.contract == contract)
-    })
-
-    if not disputed.is_empty() { rivals.push((id, Set.of(disputed))) }
-  }
-
-  verdict = json.parse(@desk.blockers(query).body)
-  blockers = verdict.at("blockers").items()
-  expect blockers.map(it => (it.at("contract").at("id").int(), tidy_rights(it.at("records"))))
-    == rivals
-  expect tidy_rights(verdict.at("beyond_grantor"))
-    == Set.of(area.rights().filter(right => not plain.can_give(grantor, deal, right)))
-  expect verdict.at("can_be_granted").bool() == (free == area.rights())
-  verdict.at("can_be_granted").bool()
-}
-
-type Offers = List<(Contract?, Deal, Area)> where 1 <= it.size <= 8
-
-test "agents' answers agree with a plain list, and foretell whether a grant is accepted" (
-  steps: Steps,
-  offers: Offers,
-) {
-  set_time_limit(2m)
-  with_desk(desk => {
-    book = desk.small_book()
-    var plain = book.begin_with(nested_start)
-    for step in steps {
-      expect (book.send(step).status() == 201) == plain.apply(step)
-    }
-
-    for at, (grantor, deal, area) in offers {
-      can_be_granted = book.expect_answers(plain, grantor, deal, area)
-      new = book.desk.contract("Offer {at}", under: book.id_of(grantor))
-      status = book.desk.grant(new, shown([area.names()]), terms_of(deal)).status()
-      expect status == if can_be_granted { 201 } else { 409 }
-
-      // The model doesn't have this contract.
-      if can_be_granted { expect book.desk.take_back(new, "* / * / *").status() == 201 }
-    }
-  })
-}
-
-test "the expiries of several books agree with a plain list" (
-  steps: Steps,
-  window: When,
-  limit: PageSize,
-) {
-  set_time_limit(2m)
-  with_desk(desk => {
-    books = [desk.small_book(), desk.small_book("A Bystander")]
-    var plains = books.map(book => book.begin_with(nested_start + dated_start))
-    for step in steps {
-      expect (books[0].send(step).status() == 201) == plains[0].apply(step)
-    }
-
-    var expected = List<(Text?, Int, Int, Set<Right>)>()
-    for day in window.first..=window.last {
-      for at, book in books {
-        for contract, id in book.ids {
-          ending = plains[at].expiring(contract, day)
-          if ending.is_empty() { continue }
-
-          // A record with no dates reads as every day.
-          undated = Area {}.rights().filter(right => ending.has(Right { ..right, day }))
-          expected.push((model.calendar[day].1, book.desk.book, id, Set.of(undated)))
-        }
-      }
-    }
-
-    var query = "limit={limit}"
-    if model.calendar[window.first].0 is some(date) { query += "&from={date}" }
-    if model.calendar[window.last].1 is some(date) { query += "&until={date}" }
-    expect expected == desk.expiry_items(query).map(text => {
-      item = json.parse(text)
-      (book, contract) = (item.at("book").at("id").int(), item.at("contract").at("id").int())
-      (some(item.at("last_day").text()), book, contract, tidy_rights(item.at("records")))
-    })
-  })
 }
