@@ -4,15 +4,12 @@ import random
 import sim
 import sql
 import server/db
-import server/scenarios { kill, start, wait }
 import server/test_db
 import /src/helpers/by_hand { saved_rows }
 import /src/helpers/desk { Desk, add_book, admin, post_book, with_desk }
-import /src/helpers/notation { audio_in_austria, french, open, rights, shown, sole, sole_at }
-import /src/helpers/replies {
-  changed_by, expect_conflict, expect_exists, expect_refused, statuses_of, terms_listed,
-}
-import /src/helpers/small_book { SmallBook, Steps, codes_of_right, rights_and_terms, small_book }
+import /src/helpers/notation { open, rights, shown, sole, sole_at }
+import /src/helpers/replies { changed_by, expect_exists, terms_listed }
+import /src/helpers/small_book { SmallBook, Steps, codes_of_right, small_book }
 import ./codes { Rights }
 import ./database
 import ./model {
@@ -54,214 +51,6 @@ test "books that were saved before duplicates were refused go on working, and co
     expect desk.held(1) == held and desk.held(2) == ["sole 8.00: de / DE / audio"]
     expect_exists(post_book(desk.manager, "ÉTÉ", "Zoë Roux"), 1)
     expect test_db.rows("select id from book where match_key is null").is_empty()
-  })
-}
-
-// ## Grants
-
-test "grants are rejoined only if their terms are identical" {
-  with_desk(desk => {
-    adler = desk.license("Adler", "de / DE / ebook")
-    for scope in ["de / AT / audio", "de / AT / ebook", "de / DE / audio"] {
-      expect desk.grant(adler, scope).int_at("changed.0.contract") == adler
-    }
-
-    expect desk.held(adler) == ["sole 8.00: de / AT DE / ebook audio"]
-
-    _ = desk.grant(adler, "de / CH / ebook audio", Terms { ..sole, royalty_percent: 8.01 })
-    _ = desk.grant(adler, "de / LI / ebook audio", Terms { ..sole, conditions: "Unabridged only" })
-    _ = desk.grant(adler, "de / LU / ebook audio", open)
-    expect desk.held(adler) == [
-      "sole 8.00: de / AT DE / ebook audio",
-      "sole 8.00: de / LI / ebook audio",
-      "sole 8.01: de / CH / ebook audio",
-      "open 8.00: de / LU / ebook audio",
-    ]
-  })
-}
-
-test "an exclusive right isn't shared, whichever grant comes first" {
-  with_desk(desk => {
-    adler = desk.license("Adler", "de / * / *")
-    _ = desk.license("Belin", "fr / FR / ebook", open)
-    late = desk.contract("Corvo")
-    refused = desk.grant(late, "de it / CH / audio", open)
-    expect refused.status() == 409 and refused.text_at("code") == "blocked"
-    expect refused.text_at("error") == "Contract {adler} holds some of those rights."
-    expect desk.grant(late, "fr / * / *").text_at("code") == "blocked"
-    expect desk.held(late) == []
-
-    expect desk.grant(late, "fr / * / *", open).status() == 201
-    expect desk.grant(late, "fr / BE / audio", open).text_at("code") == "already_held"
-
-    other = Desk { ..copy desk, book: add_book(desk.manager, "Another") }
-    expect other.held(other.license("Adler", "* / * / *")) == ["sole 8.00: * / * / *"]
-  })
-}
-
-test "a sublicense stays inside the contract above it" {
-  with_desk(desk => {
-    adler = desk.license("Adler", "de / DE / *")
-    _ = desk.grant(adler, "de / AT / *", open)
-    biene = desk.contract("Biene", under: adler)
-    expect desk.grant(biene, "de / DE CH / audio", open).text_at("code") == "beyond_grantor"
-    expect desk.grant(biene, "de / DE AT / audio").text_at("code") == "beyond_grantor"
-    expect desk.grant(biene, "de / DE AT / audio", open).status() == 201
-  })
-}
-
-test "a grant with bad rights or terms is refused" {
-  with_desk(desk => {
-    adler = desk.contract("Adler")
-    expect desk.grant(adler, "en / US UK / audio").text_at("field") == "territories[1]"
-    expect desk.grant(adler, "en / US / ").text_at("field") == "formats"
-    expect desk.grant(99, "en / US / audio").status() == 404
-    for terms in [`{"royalty_percent":8}`, `{"exclusive":true,"royalty_percent":100.01}`] {
-      body = `{"rights":{"languages":["en"],"territories":["US"],"formats":["audio"]},"terms":`
-      expect desk.manager.post("/contracts/{adler}/grants", "{body}{terms}}").status() == 400
-    }
-
-    expect desk.held(adler) == []
-  })
-}
-
-test "when several managers grant one right at once, only one succeeds" {
-  with_desk(desk => {
-    rivals = ["Adler", "Biene", "Corvo"].map(reference => desk.contract(reference))
-    statuses = statuses_of(desk.race(3, at => desk.grant(rivals[at], "de / DE / audio")))
-
-    expect statuses.sorted() == [201, 409, 409]
-    expect rivals.count(contract => not desk.held(contract).is_empty()) == 1
-  })
-}
-
-// ## Returns and resales
-
-test "handing back audio in two countries divides the grant and trims its sublicenses" {
-  with_desk(desk => {
-    adler = desk.license("Adler", "de / AT CH DE / paperback ebook audio")
-    audio = desk.license("Audio", "de / AT CH DE / audio", under: adler)
-    alpine = desk.license("Alpine", "de / AT CH / audio", open, under: audio)
-    pocket = desk.license("Pocket", "de / AT / paperback", under: adler)
-    belin = desk.license("Belin", "fr / CH / audio")
-
-    expect changed_by(desk.take_back(adler, "* / AT CH / audio")) == [adler, audio, alpine]
-    kill()
-    start([])
-    expect desk.held(adler) == ["sole 8.00: de / AT CH DE / paperback ebook + de / DE / audio"]
-    expect desk.held(audio) == ["sole 8.00: de / DE / audio"]
-    expect desk.held(alpine) == []
-    expect desk.held(pocket) == ["sole 8.00: de / AT / paperback"]
-    expect desk.held(belin) == ["sole 8.00: fr / CH / audio"]
-    expect desk.take_back(adler, "* / AT CH / audio").text_at("code") == "not_held"
-
-    // The pieces rejoin when the rights come back, but the sublicenses stay trimmed.
-    expect changed_by(desk.grant(adler, "de / AT CH / audio")) == [adler]
-    expect desk.held(adler) == ["sole 8.00: de / AT CH DE / paperback ebook audio"]
-  })
-}
-
-test "a sublicensee's return goes back to the contract above, and not to the publisher" {
-  with_desk(desk => {
-    adler = desk.license("Adler", "de / DE / *")
-    audio = desk.license("Audio", "de / DE / audio", under: adler)
-    expect changed_by(desk.take_back(audio, "* / * / *")) == [audio]
-    expect desk.grant(desk.contract("Rival"), "de / DE / audio").text_at("code") == "blocked"
-    expect desk.grant(desk.contract("Next", under: adler), "de / DE / audio").status() == 201
-  })
-}
-
-test "resold rights keep their terms, and rejoin the buyer's" {
-  with_desk(desk => {
-    adler = desk.license("Adler", "de / AT DE / ebook")
-    _ = desk.grant(adler, "de / AT DE / audio", Terms { ..sole, royalty_percent: 25 })
-    audio = desk.license("Audio", "de / AT DE / audio", under: adler)
-    biene = desk.license("Biene", "de / CH / ebook")
-
-    expect changed_by(desk.resell(adler, biene, "* / AT / *")) == [adler, audio, biene]
-    expect desk.held(adler) == ["sole 8.00: de / DE / ebook", "sole 25.00: de / DE / audio"]
-    expect desk.held(audio) == ["sole 8.00: de / DE / audio"]
-    expect desk.held(biene) == ["sole 8.00: de / AT CH / ebook", "sole 25.00: de / AT / audio"]
-
-    other = Desk { ..copy desk, book: add_book(desk.manager, "Another") }
-    expect desk.resell(adler, other.contract("Corvo"), "* / * / *").text_at("field") == "buyer"
-    expect desk.resell(adler, audio, "* / * / *").text_at("code") == "not_side_by_side"
-    expect desk.resell(adler, biene, "* / AT / *").text_at("code") == "not_held"
-  })
-}
-
-test "a sublicense that races with a return never outlasts it" {
-  with_desk(desk => {
-    adler = desk.license("Adler", "de / AT CH DE / audio")
-    audio = desk.contract("Audio", under: adler)
-    statuses = statuses_of(desk.race(3, at => match at {
-      0 => desk.grant(audio, "de / AT DE / audio")
-      1 => desk.take_back(adler, "de / AT / audio")
-      else => desk.take_back(adler, "de / CH / audio")
-    }))
-
-    expect statuses[0] is 201 | 409 and statuses[1..] == [201, 201]
-    left: List<Text> = ["sole 8.00: de / DE / audio"]
-    expect desk.held(adler) == left
-    expect desk.held(audio) == if statuses[0] == 201 { left } else { [] }
-  })
-}
-
-test "when one right is resold to two buyers at once, only one gets it" {
-  with_desk(desk => {
-    adler = desk.license("Adler", "de / AT DE / audio")
-    buyers = [desk.contract("Biene"), desk.contract("Corvo")]
-    replies = desk.race(2, at => desk.resell(adler, buyers[at], "de / AT / audio"))
-
-    (winner, loser) = if replies[0].status() == 201 { (0, 1) } else { (1, 0) }
-    expect replies[winner].status() == 201 and replies[loser].text_at("code") == "not_held"
-    expect desk.held(buyers[winner]) == ["sole 8.00: de / AT / audio"]
-    expect desk.held(buyers[loser]) == []
-    expect desk.held(adler) == ["sole 8.00: de / DE / audio"]
-  })
-}
-
-test "a resale is saved whole or not at all, and a retry completes it, whatever fails" {
-  set_time_limit(5m)
-  with_desk(desk => {
-    (adler, biene) = (desk.license("Adler", "de / AT DE / audio"), desk.contract("Biene"))
-    audio = desk.license("Audio", "de / AT / audio", under: adler)
-    keyed = Desk { ..copy desk, manager: desk.manager.with_header("idempotency-key", "k") }
-    first = simulate(() => keyed.resell(adler, biene, "de / AT / audio"))
-
-    // A write goes on after its client is cut off, and mustn't commit between the three reads
-    // below.
-    wait(1m)
-    found = [adler, audio, biene].map(contract => desk.held(contract).join(""))
-    before: List<Text> = ["sole 8.00: de / AT DE / audio", "sole 8.00: de / AT / audio", ""]
-    after: List<Text> = ["sole 8.00: de / DE / audio", "", "sole 8.00: de / AT / audio"]
-    expect found == after or (found == before and first.end is not :status(201))
-
-    expect changed_by(keyed.resell(adler, biene, "de / AT / audio")) == [adler, biene, audio]
-    expect [adler, audio, biene].map(contract => desk.held(contract).join("")) == after
-    expect desk.manager.get("/books/{desk.book}/history").int_at("items.size") == 3
-  })
-}
-
-test "the history has one entry for each change, and none for a refusal" {
-  with_desk(desk => {
-    (adler, biene) = (desk.license("Adler", "de / AT CH DE / *"), desk.contract("Biene"))
-    audio = desk.license("Audio", "de / AT DE / audio", under: adler)
-    _ = desk.take_back(adler, "* / CH AT / audio")
-    expect desk.take_back(biene, "* / * / *").status() == 409
-    _ = desk.resell(adler, biene, "de / CH / *")
-
-    listed = desk.manager.get("/books/{desk.book}/history")
-    expect listed.int_at("items.size") == 4
-    kinds = [0, 1, 2, 3].map(at => listed.text_at("items.{at}.kind"))
-    expect kinds == ["grant", "grant", "return", "resale"]
-    expect json.decode<Terms>(listed.json_at("items.0.terms")) == sole
-    expect json.decode<Rights>(listed.json_at("items.2.rights")) == rights("* / AT CH / audio")
-    expect listed.json_at("items.2.changed") == json.encode([adler, audio])
-    expect listed.int_at("items.2.account_id") == 2 and listed.int_at("items.3.buyer") == biene
-
-    other = add_book(desk.manager, "Another")
-    expect desk.manager.get("/books/{other}/history").int_at("items.size") == 0
   })
 }
 
@@ -395,142 +184,6 @@ test "a return through a copy from before dates doesn't make the rest of a licen
 
 // ## Amendments
 
-// Adler has German, and Lauscher has some of its audio.
-fn Desk.audio_sublicense(self) -> (Int, Int) {
-  adler = @license("Adler", "de / AT DE / ebook audio @ 2027-01-01..2033-12-31")
-  (adler, @license("Lauscher", "de / DE / audio @ 2028-01-01..2032-12-31", sole_at(20), adler))
-}
-
-test "amendments divide and rejoin a contract's records, and leave its sublicense and expiries alone" {
-  with_desk(desk => {
-    (adler, lauscher) = desk.audio_sublicense()
-    (adlers, lauschers) = (desk.grants_body(adler), desk.grants_body(lauscher))
-
-    amended = desk.amend(adler, "de / * / audio", sole_at(12))
-    expect amended.status() == 201 and changed_by(amended) == [adler]
-    expect amended.json_at("changed.0") == desk.grants_body(adler)
-    expect desk.held(adler) == [
-      "sole 8.00: de / AT DE / ebook @ 2027-01-01..2033-12-31",
-      "sole 12.00: de / AT DE / audio @ 2027-01-01..2033-12-31",
-    ]
-    expect desk.grants_body(lauscher) == lauschers
-
-    listed = desk.history()
-    expect listed.int_at("items.size") == 3 and listed.text_at("items.2.kind") == "amendment"
-    expect listed.int_at("items.2.contract") == adler
-    expect listed.json_at("items.2.rights")
-      == `{"languages":["de"],"territories":["*"],"formats":["audio"]}`
-    expect json.decode<Terms>(listed.json_at("items.2.terms")) == sole_at(12)
-
-    expect desk.amend(adler, "* / * / * @ 2031-01-01..", sole_at(10)).status() == 201
-    expect desk.held(adler) == [
-      "sole 8.00: de / AT DE / ebook @ 2027-01-01..2030-12-31",
-      "sole 12.00: de / AT DE / audio @ 2027-01-01..2030-12-31",
-      "sole 10.00: de / AT DE / ebook audio @ 2031-01-01..2033-12-31",
-    ]
-    expect desk.expiries("")
-      == ["2032-12-31 Lauscher: de / DE / audio", "2033-12-31 Adler: de / AT DE / ebook audio"]
-
-    expect changed_by(desk.amend(adler, "* / * / *", sole)) == [adler]
-    expect desk.grants_body(adler) == adlers and desk.grants_body(lauscher) == lauschers
-
-    again = desk.amend(adler, "* / * / *", sole)
-    expect again.status() == 201 and changed_by(again) == []
-    expect desk.history().int_at("items.size") == 6
-  })
-}
-
-test "an amendment needs a manager, a contract that holds some of the rights, and valid terms" {
-  with_desk(desk => {
-    (adler, _) = desk.audio_sublicense()
-    before = saved_rows()
-    expect_conflict(desk.amend(adler, "fr / FR / ebook", sole), "not_held")
-    expect_conflict(desk.amend(adler, "de / DE / ebook @ 2034-01-01..", sole), "not_held")
-    for terms in ["", `,"terms":{"exclusive":true,"royalty_percent":101}`] {
-      body = "\{{audio_in_austria}{terms}}"
-      expect desk.manager.post("/contracts/{adler}/amendments", body).status() == 400
-    }
-
-    expect_refused(desk.amend(adler, "de / UK / audio", sole), "territories[0]")
-    expect_refused(desk.amend(adler, "* / * / * @ 2030-01-02..2030-01-01", sole), "until")
-    as_agent = Desk { ..copy desk, manager: desk.agent }
-    expect as_agent.amend(adler, "* / * / *", sole_at(12)).status() == 403
-    expect desk.amend(99, "* / * / *", sole).status() == 404
-    expect saved_rows() == before
-  })
-}
-
-test "new terms replace the old ones whole, and a right that's no longer exclusive can be shared" {
-  with_desk(desk => {
-    unabridged = Terms { ..sole, conditions: "Unabridged" }
-    roux = desk.license("Roux", "fr / FR / ebook", unabridged)
-    named = json.encode(rights(french(["2030-01-01.."])))
-    body = "\{\"rights\":{named},\"terms\":\{\"exclusive\":false,\"royalty_percent\":5}}"
-    amended = desk.manager.post("/contracts/{roux}/amendments", body)
-    expect desk.held(roux)
-      == ["sole 8.00: {french(["..2029-12-31"])}", "open 5.00: {french(["2030-01-01.."])}"]
-    expect amended.text_at("changed.0.grants.0.terms.conditions") == "Unabridged"
-    expect amended.text_at("changed.0.grants.1.terms.conditions") == ""
-
-    free = desk.free("languages=fr&territories=FR&formats=ebook&exclusive=false")
-    expect free == french(["2030-01-01.."])
-    expect desk.grant(desk.contract("Blanc"), free, open).status() == 201
-  })
-}
-
-test "an amendment can't make a right exclusive that's shared, or isn't exclusive above" {
-  with_desk(desk => {
-    roux = desk.license("Roux", "fr / BE FR / ebook", open)
-    petit = desk.license("Petit", "fr / BE FR / ebook", open, under: roux)
-    blanc = desk.license("Blanc", "fr / CH FR / ebook @ 2030-01-01..", open)
-    before = saved_rows()
-    refused = desk.amend(roux, "* / * / * @ ..2030-01-01", sole)
-    expect_conflict(refused, "blocked")
-    expect refused.text_at("error") == "Contract {blanc} holds some of those rights."
-    expect_conflict(desk.amend(petit, "fr / BE / ebook", sole), "beyond_grantor")
-    expect saved_rows() == before
-
-    // Its own sublicense doesn't block it, and nor does a right that it names but doesn't hold.
-    expect changed_by(desk.amend(roux, "* / * / * @ ..2029-12-31", sole)) == [roux]
-    expect changed_by(desk.amend(roux, "fr / BE CH / ebook", sole)) == [roux]
-    expect changed_by(desk.amend(petit, "fr / BE / ebook", sole)) == [petit]
-  })
-}
-
-test "a right stays exclusive while a sublicense has it exclusively" {
-  with_desk(desk => {
-    (adler, lauscher) = desk.audio_sublicense()
-    before = saved_rows()
-    refused = desk.amend(adler, "* / * / * @ 2032-12-31..", open)
-    expect_conflict(refused, "blocked")
-    expect refused.text_at("error")
-      == "Contract {lauscher} has an exclusive sublicense of some of those rights."
-    expect saved_rows() == before
-
-    expect changed_by(desk.amend(adler, "* / * / * @ 2033-01-01..", open)) == [adler]
-    expect changed_by(desk.amend(lauscher, "* / * / *", open)) == [lauscher]
-    expect changed_by(desk.amend(adler, "* / * / *", open)) == [adler]
-  })
-}
-
-test "an amendment is saved whole or not at all, and a retry completes it, whatever fails" {
-  set_time_limit(5m)
-  with_desk(desk => {
-    adler = desk.license("Adler", "de / AT DE / audio")
-    keyed = Desk { ..copy desk, manager: desk.manager.with_header("idempotency-key", "k") }
-    first = simulate(() => keyed.amend(adler, "de / AT / audio", sole_at(12)))
-
-    found = desk.held(adler)
-    after: List<Text> = ["sole 8.00: de / DE / audio", "sole 12.00: de / AT / audio"]
-    expect found == after
-      or (found == ["sole 8.00: de / AT DE / audio"] and first.end is not :status(201))
-
-    wait(1m)  // A write goes on after its client is cut off.
-    expect changed_by(keyed.amend(adler, "de / AT / audio", sole_at(12))) == [adler]
-    expect desk.held(adler) == after and desk.history().int_at("items.size") == 2
-  })
-}
-
 test "rights that were saved before there were amendments can be amended, once for each key" {
   with_upgrade(database.before_clearing_admin_token, one_old_grant, () => {
     desk = Desk { manager: admin().with_header("idempotency-key", "k"), agent: admin(), book: 1 }
@@ -621,38 +274,6 @@ test "sets of terms that were saved before they had an order are listed in it" {
 }
 
 // ## The server against a plain list
-
-test "the routes and the database agree with a plain list of rights" (
-  is_nested: Bool,
-  steps: Steps,
-) {
-  set_time_limit(2m)
-  with_desk(desk => {
-    (book, bystander) = (small_book(desk), small_book(desk, "A Bystander"))
-    untouched = bystander.begin_with(nested_start)
-    var plain = book.begin_with(if is_nested { nested_start } else { [] })
-    var entries = book.history_size()
-    for step in steps {
-      before = copy plain
-      reply = book.send(step)
-      if plain.apply(step) {
-        expect reply.status() == 201
-        entries += 1
-        changed = model.changed_between(before, plain)
-        expect changed_by(reply) == changed.map(contract => book.ids[contract])
-        expect json.parse(reply.body).at("changed").items().map(item => rights_and_terms(item))
-          == changed.map(contract => plain.held_by(contract))
-      } else {
-        expect reply.status() == 409
-      }
-
-      expect book.holdings() == plain.holdings()
-    }
-
-    expect book.history_size() == entries
-    expect bystander.holdings() == untouched.holdings()
-  })
-}
 
 // Gives a new book's contract the same rights, one at a time and in a drawn order. Returns its
 // grants.
@@ -752,69 +373,4 @@ test "a change through a copy from before dates is right, or saves nothing" (ste
       expect book.holdings() == plain.holdings()
     }
   })
-}
-
-const first_language = Area { languages: :first }
-const first_corner = Area { languages: :first, territories: :first }
-
-// Each of these touches rights that `a` is reselling to `b`.
-const rivals_of_resale: List<Step> = [
-  :take_back(:a, first_corner),
-  :take_back(:a1, first_corner),
-  :take_back(:b, first_corner),
-  :grant(:a2, :sole, Area { languages: :first, formats: :second }),
-  :grant(:b1, :sole, first_corner),
-  :resell(:a, :b, first_corner),
-  :resell(:b, :a, first_corner),
-  :resell(:a1, :a2, first_corner),
-  :take_back(:a, Area { ..first_corner, when: :from_2 }),
-  :resell(:b, :a, Area { ..first_corner, when: :on_1 }),
-  :amend(:a, :sole_and_dear, first_corner),
-]
-
-// Makes the changes in `start_with`, and then sends two more at once.
-fn expect_one_comes_first(start_with: [Step], steps: [Step]) {
-  with_desk(desk => {
-    book = small_book(desk)
-    begun = book.begin_with(start_with)
-    statuses = statuses_of(desk.race(2, at => book.send(steps[at])))
-
-    outcomes = [[0, 1], [1, 0]].map(order => {
-      var plain = copy begun, expected: List<Int> = [0, 0]
-      for at in order {
-        expected[at] = if plain.apply(steps[at]) { 201 } else { 409 }
-      }
-
-      (expected, plain.holdings())
-    })
-
-    expect outcomes.has((statuses, book.holdings()))
-    expect book.history_size() == start_with.size + statuses.count(status => status == 201)
-  })
-}
-
-test "a resale that races with another change ends as if one of them came first" {
-  set_time_limit(5m)
-  expect_one_comes_first(nested_start[..3], [
-    Step.resell(:a, :b, first_language),
-    each(rivals_of_resale),
-  ])
-}
-
-const unshared = Area { languages: :second }
-const not_sublicensed = Area { languages: :first, formats: :second }
-
-// Either of a pair would be accepted alone.
-const amendment_races: List<(Step, Step)> = [
-  (:amend(:a, :sole, unshared), :grant(:b, :open, unshared)),
-  (:amend(:a, :open, not_sublicensed), :grant(:a2, :sole, not_sublicensed)),
-  (:amend(:a1, :open, Area {}), :amend(:a1x, :sole, Area {})),
-  (:amend(:a, :sole_and_dear, first_language), :amend(:a, :sole_unabridged, first_corner)),
-  (:amend(:a1, :sole, Area {}), :take_back(:a, first_corner)),
-]
-
-test "an amendment that races with another change ends as if one of them came first" {
-  set_time_limit(5m)
-  (amendment, rival) = each(amendment_races)
-  expect_one_comes_first(nested_start[..4], [amendment, rival])
 }

@@ -1,0 +1,84 @@
+// Granting rights to a contract.
+import /src/helpers/desk { Desk, add_book, with_desk }
+import /src/helpers/notation { open, rights, sole }
+import /src/helpers/replies { statuses_of }
+import /src/main
+import /src/register { Terms }
+
+with main
+
+test "grants are rejoined only if their terms are identical" {
+  with_desk(desk => {
+    adler = desk.license("Adler", "de / DE / ebook")
+    for scope in ["de / AT / audio", "de / AT / ebook", "de / DE / audio"] {
+      expect desk.grant(adler, scope).int_at("changed.0.contract") == adler
+    }
+
+    expect desk.held(adler) == ["sole 8.00: de / AT DE / ebook audio"]
+
+    _ = desk.grant(adler, "de / CH / ebook audio", Terms { ..sole, royalty_percent: 8.01 })
+    _ = desk.grant(adler, "de / LI / ebook audio", Terms { ..sole, conditions: "Unabridged only" })
+    _ = desk.grant(adler, "de / LU / ebook audio", open)
+    expect desk.held(adler) == [
+      "sole 8.00: de / AT DE / ebook audio",
+      "sole 8.00: de / LI / ebook audio",
+      "sole 8.01: de / CH / ebook audio",
+      "open 8.00: de / LU / ebook audio",
+    ]
+  })
+}
+
+test "an exclusive right isn't shared, whichever grant comes first" {
+  with_desk(desk => {
+    adler = desk.license("Adler", "de / * / *")
+    _ = desk.license("Belin", "fr / FR / ebook", open)
+    late = desk.contract("Corvo")
+    refused = desk.grant(late, "de it / CH / audio", open)
+    expect refused.status() == 409 and refused.text_at("code") == "blocked"
+    expect refused.text_at("error") == "Contract {adler} holds some of those rights."
+    expect desk.grant(late, "fr / * / *").text_at("code") == "blocked"
+    expect desk.held(late) == []
+
+    expect desk.grant(late, "fr / * / *", open).status() == 201
+    expect desk.grant(late, "fr / BE / audio", open).text_at("code") == "already_held"
+
+    other = Desk { ..copy desk, book: add_book(desk.manager, "Another") }
+    expect other.held(other.license("Adler", "* / * / *")) == ["sole 8.00: * / * / *"]
+  })
+}
+
+test "a sublicense stays inside the contract above it" {
+  with_desk(desk => {
+    adler = desk.license("Adler", "de / DE / *")
+    _ = desk.grant(adler, "de / AT / *", open)
+    biene = desk.contract("Biene", under: adler)
+    expect desk.grant(biene, "de / DE CH / audio", open).text_at("code") == "beyond_grantor"
+    expect desk.grant(biene, "de / DE AT / audio").text_at("code") == "beyond_grantor"
+    expect desk.grant(biene, "de / DE AT / audio", open).status() == 201
+  })
+}
+
+test "a grant with bad rights or terms is refused" {
+  with_desk(desk => {
+    adler = desk.contract("Adler")
+    expect desk.grant(adler, "en / US UK / audio").text_at("field") == "territories[1]"
+    expect desk.grant(adler, "en / US / ").text_at("field") == "formats"
+    expect desk.grant(99, "en / US / audio").status() == 404
+    for terms in [`{"royalty_percent":8}`, `{"exclusive":true,"royalty_percent":100.01}`] {
+      body = `{"rights":{"languages":["en"],"territories":["US"],"formats":["audio"]},"terms":`
+      expect desk.manager.post("/contracts/{adler}/grants", "{body}{terms}}").status() == 400
+    }
+
+    expect desk.held(adler) == []
+  })
+}
+
+test "when several managers grant one right at once, only one succeeds" {
+  with_desk(desk => {
+    rivals = ["Adler", "Biene", "Corvo"].map(reference => desk.contract(reference))
+    statuses = statuses_of(desk.race(3, at => desk.grant(rivals[at], "de / DE / audio")))
+
+    expect statuses.sorted() == [201, 409, 409]
+    expect rivals.count(contract => not desk.held(contract).is_empty()) == 1
+  })
+}
