@@ -1,0 +1,180 @@
+// Rows that an older version saved, and an older copy that's still running.
+import sim
+import sql
+import server/db
+import server/test_db
+import /src/codes { Rights }
+import /src/database
+import /src/helpers/by_hand { one_old_grant, saved_rows }
+import /src/helpers/desk { Desk, add_book, admin, post_book, with_desk }
+import /src/helpers/notation { rights, sole, sole_at }
+import /src/helpers/replies { changed_by, expect_exists }
+import /src/helpers/small_book { SmallBook, Steps, codes_of_right, small_book }
+import /src/main { with_upgrade }
+import /src/model { Area, Contract, Model, Pick, Step, dated_start, nested_start, terms_of }
+import /src/register { Terms }
+import /src/scopes { Right }
+
+with main
+
+test "books that were saved before duplicates were refused go on working, and count" {
+  inserts: List<Sql> = [
+    """
+      insert into book (title, author)
+      values ('Été', 'Zoë Roux'), ('Été', 'Zoë Roux'), (' ', 'Ida Marsh')
+      """,
+    """
+      insert into contract (book_id, reference, licensee, above)
+      values (1, 'A', 'Adler', array[]::bigint[]), (2, 'B', 'Biene', array[]::bigint[])
+      """,
+    """
+      insert into grant_record
+        (contract_id, exclusive, royalty_percent, conditions, languages, territories, formats)
+      select id, true, 8, '', array['de'], array['AT', 'DE'], array['audio'] from contract
+      """,
+  ]
+
+  with_upgrade(database.before_match_keys, inserts, () => {
+    desk = Desk { manager: admin(), agent: admin(), book: 2 }
+    listed = desk.agent.get("/books")
+    expect listed.int_at("items.size") == 3
+    expect [0, 1, 2].map(at => listed.text_at("items.{at}.title")) == ["Été", "Été", " "]
+
+    held: List<Text> = ["sole 8.00: de / AT DE / audio"]
+    expect desk.held(1) == held and desk.held(2) == held
+    expect desk.take_back(2, "de / AT / audio").status() == 201
+    expect desk.held(1) == held and desk.held(2) == ["sole 8.00: de / DE / audio"]
+    expect_exists(post_book(desk.manager, "ÉTÉ", "Zoë Roux"), 1)
+    expect test_db.rows("select id from book where match_key is null").is_empty()
+  })
+}
+
+test "records that were saved before the database had rules are covered by them" {
+  inserts: List<Sql> = [
+    "insert into book (title, author) values ('The Salt Road', 'Ida Marsh')",
+    "insert into contract (book_id, reference, licensee, above) values (1, 'A', 'Adler', array[]::bigint[])",
+    """
+      insert into grant_record
+        (contract_id, exclusive, royalty_percent, conditions, languages, territories, formats)
+      values (1, true, 8, '', array['de'], array['AT', 'DE'], array['audio'])
+      """,
+  ]
+
+  with_upgrade(database.before_rules, inserts, () => {
+    desk = Desk { manager: admin(), agent: admin(), book: 1 }
+
+    // The database would refuse this if it didn't see the old record.
+    audio = desk.license("Audio", "de / AT / audio", under: 1)
+    expect changed_by(desk.take_back(1, "de / AT / audio")) == [1, audio]
+    expect desk.held(1) == ["sole 8.00: de / DE / audio"]
+  })
+}
+
+test "rights that were saved before there were dates have no start and no end" {
+  with_upgrade(database.before_dates, one_old_grant, () => {
+    desk = Desk { manager: admin(), agent: admin(), book: 1 }
+    undated = `{"languages":["de"],"territories":["DE"],"formats":["audio"]}`
+    expect desk.manager.get("/contracts/1/grants").json_at("grants.0.records") == "[{undated}]"
+    expect desk.manager.get("/books/1/history").json_at("items.0.rights") == undated
+
+    expect desk.take_back(1, "de / DE / audio @ 2030-01-01..").status() == 201
+    expect desk.held(1) == ["sole 8.00: de / DE / audio @ ..2029-12-31"]
+    expect desk.take_back(1, "de / DE / audio").status() == 201
+    expect desk.held(1) == [] and desk.expiries("") == []
+  })
+}
+
+test "rights that were saved before there were amendments can be amended, once for each key" {
+  with_upgrade(database.before_clearing_admin_token, one_old_grant, () => {
+    desk = Desk { manager: admin().with_header("idempotency-key", "k"), agent: admin(), book: 1 }
+    listed = desk.history()
+    expect listed.int_at("items.size") == 1 and listed.text_at("items.0.kind") == "grant"
+
+    first = desk.amend(1, "de / DE / audio", sole_at(9))
+    second = desk.amend(1, "de / DE / audio", sole_at(9))
+    expect first.status() == 201 and second.status() == 201
+    expect changed_by(first) == [1] and second.body == first.body
+    expect desk.held(1) == ["sole 9.00: de / DE / audio"]
+    expect desk.history().int_at("items.size") == 2
+    expect desk.history().json_at("items.0") == listed.json_at("items.0")
+  })
+}
+
+// ## A copy from before dates
+
+// Replaces some contracts' records as a copy of the server from before dates does, which names no
+// days. Returns whether that was saved.
+fn save_without_days(contracts: [Int], records: [(Int, Terms, Rights)]) -> Bool {
+  with db.Pool = db.new_pool(), db.Db = test_db.of_scene() {
+    db.transaction(tx => {
+      tx.execute("delete from grant_record where contract_id = any({contracts})")
+      for (contract, terms, listed) in records {
+        tx.execute("""
+          insert into grant_record
+            (contract_id, exclusive, royalty_percent, conditions, languages, territories, formats)
+          values ({contract}, {terms.exclusive}, {terms.royalty_percent}, {terms.conditions},
+            {listed.languages}::text[], {listed.territories}::text[], {listed.formats}::text[])
+          """)
+      }
+    }) catch _ {
+      return false
+    }
+  }
+
+  true
+}
+
+test "a return through a copy from before dates doesn't make the rest of a license perpetual" {
+  with_upgrade(database.before_dates, () => {
+    desk = Desk { manager: admin(), agent: admin(), book: add_book(admin()) }
+    adler = desk.license("Adler", "de / DE / ebook audio @ 2027-01-01..2030-12-31")
+    before = saved_rows()
+    expect not save_without_days([adler], [(adler, sole, rights("de / DE / ebook"))])
+    expect saved_rows() == before
+  })
+}
+
+// Makes a change as a copy from before dates does, and returns whether it was saved. That copy
+// reads each record as being for every day, so one day stands for them all.
+fn SmallBook.send_without_days(self, plain: Model, step: Step) -> Bool {
+  undated = plain.entries.map(it => model.Entry { ..it, right: Right { ..it.right, day: 0 } })
+  seen = Model { entries: Set.of(undated).keys() }
+  var left = copy seen
+  if not left.apply(step) { return false }
+
+  changed = model.changed_between(seen, left)
+  var records = List<(Int, Terms, Rights)>()
+  for (contract, deal), held in left.entries.group_by(it => (it.contract, it.deal)) {
+    if not changed.has(contract) { continue }
+    for record in scopes.tidy(held.map(it => codes_of_right(it.right).scope())) {
+      records.push((@ids[contract], terms_of(deal), codes.spell(record)))
+    }
+  }
+
+  save_without_days(changed.map(it => @ids[it]), records)
+}
+
+test "a change through a copy from before dates is right, or saves nothing" (steps: Steps) {
+  set_time_limit(2m)
+  with_desk(desk => {
+    book = small_book(desk)
+    var plain = book.begin_with(nested_start + dated_start)
+    for step in steps {
+      expect (book.send(step).status() == 201) == plain.apply(step)
+    }
+
+    for contract in Contract.all.reversed() {
+      area = Area { languages: sim.one_of(Pick.all), territories: sim.one_of(Pick.all) }
+      for step in [
+        Step.take_back(contract, Area { ..area, formats: :first }),
+        :resell(contract, sim.one_of(Contract.all), area),
+        :grant(contract, :open, area),
+        :take_back(contract, area),
+      ] {
+        if book.send_without_days(plain, step) { expect plain.apply(step) }
+      }
+
+      expect book.holdings() == plain.holdings()
+    }
+  })
+}
