@@ -1,8 +1,8 @@
 // Changing a contract's terms in place.
 import json
 import server/scenarios { wait }
-import /src/helpers/by_hand { saved_rows }
 import /src/helpers/desk { Desk, with_desk }
+import /src/helpers/hand_edits { saved_rows }
 import /src/helpers/notation { audio_in_austria, french, open, rights, sole, sole_at }
 import /src/helpers/replies { changed_by, expect_conflict, expect_refused }
 import /src/main

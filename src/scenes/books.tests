@@ -2,13 +2,10 @@
 import json
 import sim
 import unicode
-import server/db
-import server/row
 import server/scenarios { anonymous, becomes_true, kill, start }
-import server/test_db
 import /src/database
-import /src/helpers/by_hand { save_by_hand }
 import /src/helpers/desk { add_book, add_user, admin, post_book, with_desk }
+import /src/helpers/hand_edits { by_hand }
 import /src/helpers/replies { PageSize, expect_exists, statuses_of }
 import /src/main { with_server, with_upgrade }
 
@@ -128,21 +125,10 @@ test "a book is refused exactly if the register has one with the same words" (
             saved.push((reply.int_at("id"), words))
           }
         }
-        :save_by_hand => with db.Pool = db.new_pool(), db.Db = test_db.of_scene() {
-          saved.push(
-            (
-              row.required(
-                db.execute_one<Int>(
-                  "insert into book (title, author) values ({title}, {author}) returning id"
-                )
-              ),
-              words,
-            )
-          )
-        }
-        :rename_first_by_hand => with db.Pool = db.new_pool(), db.Db = test_db.of_scene() {
+        :save_by_hand => saved.push((by_hand().add_book(title, author), words))
+        :rename_first_by_hand => {
           edit first = saved.first() else continue
-          _ = db.execute("update book set title = {title}, author = {author} where id = {first.0}")
+          by_hand().send("update book set title = {title}, author = {author} where id = {first.0}")
           first.1 = words
         }
         :restart => {
@@ -191,7 +177,7 @@ test "the search reads a title as it's read for duplicates, however the book was
       if arrival == :entered {
         expect post_book(admin(), title, "Ann Roux").status() == 201
       } else {
-        save_by_hand(title, "Ann Roux")
+        _ = by_hand().add_book(title, "Ann Roux")
       }
     }
 
@@ -241,7 +227,7 @@ test "a search finds exactly the books whose titles have its text, in order" (
     for at, (drawn, is_by_hand) in shelf + [(Piece.all[..5], false), (Piece.all[4..], true)] {
       (title, author) = (spell_pieces(drawn), "{spell_pieces(Piece.all)} {at}")
       if is_by_hand or title.is_blank() {
-        save_by_hand(title, author)
+        _ = by_hand().add_book(title, author)
       } else {
         expect post_book(admin(), title, author).status() == 201
       }
@@ -264,13 +250,11 @@ test "a search finds exactly the books whose titles have its text, in order" (
 
 test "a search goes through thousands of books that were added by hand" {
   with_server(() => {
-    with db.Pool = db.new_pool(), db.Db = test_db.of_scene() {
-      _ = db.execute("""
-        insert into book (title, author)
-        select case when n % 500 = 1 then 'Long  Tide ' else 'Other ' end || n, 'Ann Roux'
-        from generate_series(1, 2600) n
-        """)
-    }
+    by_hand().send("""
+      insert into book (title, author)
+      select case when n % 500 = 1 then 'Long  Tide ' else 'Other ' end || n, 'Ann Roux'
+      from generate_series(1, 2600) n
+      """)
 
     expected = [1, 501, 1001, 1501, 2001, 2501].map(n => "Long  Tide {n}")
     for limit in [1, 2, 6, 100] { expect titles_found("long tide", limit) == expected }

@@ -3,12 +3,10 @@ import json
 import random
 import sim
 import sql
-import server/db
-import server/test_db
 import /src/codes { Rights }
 import /src/database
-import /src/helpers/by_hand { one_old_grant }
 import /src/helpers/desk { Desk, add_book, admin, with_desk }
+import /src/helpers/hand_edits { by_hand, insert_record, one_old_grant }
 import /src/helpers/notation { open, shown, sole, sole_at }
 import /src/helpers/replies { terms_listed }
 import /src/helpers/small_book { Steps, codes_of_right, small_book }
@@ -100,19 +98,10 @@ fn Desk.twin_grants(self, title: Str, entries: [model.Entry], is_by_hand: Bool) 
     entry = left.swap_remove(Sim.below(left.size))
     (from, until) = model.calendar[entry.right.day]
     (one, terms) = (Rights { ..codes_of_right(entry.right), from, until }, terms_of(entry.deal))
-    if not is_by_hand {
+    if is_by_hand {
+      by_hand().send(insert_record(twin, terms, one))
+    } else {
       expect @grant(twin, shown([one]), terms).status() == 201
-      continue
-    }
-
-    with db.Pool = db.new_pool(), db.Db = test_db.of_scene() {
-      _ = db.execute("""
-        insert into grant_record (contract_id, exclusive, royalty_percent, conditions,
-          languages, territories, formats, first_day, last_day)
-        values ({twin}, {terms.exclusive}, {terms.royalty_percent}, {terms.conditions},
-          {one.languages}::text[], {one.territories}::text[], {one.formats}::text[],
-          {from else "1900-01-01"}::text::date, {until else "9999-12-31"}::text::date)
-        """)
     }
   }
 

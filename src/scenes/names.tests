@@ -1,8 +1,8 @@
 // What a title, an author, a reference, a licensee or an account's name may be.
 import json
 import sql
-import /src/helpers/by_hand { saved_rows }
 import /src/helpers/desk { Desk, admin, post_book, with_desk }
+import /src/helpers/hand_edits { saved_rows }
 import /src/helpers/replies { expect_refused }
 import /src/main { with_saved_rows }
 

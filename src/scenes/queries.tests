@@ -2,8 +2,8 @@
 import json
 import sim
 import server/scenarios { anonymous, served_routes }
-import /src/helpers/by_hand { saved_rows }
 import /src/helpers/desk { admin, with_desk }
+import /src/helpers/hand_edits { saved_rows }
 import /src/helpers/notation { audio_in_austria, french, open, rights, sole_at }
 import /src/helpers/replies { expect_refused, expect_unknown }
 import /src/helpers/writes { writes }

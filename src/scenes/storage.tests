@@ -1,7 +1,6 @@
 // Records that don't load, or don't read back as they were saved.
-import server/db
-import server/test_db
 import /src/helpers/desk { with_desk }
+import /src/helpers/hand_edits { by_hand }
 import /src/helpers/notation { sole }
 import /src/main
 import /src/register { Terms }
@@ -11,9 +10,7 @@ with main
 test "a stored record that can't be read is an error, and never shows its rights as free" {
   with_desk(desk => {
     _ = desk.license("Adler", "en / GB / audio")
-    with db.Pool = db.new_pool(), db.Db = test_db.of_scene() {
-      _ = db.execute("update grant_record set territories = array['UK']")
-    }
+    by_hand().send("update grant_record set territories = array['UK']")
 
     expect desk.agent.get("/books/{desk.book}/free").status() == 500
     expect desk.grant(desk.contract("Biene"), "en / GB / audio").status() == 500
@@ -25,23 +22,21 @@ test "a change that doesn't read back as it was saved is undone" {
   slip = each(["lose", "widen", "reprice"])
   with_desk(desk => {
     adler = desk.license("Adler", "de / AT DE / audio")
-    with db.Pool = db.new_pool(), db.Db = test_db.of_scene() {
-      _ = db.execute("""
-        create function slip() returns trigger language plpgsql as $$
-        begin
-          case new.conditions
-            when 'lose' then return null;
-            when 'widen' then new.territories := new.territories || array['LU'];
-            when 'reprice' then new.royalty_percent := 9;
-            else null;
-          end case;
-          return new;
-        end $$
-        """)
-      _ = db.execute(
-        "create trigger a_slip before insert on grant_record for each row execute function slip()"
-      )
-    }
+    by_hand().send("""
+      create function slip() returns trigger language plpgsql as $$
+      begin
+        case new.conditions
+          when 'lose' then return null;
+          when 'widen' then new.territories := new.territories || array['LU'];
+          when 'reprice' then new.royalty_percent := 9;
+          else null;
+        end case;
+        return new;
+      end $$
+      """)
+    by_hand().send(
+      "create trigger a_slip before insert on grant_record for each row execute function slip()"
+    )
 
     expect desk.grant(adler, "de / CH / audio", Terms { ..sole, conditions: slip }).status() == 500
     expect desk.held(adler) == ["sole 8.00: de / AT DE / audio"]

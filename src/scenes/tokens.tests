@@ -3,12 +3,11 @@ import json
 import sim
 import sql
 import tasks
-import server/db
 import server/scenarios { kill, start, wait }
 import server/test_db
 import /src/database
-import /src/helpers/by_hand { saved_rows }
 import /src/helpers/desk { add_user, admin, with_desk, with_token }
+import /src/helpers/hand_edits { by_hand, saved_rows }
 import /src/helpers/notation { open }
 import /src/helpers/replies { expect_conflict, statuses_of }
 import /src/helpers/writes { writes }
@@ -101,9 +100,9 @@ test "once an admin is told that an account's token has ended, no earlier one si
             if token.1 == id { token.2 = false }
           }
         }
-        :store_by_hand => with db.Pool = db.new_pool(), db.Db = test_db.of_scene() {
+        :store_by_hand => {
           stored = "stored token {at}"
-          _ = db.execute(
+          by_hand().send(
             "update account set token_hash = sha256(convert_to({stored}, 'UTF8')) where id = {id}"
           )
           new = stored
@@ -181,12 +180,7 @@ test "a revocation isn't answered before a change that's waiting for its book" {
     adler = desk.license("Adler", "de / DE / audio")
     desk.open_connections(2)
     _ = tasks.map_index(3, at => match at {
-      0 => with db.Pool = db.new_pool(), db.Db = test_db.of_scene() {
-        db.transaction_no_retry(tx => {
-          _ = tx.one<Int>("select id from book for update")
-          wait(2s)
-        })
-      }
+      0 => by_hand().lock_books(2s)
       1 => {
         wait(500ms)
         expect desk.take_back(adler, "* / * / *").status() == 201

@@ -1,12 +1,11 @@
 // Rows that an older version saved, and an older copy that's still running.
 import sim
 import sql
-import server/db
 import server/test_db
 import /src/codes { Rights }
 import /src/database
-import /src/helpers/by_hand { one_old_grant, saved_rows }
 import /src/helpers/desk { Desk, add_book, admin, post_book, with_desk }
+import /src/helpers/hand_edits { by_hand, insert_without_days, one_old_grant, saved_rows }
 import /src/helpers/notation { rights, sole, sole_at }
 import /src/helpers/replies { changed_by, expect_exists }
 import /src/helpers/small_book { SmallBook, Steps, codes_of_right, small_book }
@@ -105,22 +104,9 @@ test "rights that were saved before there were amendments can be amended, once f
 // Replaces some contracts' records as a copy of the server from before dates does, which names no
 // days. Returns whether that was saved.
 fn save_without_days(contracts: [Int], records: [(Int, Terms, Rights)]) -> Bool {
-  with db.Pool = db.new_pool(), db.Db = test_db.of_scene() {
-    db.transaction(tx => {
-      tx.execute("delete from grant_record where contract_id = any({contracts})")
-      for (contract, terms, listed) in records {
-        tx.execute("""
-          insert into grant_record
-            (contract_id, exclusive, royalty_percent, conditions, languages, territories, formats)
-          values ({contract}, {terms.exclusive}, {terms.royalty_percent}, {terms.conditions},
-            {listed.languages}::text[], {listed.territories}::text[], {listed.formats}::text[])
-          """)
-      }
-    }) catch _ {
-      return false
-    }
-  }
-
+  delete: sql.Statement = "delete from grant_record where contract_id = any({contracts})"
+  inserts = records.map(((contract, terms, held)) => insert_without_days(contract, terms, held))
+  by_hand().send_all([delete] + inserts) catch _ { return false }
   true
 }
 
