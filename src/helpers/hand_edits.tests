@@ -45,6 +45,15 @@ pub fn Editor.add_book(self, title: Str, author: Str) -> Int {
   }
 }
 
+// Adds book 1 and its contract 1 to an empty register.
+pub fn Editor.add_first_contract(self) {
+  _ = @add_book("The Salt Road", "Ida Marsh")
+  @send("""
+    insert into contract (book_id, reference, licensee, above)
+    values (1, 'A', 'Adler', array[]::bigint[])
+    """)
+}
+
 pub fn insert_record(contract: Int, terms: Terms, held: Rights) -> sql.Statement {
   """
     insert into grant_record (contract_id, exclusive, royalty_percent, conditions,
@@ -65,6 +74,7 @@ pub fn insert_without_days(contract: Int, terms: Terms, held: Rights) -> sql.Sta
     """
 }
 
+// All that a scene's register has, to show that a request saved nothing.
 pub fn saved_rows() -> List<List<Text?>> {
   test_db.rows("""
     select account::text from account union all select book::text from book
@@ -72,18 +82,3 @@ pub fn saved_rows() -> List<List<Text?>> {
     union all select history::text from history order by 1
     """)
 }
-
-pub const one_old_grant: List<Sql> = [
-  "insert into book (title, author) values ('The Salt Road', 'Ida Marsh')",
-  "insert into contract (book_id, reference, licensee, above) values (1, 'A', 'Adler', array[]::bigint[])",
-  """
-    insert into grant_record
-      (contract_id, exclusive, royalty_percent, conditions, languages, territories, formats)
-    values (1, true, 8, '', array['de'], array['DE'], array['audio'])
-    """,
-  """
-    insert into history (book_id, account_id, kind, contract, rights, changed)
-    values (1, 1, 'grant', 1, jsonb_build_object(
-      'languages', array['de'], 'territories', array['DE'], 'formats', array['audio']), array[1])
-    """,
-]

@@ -2,7 +2,7 @@
 import json
 import sim
 import unicode
-import server/scenarios { anonymous, becomes_true, kill, start }
+import server/scenarios { anonymous, kill, start }
 import /src/database
 import /src/helpers/desk { add_book, add_user, admin, post_book, with_desk }
 import /src/helpers/hand_edits { by_hand }
@@ -170,26 +170,28 @@ const searches: List<(Text, Text)> = [
 
 type Arrival = entered | by_hand | before_upgrade
 
+fn add_titles(arrival: Arrival) {
+  for (title, _) in searches {
+    if arrival == :entered {
+      expect post_book(admin(), title, "Ann Roux").status() == 201
+    } else {
+      _ = by_hand().add_book(title, "Ann Roux")
+    }
+  }
+}
+
 test "the search reads a title as it's read for duplicates, however the book was saved" {
   arrival = each(Arrival.all)
-  with_upgrade(database.before_match_keys, autostart: arrival != :before_upgrade, () => {
-    for (title, _) in searches {
-      if arrival == :entered {
-        expect post_book(admin(), title, "Ann Roux").status() == 201
-      } else {
-        _ = by_hand().add_book(title, "Ann Roux")
-      }
-    }
-
-    if arrival == :before_upgrade {
-      start([])
-      expect becomes_true(1m, () => admin().get("/codes").end is :status(200))
-    }
-
-    for (title, text) in searches { expect titles_found(text) == [title] }
-    for text in ["cafe", "roux", "_"] { expect titles_found(text) == [] }
-    expect titles_found(" ") == searches.map(search => search.0)
-  })
+  with_upgrade(
+    database.before_match_keys,
+    () => if arrival == :before_upgrade { add_titles(arrival) },
+    () => {
+      if arrival != :before_upgrade { add_titles(arrival) }
+      for (title, text) in searches { expect titles_found(text) == [title] }
+      for text in ["cafe", "roux", "_"] { expect titles_found(text) == [] }
+      expect titles_found(" ") == searches.map(search => search.0)
+    },
+  )
 }
 
 // The ways to write each piece of a title, and an ASCII stand-in for how they all read.

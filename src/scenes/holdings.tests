@@ -2,12 +2,11 @@
 import json
 import random
 import sim
-import sql
 import /src/codes { Rights }
 import /src/database
 import /src/helpers/desk { Desk, add_book, admin, with_desk }
-import /src/helpers/hand_edits { by_hand, insert_record, one_old_grant }
-import /src/helpers/notation { open, shown, sole, sole_at }
+import /src/helpers/hand_edits { by_hand, insert_record }
+import /src/helpers/notation { open, rights, shown, sole, sole_at }
 import /src/helpers/replies { terms_listed }
 import /src/helpers/small_book { Steps, codes_of_right, small_book }
 import /src/main { with_upgrade }
@@ -72,17 +71,13 @@ test "sets of terms that differ only in their conditions are listed by code poin
   })
 }
 
-test "sets of terms that were saved before they had an order are listed in it" {
-  records: Sql = """
-    insert into grant_record (contract_id, exclusive, royalty_percent, conditions,
-      languages, territories, formats, first_day)
-    select 1, exclusive, royalty, conditions, array['de'], array['DE'], array[format], day::date
-    from (values (true, 2, '', 'large_print', '2030-01-01'), (false, 5, '', 'hardcover', '1900-01-01'),
-      (true, 10, '', 'ebook', '1900-01-01'), (true, 8, 'Unabridged', 'audio', '1900-01-01'),
-      (true, 8, '', 'paperback', '1900-01-01')) saved (exclusive, royalty, conditions, format, day)
-    """
+fn save_five_grants() {
+  by_hand().add_first_contract()
+  by_hand().send_all(five_grants.map(((scope, terms)) => insert_record(1, terms, rights(scope))))
+}
 
-  with_upgrade(database.before_clearing_admin_token, one_old_grant[..2] + [records], () => {
+test "sets of terms that were saved before they had an order are listed in it" {
+  with_upgrade(database.before_clearing_admin_token, save_five_grants, () => {
     expect Desk { manager: admin(), agent: admin(), book: 1 }.held(1) == five_in_order
   })
 }

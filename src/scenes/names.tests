@@ -1,10 +1,12 @@
 // What a title, an author, a reference, a licensee or an account's name may be.
 import json
 import sql
+import server/db { Schema }
+import /src/database
 import /src/helpers/desk { Desk, admin, post_book, with_desk }
-import /src/helpers/hand_edits { saved_rows }
+import /src/helpers/hand_edits { by_hand, saved_rows }
 import /src/helpers/replies { expect_refused }
-import /src/main { with_saved_rows }
+import /src/main { with_upgrade }
 
 with main
 
@@ -48,19 +50,23 @@ test "a name of any white space is blank, until it has one other character" {
 }
 
 test "blank names that are already saved can be read, and searched for" {
-  inserts: List<Sql> = [
+  inserts: List<sql.Statement> = [
     "insert into account (name, role) values (' ', 'agent')",
     "insert into book (title, author) values (' ', ' ')",
     "insert into contract (book_id, reference, licensee, above) values (1, ' ', ' ', array[]::bigint[])",
   ]
 
-  with_saved_rows(inserts, () => {
-    desk = Desk { manager: admin(), agent: admin(), book: 1 }
-    expect admin().get("/accounts").text_at("items.1.name") == " "
-    expect admin().get("/books/1").text_at("author") == " "
-    expect admin().get("/books?title=%20").text_at("items.0.title") == " "
-    expect admin().get("/books/1/contracts").text_at("items.0.reference") == " "
-    expect desk.grant(1, "de / DE / audio").status() == 201
-    expect desk.blockers("").text_at("blockers.0.contract.licensee") == " "
-  })
+  with_upgrade(
+    database.Migrations.steps,
+    () => by_hand().send_all(inserts),
+    () => {
+      desk = Desk { manager: admin(), agent: admin(), book: 1 }
+      expect admin().get("/accounts").text_at("items.1.name") == " "
+      expect admin().get("/books/1").text_at("author") == " "
+      expect admin().get("/books?title=%20").text_at("items.0.title") == " "
+      expect admin().get("/books/1/contracts").text_at("items.0.reference") == " "
+      expect desk.grant(1, "de / DE / audio").status() == 201
+      expect desk.blockers("").text_at("blockers.0.contract.licensee") == " "
+    },
+  )
 }

@@ -1,7 +1,6 @@
 // Handing out, replacing and revoking accounts' tokens.
 import json
 import sim
-import sql
 import tasks
 import server/scenarios { kill, start, wait }
 import server/test_db
@@ -29,13 +28,15 @@ test "only admins hand out tokens, and a token ends when it's replaced or revoke
 }
 
 // Accounts 1 and 2 are admins, and each has a stored token.
-const old_tokens: List<Sql> = [
-  "update account set token_hash = sha256('the first token') where id = 1",
-  "insert into account (name, role, token_hash) values ('eve', 'admin', sha256('the second token'))",
-]
+fn save_old_tokens() {
+  by_hand().send("update account set token_hash = sha256('the first token') where id = 1")
+  by_hand().send(
+    "insert into account (name, role, token_hash) values ('eve', 'admin', sha256('the second token'))"
+  )
+}
 
 test "account 1 signs in only by ADMIN_TOKEN, and nobody is told that its token has ended" {
-  with_upgrade(database.before_clearing_admin_token, old_tokens, () => {
+  with_upgrade(database.before_clearing_admin_token, save_old_tokens, () => {
     eve = with_token("eve", "the second token")
     mia = add_user("mia", "manager")
     for method in ["DELETE", "POST"] {

@@ -5,7 +5,7 @@ import server/test_db
 import /src/codes { Rights }
 import /src/database
 import /src/helpers/desk { Desk, add_book, admin, post_book, with_desk }
-import /src/helpers/hand_edits { by_hand, insert_without_days, one_old_grant, saved_rows }
+import /src/helpers/hand_edits { by_hand, insert_without_days, saved_rows }
 import /src/helpers/notation { rights, sole, sole_at }
 import /src/helpers/replies { changed_by, expect_exists }
 import /src/helpers/small_book { SmallBook, Steps, codes_of_right, small_book }
@@ -16,24 +16,22 @@ import /src/scopes { Right }
 
 with main
 
-test "books that were saved before duplicates were refused go on working, and count" {
-  inserts: List<Sql> = [
-    """
-      insert into book (title, author)
-      values ('Été', 'Zoë Roux'), ('Été', 'Zoë Roux'), (' ', 'Ida Marsh')
-      """,
-    """
-      insert into contract (book_id, reference, licensee, above)
-      values (1, 'A', 'Adler', array[]::bigint[]), (2, 'B', 'Biene', array[]::bigint[])
-      """,
-    """
-      insert into grant_record
-        (contract_id, exclusive, royalty_percent, conditions, languages, territories, formats)
-      select id, true, 8, '', array['de'], array['AT', 'DE'], array['audio'] from contract
-      """,
-  ]
+fn save_duplicates() {
+  by_hand().send("""
+    insert into book (title, author)
+    values ('Été', 'Zoë Roux'), ('Été', 'Zoë Roux'), (' ', 'Ida Marsh')
+    """)
+  by_hand().send("""
+    insert into contract (book_id, reference, licensee, above)
+    values (1, 'A', 'Adler', array[]::bigint[]), (2, 'B', 'Biene', array[]::bigint[])
+    """)
+  for contract in [1, 2] {
+    by_hand().send(insert_without_days(contract, sole, rights("de / AT DE / audio")))
+  }
+}
 
-  with_upgrade(database.before_match_keys, inserts, () => {
+test "books that were saved before duplicates were refused go on working, and count" {
+  with_upgrade(database.before_match_keys, save_duplicates, () => {
     desk = Desk { manager: admin(), agent: admin(), book: 2 }
     listed = desk.agent.get("/books")
     expect listed.int_at("items.size") == 3
@@ -48,55 +46,69 @@ test "books that were saved before duplicates were refused go on working, and co
   })
 }
 
+// Saves a grant to contract 1, and its entry in the history.
+fn save_old_grant(scope: Str) {
+  held = rights(scope)
+  by_hand().add_first_contract()
+  by_hand().send(insert_without_days(1, sole, held))
+  by_hand().send("""
+    insert into history (book_id, account_id, kind, contract, rights, changed)
+    values (1, 1, 'grant', 1, jsonb_build_object('languages', {held.languages}::text[],
+      'territories', {held.territories}::text[], 'formats', {held.formats}::text[]), array[1])
+    """)
+}
+
 test "records that were saved before the database had rules are covered by them" {
-  inserts: List<Sql> = [
-    "insert into book (title, author) values ('The Salt Road', 'Ida Marsh')",
-    "insert into contract (book_id, reference, licensee, above) values (1, 'A', 'Adler', array[]::bigint[])",
-    """
-      insert into grant_record
-        (contract_id, exclusive, royalty_percent, conditions, languages, territories, formats)
-      values (1, true, 8, '', array['de'], array['AT', 'DE'], array['audio'])
-      """,
-  ]
+  with_upgrade(
+    database.before_rules,
+    () => save_old_grant("de / AT DE / audio"),
+    () => {
+      desk = Desk { manager: admin(), agent: admin(), book: 1 }
 
-  with_upgrade(database.before_rules, inserts, () => {
-    desk = Desk { manager: admin(), agent: admin(), book: 1 }
-
-    // The database would refuse this if it didn't see the old record.
-    audio = desk.license("Audio", "de / AT / audio", under: 1)
-    expect changed_by(desk.take_back(1, "de / AT / audio")) == [1, audio]
-    expect desk.held(1) == ["sole 8.00: de / DE / audio"]
-  })
+      // The database would refuse this if it didn't see the old record.
+      audio = desk.license("Audio", "de / AT / audio", under: 1)
+      expect changed_by(desk.take_back(1, "de / AT / audio")) == [1, audio]
+      expect desk.held(1) == ["sole 8.00: de / DE / audio"]
+    },
+  )
 }
 
 test "rights that were saved before there were dates have no start and no end" {
-  with_upgrade(database.before_dates, one_old_grant, () => {
-    desk = Desk { manager: admin(), agent: admin(), book: 1 }
-    undated = `{"languages":["de"],"territories":["DE"],"formats":["audio"]}`
-    expect desk.manager.get("/contracts/1/grants").json_at("grants.0.records") == "[{undated}]"
-    expect desk.manager.get("/books/1/history").json_at("items.0.rights") == undated
+  with_upgrade(
+    database.before_dates,
+    () => save_old_grant("de / DE / audio"),
+    () => {
+      desk = Desk { manager: admin(), agent: admin(), book: 1 }
+      undated = `{"languages":["de"],"territories":["DE"],"formats":["audio"]}`
+      expect desk.manager.get("/contracts/1/grants").json_at("grants.0.records") == "[{undated}]"
+      expect desk.manager.get("/books/1/history").json_at("items.0.rights") == undated
 
-    expect desk.take_back(1, "de / DE / audio @ 2030-01-01..").status() == 201
-    expect desk.held(1) == ["sole 8.00: de / DE / audio @ ..2029-12-31"]
-    expect desk.take_back(1, "de / DE / audio").status() == 201
-    expect desk.held(1) == [] and desk.expiries("") == []
-  })
+      expect desk.take_back(1, "de / DE / audio @ 2030-01-01..").status() == 201
+      expect desk.held(1) == ["sole 8.00: de / DE / audio @ ..2029-12-31"]
+      expect desk.take_back(1, "de / DE / audio").status() == 201
+      expect desk.held(1) == [] and desk.expiries("") == []
+    },
+  )
 }
 
 test "rights that were saved before there were amendments can be amended, once for each key" {
-  with_upgrade(database.before_clearing_admin_token, one_old_grant, () => {
-    desk = Desk { manager: admin().with_header("idempotency-key", "k"), agent: admin(), book: 1 }
-    listed = desk.history()
-    expect listed.int_at("items.size") == 1 and listed.text_at("items.0.kind") == "grant"
+  with_upgrade(
+    database.before_clearing_admin_token,
+    () => save_old_grant("de / DE / audio"),
+    () => {
+      desk = Desk { manager: admin().with_header("idempotency-key", "k"), agent: admin(), book: 1 }
+      listed = desk.history()
+      expect listed.int_at("items.size") == 1 and listed.text_at("items.0.kind") == "grant"
 
-    first = desk.amend(1, "de / DE / audio", sole_at(9))
-    second = desk.amend(1, "de / DE / audio", sole_at(9))
-    expect first.status() == 201 and second.status() == 201
-    expect changed_by(first) == [1] and second.body == first.body
-    expect desk.held(1) == ["sole 9.00: de / DE / audio"]
-    expect desk.history().int_at("items.size") == 2
-    expect desk.history().json_at("items.0") == listed.json_at("items.0")
-  })
+      first = desk.amend(1, "de / DE / audio", sole_at(9))
+      second = desk.amend(1, "de / DE / audio", sole_at(9))
+      expect first.status() == 201 and second.status() == 201
+      expect changed_by(first) == [1] and second.body == first.body
+      expect desk.held(1) == ["sole 9.00: de / DE / audio"]
+      expect desk.history().int_at("items.size") == 2
+      expect desk.history().json_at("items.0") == listed.json_at("items.0")
+    },
+  )
 }
 
 // ## A copy from before dates
@@ -111,13 +123,17 @@ fn save_without_days(contracts: [Int], records: [(Int, Terms, Rights)]) -> Bool 
 }
 
 test "a return through a copy from before dates doesn't make the rest of a license perpetual" {
-  with_upgrade(database.before_dates, () => {
-    desk = Desk { manager: admin(), agent: admin(), book: add_book(admin()) }
-    adler = desk.license("Adler", "de / DE / ebook audio @ 2027-01-01..2030-12-31")
-    before = saved_rows()
-    expect not save_without_days([adler], [(adler, sole, rights("de / DE / ebook"))])
-    expect saved_rows() == before
-  })
+  with_upgrade(
+    database.before_dates,
+    () => {},
+    () => {
+      desk = Desk { manager: admin(), agent: admin(), book: add_book(admin()) }
+      adler = desk.license("Adler", "de / DE / ebook audio @ 2027-01-01..2030-12-31")
+      before = saved_rows()
+      expect not save_without_days([adler], [(adler, sole, rights("de / DE / ebook"))])
+      expect saved_rows() == before
+    },
+  )
 }
 
 // Makes a change as a copy from before dates does, and returns whether it was saved. That copy
