@@ -35,11 +35,19 @@ pub fn add_book(manager: TestClient, title: Str = "The Salt Road") -> Int {
 // A new book, and a manager and an agent to work on it.
 pub data Desk { manager: TestClient, agent: TestClient, book: Int }
 
-pub fn with_desk(scene: fn(Desk)) {
-  with_server(() => {
-    manager = add_user("mia", "manager")
-    scene(Desk { manager, agent: add_user("abe", "agent"), book: add_book(manager) })
-  })
+pub fn new_desk() -> Desk {
+  manager = add_user("mia", "manager")
+  Desk { manager, agent: add_user("abe", "agent"), book: add_book(manager) }
+}
+
+pub fn with_desk(scene: fn(Desk)) { with_server(() => scene(new_desk())) }
+
+// The admin takes both parts, for a book that's already there.
+pub fn admin_desk(book: Int) -> Desk { Desk { manager: admin(), agent: admin(), book } }
+
+// The same people, with another new book.
+pub fn Desk.with_new_book(self, title: Str) -> Desk {
+  Desk { ..copy self, book: add_book(@manager, title) }
 }
 
 pub fn Desk.post_contract(self, reference: Str, under: Int? = none) -> Reply {
@@ -90,14 +98,10 @@ pub fn Desk.license(
 
 // ## Reads
 
-pub fn Desk.grants_body(self, contract: Int) -> Text {
-  @manager.get("/contracts/{contract}/grants").body
-}
-
 // A line for each of the contract's sets of terms.
 pub fn Desk.held(self, contract: Int) -> List<Text> {
   var lines = List<Text>()
-  for grant in json.parse(@manager.get("/contracts/{contract}/grants").body).at("grants").items() {
+  for grant in json.parse(@grants(contract).body).at("grants").items() {
     terms = grant.at("terms").decode<Terms>()
     kind = if terms.exclusive { "sole" } else { "open" }
     lines.push(
@@ -110,26 +114,37 @@ pub fn Desk.held(self, contract: Int) -> List<Text> {
 
 pub fn Desk.history(self) -> Reply { @manager.get("/books/{@book}/history") }
 
+pub fn Desk.history_size(self) -> Int { @history().int_at("items.size") }
+
+pub fn Desk.grants(self, contract: Int) -> Reply { @manager.get("/contracts/{contract}/grants") }
+
 pub fn Desk.free(self, query: Str) -> Text {
   records_at(@agent.get("/books/{@book}/free?{query}"), "free")
 }
 
 pub fn Desk.blockers(self, query: Str) -> Reply { @agent.get("/books/{@book}/blockers?{query}") }
 
-// Follows `next` to the end of the list, and returns each item's JSON.
-pub fn Desk.expiry_items(self, query: Str) -> List<Text> {
-  var items = List<Text>(), after = ""
+// Follows `next` to the end of a list whose path has a query, and returns its items. Only the last
+// page may be short, and only an empty list has an empty one.
+pub fn all_items(client: TestClient, path: Str, limit: Int? = none) -> List<json.Tree> {
+  target = if limit is some(size) { "{path}&limit={size}" } else { Text(path) }
+  var found = List<json.Tree>(), after = ""
   loop {
-    page = json.parse(@agent.get("/expiries?{query}&after={after}").body)
-    for item in page.at("items").items() { items.push(item.json()) }
-    after = page.at("next").opt_text() else return items
+    page = json.parse(client.get("{target}&after={after}").body)
+    items = page.at("items").items().map(item => item.tree())
+    expect after.is_empty() or not items.is_empty()
+    found.extend(items)
+    after = page.at("next").opt_text() else return found
+    expect items.size == (limit else 100)
   }
 }
 
-// A line for each item.
-pub fn Desk.expiries(self, query: Str) -> List<Text> {
-  @expiry_items(query).map(text => {
-    item = json.parse(text)
+// Small enough that a drawn list has several pages.
+pub type PageSize = Int where 1 <= it <= 5
+
+// A line for each expiry.
+pub fn Desk.expiries(self, query: Str, limit: Int? = none) -> List<Text> {
+  all_items(@agent, "/expiries?{query}", limit).map(item => {
     (last_day, name) = (item.at("last_day").text(), item.at("contract").at("reference").text())
     "{last_day} {name}: {shown(item.at("records").decode<List<Rights>>())}"
   })
@@ -139,9 +154,7 @@ pub fn Desk.expiries(self, query: Str) -> List<Text> {
 
 // Has the server open enough connections to its database for a race between `count` requests, or
 // one would usually end while the next was still connecting.
-pub fn Desk.open_connections(self, count: Size) {
-  _ = tasks.map_index(2 * count, _ => @manager.get("/books/{@book}/history"))
-}
+pub fn Desk.open_connections(self, count: Size) { _ = tasks.map_index(2 * count, _ => @history()) }
 
 // Sends some requests at once, in many orders.
 pub fn Desk.race(self, count: Size, send: concurrent fn(Int) -> Reply) -> List<Reply> {

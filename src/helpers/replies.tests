@@ -19,8 +19,6 @@ pub fn terms_listed(holdings: json.Node) -> List<Terms> {
   holdings.at("grants").items().map(grant => grant.at("terms").decode<Terms>())
 }
 
-pub type PageSize = Int where 1 <= it <= 5
-
 // ## Refusals
 
 pub fn expect_refused(reply: Reply, field: Str) {

@@ -6,7 +6,7 @@ import /src/model { Contract, Model, Step, parent_of, small_world, terms_of }
 import /src/register { Terms }
 import /src/scopes { Right }
 import /src/spans { Day }
-import ./desk { Desk, add_book }
+import ./desk { Desk }
 import ./notation { shown }
 
 // ## Replies
@@ -89,10 +89,7 @@ pub fn codes_of_right(right: Right) -> Rights {
 pub data SmallBook { desk: Desk, ids: Map<Contract, Int> }
 
 pub fn small_book(desk: Desk, title: Str = "A Small Book") -> SmallBook {
-  var book = SmallBook {
-    desk: Desk { ..copy desk, book: add_book(desk.manager, title) },
-    ids: Map(),
-  }
+  var book = SmallBook { desk: desk.with_new_book(title), ids: Map() }
 
   for contract in Contract.all {
     id = book.desk.contract(contract.name, under: book.id_of(parent_of(contract)))
@@ -125,13 +122,9 @@ pub fn SmallBook.begin_with(self, steps: [Step]) -> Model {
 // What each contract holds, in the order of `Contract.all`.
 pub fn SmallBook.holdings(self) -> List<Set<(Terms, Right)>> {
   Contract.all.map(contract => {
-    reply = @desk.manager.get("/contracts/{@ids[contract]}/grants")
+    reply = @desk.grants(@ids[contract])
     rights_and_terms(json.parse(reply.body).root())
   })
-}
-
-pub fn SmallBook.history_size(self) -> Int {
-  @desk.manager.get("/books/{@desk.book}/history").int_at("items.size")
 }
 
 pub type Steps = List<Step> where it.size <= 16

@@ -17,7 +17,7 @@ test "the routes and the database agree with a plain list of rights" (
     (book, bystander) = (small_book(desk), small_book(desk, "A Bystander"))
     untouched = bystander.begin_with(nested_start)
     var plain = book.begin_with(if is_nested { nested_start } else { [] })
-    var entries = book.history_size()
+    var entries = book.desk.history_size()
     for step in steps {
       before = copy plain
       reply = book.send(step)
@@ -35,7 +35,7 @@ test "the routes and the database agree with a plain list of rights" (
       expect book.holdings() == plain.holdings()
     }
 
-    expect book.history_size() == entries
+    expect book.desk.history_size() == entries
     expect bystander.holdings() == untouched.holdings()
   })
 }
@@ -77,7 +77,7 @@ fn expect_one_comes_first(start_with: [Step], steps: [Step]) {
     })
 
     expect outcomes.has((statuses, book.holdings()))
-    expect book.history_size() == start_with.size + statuses.count(status => status == 201)
+    expect book.desk.history_size() == start_with.size + statuses.count(status => status == 201)
   })
 }
 

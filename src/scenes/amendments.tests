@@ -19,16 +19,16 @@ fn Desk.audio_sublicense(self) -> (Int, Int) {
 test "amendments divide and rejoin a contract's records, and leave its sublicense and expiries alone" {
   with_desk(desk => {
     (adler, lauscher) = desk.audio_sublicense()
-    (adlers, lauschers) = (desk.grants_body(adler), desk.grants_body(lauscher))
+    (adlers, lauschers) = (desk.grants(adler).body, desk.grants(lauscher).body)
 
     amended = desk.amend(adler, "de / * / audio", sole_at(12))
     expect amended.status() == 201 and changed_by(amended) == [adler]
-    expect amended.json_at("changed.0") == desk.grants_body(adler)
+    expect amended.json_at("changed.0") == desk.grants(adler).body
     expect desk.held(adler) == [
       "sole 8.00: de / AT DE / ebook @ 2027-01-01..2033-12-31",
       "sole 12.00: de / AT DE / audio @ 2027-01-01..2033-12-31",
     ]
-    expect desk.grants_body(lauscher) == lauschers
+    expect desk.grants(lauscher).body == lauschers
 
     listed = desk.history()
     expect listed.int_at("items.size") == 3 and listed.text_at("items.2.kind") == "amendment"
@@ -47,11 +47,11 @@ test "amendments divide and rejoin a contract's records, and leave its sublicens
       == ["2032-12-31 Lauscher: de / DE / audio", "2033-12-31 Adler: de / AT DE / ebook audio"]
 
     expect changed_by(desk.amend(adler, "* / * / *", sole)) == [adler]
-    expect desk.grants_body(adler) == adlers and desk.grants_body(lauscher) == lauschers
+    expect desk.grants(adler).body == adlers and desk.grants(lauscher).body == lauschers
 
     again = desk.amend(adler, "* / * / *", sole)
     expect again.status() == 201 and changed_by(again) == []
-    expect desk.history().int_at("items.size") == 6
+    expect desk.history_size() == 6
   })
 }
 
@@ -142,6 +142,6 @@ test "an amendment is saved whole or not at all, and a retry completes it, whate
 
     wait(1m)  // A write goes on after its client is cut off.
     expect changed_by(keyed.amend(adler, "de / AT / audio", sole_at(12))) == [adler]
-    expect desk.held(adler) == after and desk.history().int_at("items.size") == 2
+    expect desk.held(adler) == after and desk.history_size() == 2
   })
 }

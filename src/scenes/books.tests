@@ -1,12 +1,11 @@
 // Adding books, refusing duplicates, and searching by title.
-import json
 import sim
 import unicode
 import server/scenarios { anonymous, kill, start }
 import /src/database
-import /src/helpers/desk { add_book, add_user, admin, post_book, with_desk }
+import /src/helpers/desk { PageSize, add_book, add_user, admin, all_items, post_book, with_desk }
 import /src/helpers/hand_edits { by_hand }
-import /src/helpers/replies { PageSize, expect_exists, statuses_of }
+import /src/helpers/replies { expect_exists, statuses_of }
 import /src/main { with_server, with_upgrade }
 
 with main
@@ -144,18 +143,9 @@ test "a book is refused exactly if the register has one with the same words" (
 
 // ## The search
 
-// Follows `next` to the end of a search, and returns the titles that it finds.
 fn titles_found(text: Str, limit: Int = 100) -> List<Text> {
-  var titles = List<Text>(), after = ""
-  loop {
-    reply = admin().get("/books?title={text.percent_encode()}&limit={limit}&after={after}")
-    page = json.parse(reply.body)
-    items = page.at("items").items().list()
-    expect after.is_empty() or not items.is_empty()
-    for item in items { titles.push(item.at("title").text()) }
-    after = page.at("next").opt_text() else return titles
-    expect items.size == limit
-  }
+  all_items(admin(), "/books?title={text.percent_encode()}", limit)
+    .map(book => book.at("title").text())
 }
 
 // Each title, and a search that finds just it.

@@ -1,5 +1,5 @@
 // Adding and listing contracts.
-import /src/helpers/desk { Desk, add_book, with_desk }
+import /src/helpers/desk { Desk, with_desk }
 import /src/main
 
 with main
@@ -13,7 +13,7 @@ test "a contract is the publisher's own, or is under another for the same book" 
     expect listed.text_at("items.1.licensee") == "Biene Verlag"
     expect desk.post_contract("Adler").text_at("code") == "reference_taken"
 
-    other = Desk { ..copy desk, book: add_book(desk.manager, "Another") }
+    other = desk.with_new_book("Another")
     expect other.post_contract("Adler", under: head).text_at("field") == "under"
     expect other.post_contract("Adler", under: 99).status() == 400
     expect other.post_contract("Adler").status() == 201

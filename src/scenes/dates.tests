@@ -58,7 +58,7 @@ test "a return moves only the days that it names, and the history shows those" {
       "sole 8.00: de / DE / audio @ 2028-01-01..2032-12-31 + de / AT / audio @ 2028-01-01..2030-06-30",
     ]
 
-    expect desk.manager.get("/books/{desk.book}/history").json_at("items.3.rights")
+    expect desk.history().json_at("items.3.rights")
       == `{"languages":["de"],"territories":["AT"],"formats":["audio"],"from":"2030-07-01"}`
     expect_conflict(desk.take_back(adler, "de / AT / audio @ 2030-07-01.."), "not_held")
   })
@@ -129,6 +129,6 @@ test "a wrong date is refused by name, and the calendar's ends are the same as n
     undated = `{"languages":["de"],"territories":["DE"],"formats":["audio"]}`
     expect granted.json_at("changed.0.grants.0.records.0") == undated
     expect desk.expiries("") == [] and desk.expiries("from=9999-12-31") == []
-    expect desk.manager.get("/books/{desk.book}/history").json_at("items.0.rights") == undated
+    expect desk.history().json_at("items.0.rights") == undated
   })
 }

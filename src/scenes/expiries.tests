@@ -1,10 +1,9 @@
 // The list of rights that are about to end.
-import json
 import server/scenarios { anonymous }
 import /src/helpers/deals { french_deals, german_deals, rising_royalty }
-import /src/helpers/desk { with_desk }
+import /src/helpers/desk { PageSize, all_items, with_desk }
 import /src/helpers/notation { open }
-import /src/helpers/replies { PageSize, expect_refused, expect_unknown }
+import /src/helpers/replies { expect_refused, expect_unknown }
 import /src/helpers/small_book { Steps, small_book, tidy_rights }
 import /src/main
 import /src/model { Area, When, dated_start, nested_start }
@@ -23,7 +22,7 @@ test "expiries are listed by day and then by contract, in pages of any size" {
     ]
 
     window = "from=2030-06-30&until=2033-12-31"
-    expect desk.expiries(window) == listed and desk.expiries("{window}&limit=1") == listed
+    expect desk.expiries(window) == listed and desk.expiries(window, limit: 1) == listed
     expect desk.expiries("") == listed + ["2040-12-31 Berg: de / DE / audio"]
     expect desk.expiries("from=2030-07-01&until=2033-12-30") == listed[2..3]
 
@@ -99,11 +98,10 @@ test "the expiries of several books agree with a plain list" (
       }
     }
 
-    var query = "limit={limit}"
+    var query = ""
     if model.calendar[window.first].0 is some(date) { query += "&from={date}" }
     if model.calendar[window.last].1 is some(date) { query += "&until={date}" }
-    expect expected == desk.expiry_items(query).map(text => {
-      item = json.parse(text)
+    expect expected == all_items(desk.agent, "/expiries?{query}", limit).map(item => {
       (book, contract) = (item.at("book").at("id").int(), item.at("contract").at("id").int())
       (some(item.at("last_day").text()), book, contract, tidy_rights(item.at("records")))
     })

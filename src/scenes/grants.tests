@@ -1,5 +1,5 @@
 // Granting rights to a contract.
-import /src/helpers/desk { Desk, add_book, with_desk }
+import /src/helpers/desk { with_desk }
 import /src/helpers/notation { open, rights, sole }
 import /src/helpers/replies { statuses_of }
 import /src/main
@@ -42,7 +42,7 @@ test "an exclusive right isn't shared, whichever grant comes first" {
     expect desk.grant(late, "fr / * / *", open).status() == 201
     expect desk.grant(late, "fr / BE / audio", open).text_at("code") == "already_held"
 
-    other = Desk { ..copy desk, book: add_book(desk.manager, "Another") }
+    other = desk.with_new_book("Another")
     expect other.held(other.license("Adler", "* / * / *")) == ["sole 8.00: * / * / *"]
   })
 }

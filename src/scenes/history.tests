@@ -1,7 +1,7 @@
 // A book's history of changes.
 import json
 import /src/codes { Rights }
-import /src/helpers/desk { add_book, with_desk }
+import /src/helpers/desk { with_desk }
 import /src/helpers/notation { rights, sole }
 import /src/main
 import /src/register { Terms }
@@ -16,7 +16,7 @@ test "the history has one entry for each change, and none for a refusal" {
     expect desk.take_back(biene, "* / * / *").status() == 409
     _ = desk.resell(adler, biene, "de / CH / *")
 
-    listed = desk.manager.get("/books/{desk.book}/history")
+    listed = desk.history()
     expect listed.int_at("items.size") == 4
     kinds = [0, 1, 2, 3].map(at => listed.text_at("items.{at}.kind"))
     expect kinds == ["grant", "grant", "return", "resale"]
@@ -25,7 +25,6 @@ test "the history has one entry for each change, and none for a refusal" {
     expect listed.json_at("items.2.changed") == json.encode([adler, audio])
     expect listed.int_at("items.2.account_id") == 2 and listed.int_at("items.3.buyer") == biene
 
-    other = add_book(desk.manager, "Another")
-    expect desk.manager.get("/books/{other}/history").int_at("items.size") == 0
+    expect desk.with_new_book("Another").history_size() == 0
   })
 }

@@ -4,7 +4,7 @@ import random
 import sim
 import /src/codes { Rights }
 import /src/database
-import /src/helpers/desk { Desk, add_book, admin, with_desk }
+import /src/helpers/desk { Desk, admin_desk, with_desk }
 import /src/helpers/hand_edits { by_hand, insert_record }
 import /src/helpers/notation { open, rights, shown, sole, sole_at }
 import /src/helpers/replies { terms_listed }
@@ -21,13 +21,13 @@ test "undoing a correction leaves a contract's grants reading as they did" {
     adler = desk.license("Adler", late, sole_at(12))
     expect desk.grant(adler, early).status() == 201
     expect desk.held(adler) == ["sole 8.00: {early}", "sole 12.00: {late}"]
-    before = desk.grants_body(adler)
+    before = desk.grants(adler).body
 
     amended = desk.amend(adler, early, sole_at(15))
-    expect amended.json_at("changed.0") == desk.grants_body(adler)
+    expect amended.json_at("changed.0") == desk.grants(adler).body
     expect desk.held(adler) == ["sole 15.00: {early}", "sole 12.00: {late}"]
     expect desk.amend(adler, early, sole).json_at("changed.0") == before
-    expect desk.grants_body(adler) == before
+    expect desk.grants(adler).body == before
   })
 }
 
@@ -66,7 +66,7 @@ test "sets of terms that differ only in their conditions are listed by code poin
       expect desk.grant(adler, scope, Terms { ..sole, conditions }).status() == 201
     }
 
-    listed = terms_listed(json.parse(desk.grants_body(adler)).root())
+    listed = terms_listed(json.parse(desk.grants(adler).body).root())
     expect listed.map(terms => Text(terms.conditions)) == in_order
   })
 }
@@ -78,7 +78,7 @@ fn save_five_grants() {
 
 test "sets of terms that were saved before they had an order are listed in it" {
   with_upgrade(database.before_clearing_admin_token, save_five_grants, () => {
-    expect Desk { manager: admin(), agent: admin(), book: 1 }.held(1) == five_in_order
+    expect admin_desk(1).held(1) == five_in_order
   })
 }
 
@@ -87,7 +87,7 @@ test "sets of terms that were saved before they had an order are listed in it" {
 // Gives a new book's contract the same rights, one at a time and in a drawn order. Returns its
 // grants.
 fn Desk.twin_grants(self, title: Str, entries: [model.Entry], is_by_hand: Bool) -> Text {
-  twin = Desk { ..copy self, book: add_book(@manager, title) }.contract("Twin")
+  twin = @with_new_book(title).contract("Twin")
   var left = copy entries
   while not left.is_empty() {
     entry = left.swap_remove(Sim.below(left.size))
@@ -100,7 +100,7 @@ fn Desk.twin_grants(self, title: Str, entries: [model.Entry], is_by_hand: Bool) 
     }
   }
 
-  @manager.get("/contracts/{twin}/grants").json_at("grants")
+  @grants(twin).json_at("grants")
 }
 
 test "contracts with the same rights and terms read the same, whatever their history" (
@@ -122,7 +122,7 @@ test "contracts with the same rights and terms read the same, whatever their his
         == model.changed_between(before, plain).map(contract => plain.terms_in_order(contract))
     }
 
-    grants = desk.manager.get("/contracts/{book.ids[:a]}/grants")
+    grants = desk.grants(book.ids[:a])
     expect terms_listed(json.parse(grants.body).root()) == plain.terms_in_order(:a)
     held = plain.entries.filter(entry => entry.contract == :a)
     expect desk.twin_grants("Granted", held, is_by_hand: false) == grants.json_at("grants")

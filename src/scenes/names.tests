@@ -3,7 +3,7 @@ import json
 import sql
 import server/db { Schema }
 import /src/database
-import /src/helpers/desk { Desk, admin, post_book, with_desk }
+import /src/helpers/desk { admin, admin_desk, post_book, with_desk }
 import /src/helpers/hand_edits { by_hand, saved_rows }
 import /src/helpers/replies { expect_refused }
 import /src/main { with_upgrade }
@@ -60,7 +60,7 @@ test "blank names that are already saved can be read, and searched for" {
     database.Migrations.steps,
     () => by_hand().send_all(inserts),
     () => {
-      desk = Desk { manager: admin(), agent: admin(), book: 1 }
+      desk = admin_desk(1)
       expect admin().get("/accounts").text_at("items.1.name") == " "
       expect admin().get("/books/1").text_at("author") == " "
       expect admin().get("/books?title=%20").text_at("items.0.title") == " "

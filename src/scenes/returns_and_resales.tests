@@ -1,6 +1,6 @@
 // Handing rights back, and selling them on to another contract.
 import server/scenarios { kill, start, wait }
-import /src/helpers/desk { Desk, add_book, with_desk }
+import /src/helpers/desk { Desk, with_desk }
 import /src/helpers/notation { open, sole }
 import /src/helpers/replies { changed_by, statuses_of }
 import /src/main
@@ -75,7 +75,7 @@ test "resold rights keep their terms, and rejoin the buyer's" {
     expect desk.held(audio) == ["sole 8.00: de / DE / audio"]
     expect desk.held(biene) == ["sole 8.00: de / AT CH / ebook", "sole 25.00: de / AT / audio"]
 
-    other = Desk { ..copy desk, book: add_book(desk.manager, "Another") }
+    other = desk.with_new_book("Another")
     expect desk.resell(adler, other.contract("Corvo"), "* / * / *").text_at("field") == "buyer"
     expect desk.resell(adler, audio, "* / * / *").text_at("code") == "not_side_by_side"
     expect desk.resell(adler, biene, "* / AT / *").text_at("code") == "not_held"
@@ -114,6 +114,6 @@ test "a resale is saved whole or not at all, and a retry completes it, whatever 
 
     expect changed_by(keyed.resell(adler, biene, "de / AT / audio")) == [adler, biene, audio]
     expect [adler, audio, biene].map(contract => desk.held(contract).join("")) == after
-    expect desk.manager.get("/books/{desk.book}/history").int_at("items.size") == 3
+    expect desk.history_size() == 3
   })
 }

@@ -3,7 +3,7 @@ import server/access_test { Customer }
 import server/scenarios { Reply, anonymous }
 import server/test_db
 import server/two_worlds
-import /src/helpers/desk { Desk, add_book, add_user, admin }
+import /src/helpers/desk { Desk, add_book, add_user, admin, new_desk }
 import /src/helpers/notation { open, sole, sole_at }
 import /src/main { with_server }
 import /src/register { Percent, Terms }
@@ -71,12 +71,11 @@ fn Desk.trade(self, contracts: [Int], royalties: [Percent]) -> Reply {
 test "nothing that an agent is sent depends on a royalty" {
   set_time_limit(10m)
   two_worlds.run(with_server, worlds => {
-    manager = add_user("mia", "manager")
-    desk = Desk { manager, agent: add_user("abe", "agent"), book: add_book(manager) }
+    desk = new_desk()
     adler = desk.contract("Adler")
     others = [desk.contract("Audio", under: adler), desk.contract("Belin"), desk.contract("Corvo")]
     _ = worlds.secretly_either(
-      owner: manager,
+      owner: desk.manager,
       outsiders: [desk.agent, anonymous()],
       () => desk.trade([adler] + others, [8, 8, 12, 5, 5, 7, 7, 7]),
       () => desk.trade([adler] + others, [100, 17.25, 0, 61, 33.33, 2, 90, 45]),

@@ -40,7 +40,7 @@ test "a change that doesn't read back as it was saved is undone" {
 
     expect desk.grant(adler, "de / CH / audio", Terms { ..sole, conditions: slip }).status() == 500
     expect desk.held(adler) == ["sole 8.00: de / AT DE / audio"]
-    expect desk.manager.get("/books/{desk.book}/history").int_at("items.size") == 1
+    expect desk.history_size() == 1
     expect desk.grant(adler, "de / CH / audio").status() == 201
   })
 }

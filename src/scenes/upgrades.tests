@@ -4,7 +4,7 @@ import sql
 import server/test_db
 import /src/codes { Rights }
 import /src/database
-import /src/helpers/desk { Desk, add_book, admin, post_book, with_desk }
+import /src/helpers/desk { Desk, add_book, admin, admin_desk, post_book, with_desk }
 import /src/helpers/hand_edits { by_hand, insert_without_days, saved_rows }
 import /src/helpers/notation { rights, sole, sole_at }
 import /src/helpers/replies { changed_by, expect_exists }
@@ -32,7 +32,7 @@ fn save_duplicates() {
 
 test "books that were saved before duplicates were refused go on working, and count" {
   with_upgrade(database.before_match_keys, save_duplicates, () => {
-    desk = Desk { manager: admin(), agent: admin(), book: 2 }
+    desk = admin_desk(2)
     listed = desk.agent.get("/books")
     expect listed.int_at("items.size") == 3
     expect [0, 1, 2].map(at => listed.text_at("items.{at}.title")) == ["Été", "Été", " "]
@@ -63,7 +63,7 @@ test "records that were saved before the database had rules are covered by them"
     database.before_rules,
     () => save_old_grant("de / AT DE / audio"),
     () => {
-      desk = Desk { manager: admin(), agent: admin(), book: 1 }
+      desk = admin_desk(1)
 
       // The database would refuse this if it didn't see the old record.
       audio = desk.license("Audio", "de / AT / audio", under: 1)
@@ -78,10 +78,10 @@ test "rights that were saved before there were dates have no start and no end" {
     database.before_dates,
     () => save_old_grant("de / DE / audio"),
     () => {
-      desk = Desk { manager: admin(), agent: admin(), book: 1 }
+      desk = admin_desk(1)
       undated = `{"languages":["de"],"territories":["DE"],"formats":["audio"]}`
-      expect desk.manager.get("/contracts/1/grants").json_at("grants.0.records") == "[{undated}]"
-      expect desk.manager.get("/books/1/history").json_at("items.0.rights") == undated
+      expect desk.grants(1).json_at("grants.0.records") == "[{undated}]"
+      expect desk.history().json_at("items.0.rights") == undated
 
       expect desk.take_back(1, "de / DE / audio @ 2030-01-01..").status() == 201
       expect desk.held(1) == ["sole 8.00: de / DE / audio @ ..2029-12-31"]
@@ -105,7 +105,7 @@ test "rights that were saved before there were amendments can be amended, once f
       expect first.status() == 201 and second.status() == 201
       expect changed_by(first) == [1] and second.body == first.body
       expect desk.held(1) == ["sole 9.00: de / DE / audio"]
-      expect desk.history().int_at("items.size") == 2
+      expect desk.history_size() == 2
       expect desk.history().json_at("items.0") == listed.json_at("items.0")
     },
   )
@@ -127,7 +127,7 @@ test "a return through a copy from before dates doesn't make the rest of a licen
     database.before_dates,
     () => {},
     () => {
-      desk = Desk { manager: admin(), agent: admin(), book: add_book(admin()) }
+      desk = admin_desk(add_book(admin()))
       adler = desk.license("Adler", "de / DE / ebook audio @ 2027-01-01..2030-12-31")
       before = saved_rows()
       expect not save_without_days([adler], [(adler, sole, rights("de / DE / ebook"))])
