@@ -10,7 +10,8 @@ import sys
 
 sys.path.insert(0, os.path.join(os.path.dirname(__file__), "..", "test"))
 from harness import (
-    MAX_RECORDS, add_book, add_contract, array, call, grant_of, psql, rights, timed, two_servers,
+    MAX_RECORDS, add_book, add_contract, array, call, grant_of, insert_records, rights, timed,
+    two_servers,
 )
 
 
@@ -23,10 +24,7 @@ def book_with(records):
         f"date '2027-01-01' + {first}, date '2027-01-01' + {last})"
         for royalty, languages, territories, formats, first, last in records
     ]
-    psql(f"""
-        insert into grant_record (contract_id, exclusive, royalty_percent, conditions,
-          languages, territories, formats, first_day, last_day)
-        values {",".join(rows)}""")
+    insert_records("values " + ",".join(rows))
     return book, holder, buyer
 
 

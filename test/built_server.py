@@ -9,11 +9,10 @@ from concurrent.futures import ThreadPoolExecutor
 from urllib.parse import quote
 
 from harness import (
-    MAX_RECORDS, PORTS, add_book, add_contract, array, call, full_book, grant_of, psql, rights, timed,
-    two_servers,
+    EVERY_DAY, MAX_RECORDS, PORTS, add_book, add_contract, array, call, full_book,
+    fully_sublicensed_book, grant_of, insert_records, psql, rights, timed, two_servers,
+    with_sublicenses,
 )
-
-EVERY_DAY = "date '1900-01-01', date '9999-12-31'"
 
 
 def race_entries():
@@ -103,16 +102,9 @@ def change_on_a_busy_core(server):
 
 def widest_records(codes):
     """Every record is a sublicense of everything, with the longest conditions."""
-    book, head, buyer = full_book()
-    psql(f"""
-        with added as (
-          insert into contract (book_id, reference, licensee, above)
-          select {book}, n, repeat('📖', 200), '{{{head}}}' from generate_series(3, {MAX_RECORDS}) n
-          returning id)
-        insert into grant_record (contract_id, exclusive, royalty_percent, conditions,
-          languages, territories, formats, first_day, last_day)
-        select id, false, 8, repeat('📖', 500), {array(codes["languages"])},
-          {array(codes["territories"])}, {array(codes["formats"])}, {EVERY_DAY} from added""")
+    book, head, buyer = fully_sublicensed_book(
+        codes, first=3, licensee="repeat('📖', 200)", conditions="repeat('📖', 500)"
+    )
     last = add_contract(book, "Last", head)
     timed(201, f"/contracts/{last}/grants", grant_of(rights("de"), False))
     refusal = timed(409, f"/contracts/{head}/returns", {"rights": rights("de", "AT", "audio")})
@@ -146,10 +138,7 @@ def most_divided_records(codes):
         for format in codes["formats"]
         for language in codes["languages"]
     ]
-    psql(f"""
-        insert into grant_record (contract_id, exclusive, royalty_percent, conditions,
-          languages, territories, formats, first_day, last_day)
-        values {",".join(rows)}""")
+    insert_records("values " + ",".join(rows))
 
     timed(200, f"/books/{book}/free?under={head}")
     assert len(timed(200, f"/books/{book}/blockers")["blockers"]) == 6
@@ -167,15 +156,11 @@ def most_compared_records(codes):
     territories = f"({array(codes['territories'])}::text[])"
     scope = f"""array[{languages}[n % 90 + 1], {languages}[n / 90 + 91]],
         array[{territories}[(n % 90 + n / 90) + 1]], '{{audio}}'::text[], {EVERY_DAY}"""
-    psql(f"""
-        with added as (
-          insert into contract (book_id, reference, licensee, above)
-          select {book}, n, n, '{{{head}}}' from generate_series(1, {MAX_RECORDS // 2 - 1}) n
-          returning id, reference::int as n)
-        insert into grant_record (contract_id, exclusive, royalty_percent, conditions,
-          languages, territories, formats, first_day, last_day)
-        select {head}, true, 8, n, {scope} from added
-        union all select id, true, 8, 0, {scope} from added""")
+    insert_records(
+        f"""select {head}, true, 8, n, {scope} from added
+        union all select id, true, 8, 0, {scope} from added""",
+        with_sublicenses(book, head, 1, MAX_RECORDS // 2 - 1),
+    )
 
     timed(201, f"/contracts/{head}/grants", grant_of(rights(formats="ebook"), True))
     assert timed(409, f"/contracts/{head}/amendments", grant_of(rights(), False))["code"] == "blocked"

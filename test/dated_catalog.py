@@ -2,24 +2,28 @@
 """Pages through the expiries of a large catalog, and sends each route a full book that has dates."""
 import time
 
-from harness import MAX_RECORDS, array, call, full_book, grant_of, psql, rights, timed, two_servers
+from harness import (
+    MAX_RECORDS, array, call, fully_sublicensed_book, grant_of, insert_records, rights, timed,
+    two_servers,
+)
 
 
 def busy_catalog(codes):
     """Each contract's royalty rises twice, so most days on which a record ends aren't expiries."""
-    psql(f"""
+    contracts = f"""
         with books as (
           insert into book (title, author) select n, 'Backlist' from generate_series(1, 2000) n
           returning id),
         added as (
           insert into contract (book_id, reference, licensee, above)
           select id, n, n, '{{}}' from books, generate_series(1, 10) n
-          returning id, reference::int as n, date '2027-01-01' + (id % 365)::int as signed)
-        insert into grant_record (contract_id, exclusive, royalty_percent, conditions,
-          languages, territories, formats, first_day, last_day)
-        select id, true, 8 + step, '', array[({array(codes["languages"])}::text[])[n]],
+          returning id, reference::int as n, date '2027-01-01' + (id % 365)::int as signed)"""
+    insert_records(
+        f"""select id, true, 8 + step, '', array[({array(codes["languages"])}::text[])[n]],
           '{{AT,CH,DE}}', '{{ebook,audio}}', signed + step * 365, signed + step * 365 + 364
-        from added, generate_series(0, 2) step""")
+        from added, generate_series(0, 2) step""",
+        contracts,
+    )
 
     listed, after, slowest = [], "", 0
     while after is not None:
@@ -36,16 +40,9 @@ def busy_catalog(codes):
 
 def staggered_sublicenses(codes):
     """Each sublicense has every code, and begins and ends a day after the one before it."""
-    book, head, buyer = full_book()
-    psql(f"""
-        with added as (
-          insert into contract (book_id, reference, licensee, above)
-          select {book}, n, n, '{{{head}}}' from generate_series(5, {MAX_RECORDS}) n
-          returning id, reference::int as n)
-        insert into grant_record (contract_id, exclusive, royalty_percent, conditions,
-          languages, territories, formats, first_day, last_day)
-        select id, false, 8, '', {array(codes["languages"])}, {array(codes["territories"])},
-          {array(codes["formats"])}, date '2100-01-01' + n, date '2200-01-01' + n from added""")
+    book, head, buyer = fully_sublicensed_book(
+        codes, first=5, days="date '2100-01-01' + n, date '2200-01-01' + n"
+    )
 
     free = timed(200, f"/books/{book}/free?under={head}")["free"]
     assert free == [{**rights(), "until": "2100-01-05"}, {**rights(), "from": "2213-09-11"}]

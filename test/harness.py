@@ -11,6 +11,7 @@ from contextlib import contextmanager
 TOKEN = "the-admin-token-for-this-script"
 PORTS = [int(os.environ["PORT"]), int(os.environ["PORT"]) + 1]
 MAX_RECORDS = 5000
+EVERY_DAY = "date '1900-01-01', date '9999-12-31'"
 volumes = itertools.count(1)
 http = urllib.request.build_opener(urllib.request.ProxyHandler({}))
 
@@ -74,11 +75,43 @@ def array(codes):
     return "'{" + ",".join(codes) + "}'"
 
 
+def insert_records(rows, with_clause=""):
+    """Saves records by hand. `rows` is a `select` or a `values` that has these columns."""
+    psql(f"""
+        {with_clause}
+        insert into grant_record (contract_id, exclusive, royalty_percent, conditions,
+          languages, territories, formats, first_day, last_day)
+        {rows}""")
+
+
+def with_sublicenses(book, head, first, last, licensee="n"):
+    """A `with` that adds a contract under `head` for each number n, as `added (id, n)`."""
+    return f"""
+        with added as (
+          insert into contract (book_id, reference, licensee, above)
+          select {book}, n, {licensee}, '{{{head}}}' from generate_series({first}, {last}) n
+          returning id, reference::int as n)"""
+
+
 def full_book():
     """Returns a book with one exclusive grant of everything, and an empty contract beside it."""
     book = add_book()
     head, buyer = add_contract(book, "Head"), add_contract(book, "Buyer")
     timed(201, f"/contracts/{head}/grants", grant_of(rights(), True))
+    return book, head, buyer
+
+
+def fully_sublicensed_book(codes, first, days=EVERY_DAY, licensee="n", conditions="''"):
+    """Gives a `full_book` a sublicense of every code for each n from `first` to MAX_RECORDS.
+
+    The days, the licensee and the conditions are SQL, which may use n.
+    """
+    book, head, buyer = full_book()
+    insert_records(
+        f"""select id, false, 8, {conditions}, {array(codes["languages"])},
+          {array(codes["territories"])}, {array(codes["formats"])}, {days} from added""",
+        with_sublicenses(book, head, first, MAX_RECORDS, licensee),
+    )
     return book, head, buyer
 
 
