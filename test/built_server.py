@@ -15,6 +15,13 @@ from harness import (
 )
 
 
+def needs_an_admin_token():
+    unset = {name: value for name, value in os.environ.items() if name != "ADMIN_TOKEN"}
+    for env in [unset, {**unset, "ADMIN_TOKEN": "x" * 15}]:
+        ended = subprocess.run([os.environ["PROGRAM"]], env=env, capture_output=True, timeout=60)
+        assert ended.returncode == 2 and b"ADMIN_TOKEN" in ended.stderr, ended
+
+
 def race_entries():
     def enter(n, title):
         return call("/books", {"title": title, "author": "Ann Cole"}, PORTS[n % 2])
@@ -178,6 +185,7 @@ def search_an_import():
     assert len(timed(200, f"/books?title={quote('📖' * 300)}")["items"]) == 100
 
 
+needs_an_admin_token()
 with two_servers() as servers:
     all_codes = call("/codes")[1]
     race_entries()

@@ -50,6 +50,11 @@ pub fn Desk.with_new_book(self, title: Str) -> Desk {
   Desk { ..copy self, book: add_book(@manager, title) }
 }
 
+// The same desk, with a manager who sends this idempotency key each time.
+pub fn Desk.with_key(self, key: Str) -> Desk {
+  Desk { ..copy self, manager: @manager.with_header("idempotency-key", key) }
+}
+
 pub fn Desk.post_contract(self, reference: Str, under: Int? = none) -> Reply {
   body = json.object().put("reference", reference).put("licensee", "{reference} Verlag")
   @manager.post("/books/{@book}/contracts", body.put("under", under).finish())

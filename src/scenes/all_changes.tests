@@ -1,7 +1,8 @@
 // What holds for grants, returns, resales and amendments together.
 import json
 import /src/helpers/desk { with_desk }
-import /src/helpers/replies { changed_by, statuses_of }
+import /src/helpers/notation { audio_in_austria, sole }
+import /src/helpers/replies { changed_by, expect_refused, expect_unknown, statuses_of }
 import /src/helpers/small_book { Steps, rights_and_terms, small_book }
 import /src/main
 import /src/model { Area, Step, nested_start }
@@ -37,6 +38,29 @@ test "the routes and the database agree with a plain list of rights" (
 
     expect book.desk.history_size() == entries
     expect bystander.holdings() == untouched.holdings()
+  })
+}
+
+test "a change is refused for its query, then its rights, then its contract and then its buyer" {
+  with_desk(desk => {
+    terms = "\"terms\":{json.encode(sole)},"
+    for (route, rest) in [
+      ("grants", terms),
+      ("returns", ""),
+      ("resales", `"buyer":99,`),
+      ("amendments", terms),
+    ] {
+      path = "/contracts/99/{route}"
+      valid = "\{{rest}{audio_in_austria}}"
+      misspelt = valid.replace("AT", "UK")
+      expect desk.manager.post(path, valid).status() == 404
+      expect_refused(desk.manager.post(path, misspelt), "territories[0]")
+      for body in [misspelt, `{}`] { expect_unknown(desk.manager.post("{path}?x=1", body), "x") }
+    }
+
+    adler = desk.contract("Adler")
+    expect_refused(desk.resell(adler, 99, "de / UK / audio"), "territories[0]")
+    expect_refused(desk.resell(adler, 99, "de / AT / audio"), "buyer")
   })
 }
 

@@ -132,7 +132,7 @@ test "an amendment is saved whole or not at all, and a retry completes it, whate
   set_time_limit(5m)
   with_desk(desk => {
     adler = desk.license("Adler", "de / AT DE / audio")
-    keyed = Desk { ..copy desk, manager: desk.manager.with_header("idempotency-key", "k") }
+    keyed = desk.with_key("k")
     first = simulate(() => keyed.amend(adler, "de / AT / audio", sole_at(12)))
 
     found = desk.held(adler)

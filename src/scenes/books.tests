@@ -5,8 +5,9 @@ import server/scenarios { anonymous, kill, start }
 import /src/database
 import /src/helpers/desk { PageSize, add_book, add_user, admin, all_items, post_book, with_desk }
 import /src/helpers/hand_edits { by_hand }
-import /src/helpers/replies { expect_exists, statuses_of }
+import /src/helpers/replies { expect_exists, expect_refused, statuses_of }
 import /src/main { with_server, with_upgrade }
+import /src/spans { Day }
 
 with main
 
@@ -48,6 +49,21 @@ test "a book can't be entered again, in any case or spacing" {
       ("Tom", "Sawyer Jones"),
     ] {
       expect post_book(desk.manager, title, author).status() == 201
+    }
+  })
+}
+
+test "titles that only look alike are different books" {
+  with_server(() => {
+    for title in [
+      "Işık",
+      "IŞIK",
+      "Mother's Day",
+      "Mother\u{2019}s Day",
+      "Night Ferry",
+      "Night Ferry\u{200b}",
+    ] {
+      expect post_book(admin(), title).status() == 201
     }
   })
 }
@@ -250,5 +266,13 @@ test "a search goes through thousands of books that were added by hand" {
 
     expected = [1, 501, 1001, 1501, 2001, 2501].map(n => "Long  Tide {n}")
     for limit in [1, 2, 6, 100] { expect titles_found("long tide", limit) == expected }
+  })
+}
+
+test "a search has up to 300 characters" {
+  with_server(() => {
+    letter = "é".percent_encode()
+    expect admin().get("/books?title={letter.repeat(300)}").status() == 200
+    expect_refused(admin().get("/books?title={letter.repeat(301)}"), "title")
   })
 }

@@ -1,7 +1,8 @@
 // Granting rights to a contract.
 import /src/helpers/desk { with_desk }
-import /src/helpers/notation { open, rights, sole }
-import /src/helpers/replies { statuses_of }
+import /src/helpers/hand_edits { saved_rows }
+import /src/helpers/notation { audio_in_austria, open, rights, sole, sole_at }
+import /src/helpers/replies { expect_conflict, expect_refused, statuses_of }
 import /src/main
 import /src/register { Terms }
 
@@ -70,6 +71,37 @@ test "a grant with bad rights or terms is refused" {
     }
 
     expect desk.held(adler) == []
+  })
+}
+
+test "a royalty is 0 to 100 with two places, and conditions have up to 500 characters" {
+  with_desk(desk => {
+    adler = desk.contract("Adler")
+    for (royalty, conditions, field) in [
+      ("8.125", Text(""), "terms.royalty_percent"),
+      ("-0.01", "", "terms.royalty_percent"),
+      ("8", "é".repeat(501), "terms.conditions"),
+    ] {
+      terms = "\{\"exclusive\":true,\"royalty_percent\":{royalty},\"conditions\":\"{conditions}\"}"
+      body = "\{{audio_in_austria},\"terms\":{terms}}"
+      expect_refused(desk.manager.post("/contracts/{adler}/grants", body), field)
+    }
+
+    longest = Terms { ..sole, conditions: "é".repeat(500) }
+    expect desk.grant(adler, "de / AT / audio", sole_at(0)).status() == 201
+    expect desk.grant(adler, "de / CH / audio", sole_at(100)).status() == 201
+    expect desk.grant(adler, "de / DE / audio", longest).status() == 201
+  })
+}
+
+test "a grant of other rights under a used idempotency key is refused" {
+  with_desk(desk => {
+    adler = desk.contract("Adler")
+    keyed = desk.with_key("k")
+    expect keyed.grant(adler, "de / DE / audio").status() == 201
+    before = saved_rows()
+    expect_conflict(keyed.grant(adler, "de / AT / audio"), "key_reused")
+    expect saved_rows() == before
   })
 }
 

@@ -1,8 +1,8 @@
 // A book's history of changes.
 import json
 import /src/codes { Rights }
-import /src/helpers/desk { with_desk }
-import /src/helpers/notation { rights, sole }
+import /src/helpers/desk { all_items, with_desk }
+import /src/helpers/notation { rights, shown, sole }
 import /src/main
 import /src/register { Terms }
 
@@ -26,5 +26,30 @@ test "the history has one entry for each change, and none for a refusal" {
     expect listed.int_at("items.2.account_id") == 2 and listed.int_at("items.3.buyer") == biene
 
     expect desk.with_new_book("Another").history_size() == 0
+  })
+}
+
+test "an entry has just the fields of its kind of change, and the history comes in pages" {
+  with_desk(desk => {
+    adler = desk.license("Adler", "de / DE AT / ebook audio @ 1900-01-01..2033-12-31")
+    berg = desk.contract("Berg")
+    _ = desk.take_back(adler, "de / AT / audio")
+    _ = desk.resell(adler, berg, "de / AT / * @ 2030-01-01..")
+    _ = desk.amend(adler, "de / DE / ebook", sole)
+
+    path = "/books/{desk.book}/history?"
+    expect desk.manager.get("{path}limit=3").int_at("items.size") == 3
+    entries = all_items(desk.manager, path, limit: 3)
+    expect entries.map(it => it.at("kind").text()) == ["grant", "return", "resale", "amendment"]
+    expect entries.map(it => shown([it.at("rights").decode<Rights>()])) == [
+      "de / AT DE / ebook audio @ ..2033-12-31",
+      "de / AT / audio",
+      "de / AT / * @ 2030-01-01..",
+      "de / DE / ebook",
+    ]
+    expect entries.map(it => it.get("terms") is not none) == [true, false, false, true]
+    expect entries.map(it => it.get("buyer") is not none) == [false, false, true, false]
+    expect entries.map(it => it.at("changed").decode<List<Int>>())
+      == [[adler], [adler], [adler, berg], []]
   })
 }

@@ -15,6 +15,16 @@ import /src/register { Terms }
 
 with main
 
+test "records are divided by language, whichever grant came first" {
+  grants = ["de fr / CH / ebook", "fr nl / BE / ebook"]
+  first = each(0, 1)
+  with_desk(desk => {
+    adler = desk.license("Adler", grants[first])
+    expect desk.grant(adler, grants[1 - first]).status() == 201
+    expect desk.held(adler) == ["sole 8.00: de / CH / ebook + fr / BE CH / ebook + nl / BE / ebook"]
+  })
+}
+
 test "undoing a correction leaves a contract's grants reading as they did" {
   with_desk(desk => {
     (early, late) = ("de / DE / ebook @ ..2029-12-31", "de / DE / ebook @ 2030-01-01..")

@@ -60,6 +60,24 @@ test "a misspelt name in a query is refused, but only once the caller is let in"
   })
 }
 
+test "a read refuses an unknown name after a value that it can't read, and before a missing row" {
+  with_desk(desk => {
+    for route in ["free", "blockers"] {
+      expect admin().get("/books/99/{route}?territories=UK").status() == 404
+      expect_unknown(admin().get("/books/99/{route}?x=1"), "x")
+      expect_refused(admin().get("/books/{desk.book}/{route}?territories=UK&under=99"), "under")
+      expect_refused(admin().get("/books/{desk.book}/{route}?exclusive=maybe&x=1"), "exclusive")
+    }
+
+    for path in ["/books/99", "/books/99/contracts", "/books/99/history", "/contracts/99/grants"] {
+      expect admin().get(path).status() == 404
+      expect_unknown(admin().get("{path}?x=1"), "x")
+    }
+
+    expect anonymous().get("/healthz?x=1").status() == 200
+  })
+}
+
 fn names_taken(route: Str) -> List<Text> {
   match route {
     "/books/:book_id/free" | "/books/:book_id/blockers" => [

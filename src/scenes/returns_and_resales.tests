@@ -1,6 +1,6 @@
 // Handing rights back, and selling them on to another contract.
 import server/scenarios { kill, start, wait }
-import /src/helpers/desk { Desk, with_desk }
+import /src/helpers/desk { with_desk }
 import /src/helpers/notation { open, sole }
 import /src/helpers/replies { changed_by, statuses_of }
 import /src/main
@@ -101,7 +101,7 @@ test "a resale is saved whole or not at all, and a retry completes it, whatever 
   with_desk(desk => {
     (adler, biene) = (desk.license("Adler", "de / AT DE / audio"), desk.contract("Biene"))
     audio = desk.license("Audio", "de / AT / audio", under: adler)
-    keyed = Desk { ..copy desk, manager: desk.manager.with_header("idempotency-key", "k") }
+    keyed = desk.with_key("k")
     first = simulate(() => keyed.resell(adler, biene, "de / AT / audio"))
 
     // A write goes on after its client is cut off, and mustn't commit between the three reads

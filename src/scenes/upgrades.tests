@@ -4,7 +4,7 @@ import sql
 import server/test_db
 import /src/codes { Rights }
 import /src/database
-import /src/helpers/desk { Desk, add_book, admin, admin_desk, post_book, with_desk }
+import /src/helpers/desk { add_book, admin, admin_desk, post_book, with_desk }
 import /src/helpers/hand_edits { by_hand, insert_without_days, saved_rows }
 import /src/helpers/notation { rights, sole, sole_at }
 import /src/helpers/replies { changed_by, expect_exists }
@@ -96,7 +96,7 @@ test "rights that were saved before there were amendments can be amended, once f
     database.before_clearing_admin_token,
     () => save_old_grant("de / DE / audio"),
     () => {
-      desk = Desk { manager: admin().with_header("idempotency-key", "k"), agent: admin(), book: 1 }
+      desk = admin_desk(1).with_key("k")
       listed = desk.history()
       expect listed.int_at("items.size") == 1 and listed.text_at("items.0.kind") == "grant"
 
