@@ -8,6 +8,9 @@ limits src/main.stet
   // One file says which rows a statement can reach. Plain SQL can reach any (stet doc POSTGRES).
   only src/access may use server/tables
 
+  // One file adds the routes, so that each refuses a query name that it doesn't take.
+  only src/routes may use verbs.Verbs.read, verbs.Verbs.query, verbs.Verbs.change, verbs.Verbs.write
+
   // Every change to a register takes its book's lock, in src/storage.
   only src/storage may use src/access.records, src/access.masked_records, src/access.records_to_change, src/register.Register.new
   only src/books may use src/access.books_at_startup

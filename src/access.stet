@@ -4,6 +4,7 @@
 import error
 import json { Json }
 import keys
+import serving
 import sql { Row }
 import server/auth
 import server/db { Tx }
@@ -12,7 +13,6 @@ import server/row_ids { Id }
 import server/tables
 import server/verbs
 import ./codes { SavedScope }
-import ./query
 import ./register { Terms }
 
 // ## Callers
@@ -28,31 +28,46 @@ pub type Identity { account_id: Int, token_hash: [u8; 32]? }
 // The library keeps idempotency keys under this, so they outlast a token.
 fn id_text(identity: Identity) -> Text { "{identity.account_id}" }
 
-// Each kind of caller includes those of higher rank. Only a Manager or an Admin can write, so
-// admitting one refuses a write's query. Their token can't end until their transaction has.
+// Each kind of caller includes those of higher rank. Only a Manager or an Admin can write, and
+// their token can't end until their transaction has.
 pub type Agent = SignedIn<Identity>
 pub check Manager { pub caller: Agent }
 pub check Admin { staff: Staff<Identity> }
 
-data Asked { request: http.Request }
+// A handler's first parameter, as src/routes.stet admits it. The members mean what they do in
+// `verbs.Caller`.
+pub access trait Caller<C> {
+  type By: http.Verified<C>
+  type Tx: db.ForAdmit
+  const checks: List<Str>
+  const role: Int = 0
 
-pub Manager is verbs.Caller<Identity> {
+  readonly admit(take by: Self.By, edit tx: Self.Tx) -> Self
+    fails error.Error allowing serving.Reads
+    from by
+}
+
+pub SignedIn<C: Copy + Owned> is Caller<C> {
+  checks = []
+
+  fn admit(take by: SignedIn<C>, edit _tx: verbs.NoDatabase) -> SignedIn<C> { by }
+}
+
+pub Manager is Caller<Identity> {
   checks = ["current token"]
   role = Int(Role.manager)
 
-  fn admit(take by: Agent, given: Asked, edit tx: Tx) -> Manager {
+  fn admit(take by: Agent, edit tx: Tx) -> Manager {
     hold_token(by, edit tx)
-    query.refuse_on_write(given.request)
     Manager { caller: by }
   }
 }
 
-pub Admin is verbs.Caller<Identity> {
+pub Admin is Caller<Identity> {
   checks = ["current token"]
 
-  fn admit(take by: Staff<Identity>, given: Asked, edit tx: Tx) -> Admin {
+  fn admit(take by: Staff<Identity>, edit tx: Tx) -> Admin {
     hold_token(http.caller_of_staff(by), edit tx)
-    query.refuse_on_write(given.request)
     Admin { staff: by }
   }
 }

@@ -6,19 +6,18 @@ import server/db { Page, Tx }
 import server/http { Created, Staff }
 import server/owned
 import server/row
-import server/verbs { Verbs }
-import ./access { Admin, Identity, Role }
-import ./query
+import ./access { Admin, Role }
+import ./routes
 
-pub fn add_routes(edit router: http.Router<Identity>) {
-  router.read("GET /accounts", list_accounts)
-  router.change("POST /accounts", add_account)
+pub fn add_routes(edit router: routes.Router) {
+  routes.read(edit router, "GET /accounts", list_accounts)
+  routes.change(edit router, "POST /accounts", add_account)
 
   // A token is never stored, so a retry can't be sent the same one. It gets a new one.
-  router.change("POST /accounts/:id/token", replace_token, key: :ignored)
+  routes.change(edit router, "POST /accounts/:id/token", replace_token, key: :ignored)
 
   // Repeating the first reply would tell an admin that a token issued since then had ended.
-  router.change("DELETE /accounts/:id/token", revoke_token, key: :ignored)
+  routes.change(edit router, "DELETE /accounts/:id/token", revoke_token, key: :ignored)
 }
 
 type Name = Text where 1 <= it.char_count() <= 100, not it.is_blank(), "can't be blank"
@@ -28,8 +27,7 @@ data Added is Json, Row { id: Int }
 
 data Account is Json, Row { id: Int, name: Text, role: Role }
 
-fn list_accounts(admin: Admin, request: http.Request, paging: owned.Wanted<100>) -> Page<Account> {
-  query.allow_only(request, query.names<owned.Wanted<100>>)
+fn list_accounts(admin: Admin, paging: owned.Wanted<100>) -> Page<Account> {
   db.page<Account>(access.accounts(admin), "id", paging.page())
 }
 

@@ -8,14 +8,13 @@ import server/http { Created, Staff }
 import server/owned
 import server/row
 import server/row_ids { Id }
-import server/verbs { Verbs }
-import ./access { Agent, Books, Identity, Manager }
-import ./query
+import ./access { Agent, Books, Manager }
+import ./routes
 
-pub fn add_routes(edit router: http.Router<Identity>) {
-  router.query("GET /books", list_books)
-  router.change("POST /books", add_book)
-  router.read("GET /books/:book_id", show_book)
+pub fn add_routes(edit router: routes.Router) {
+  routes.query(edit router, "GET /books", list_books)
+  routes.change(edit router, "POST /books", add_book)
+  routes.read(edit router, "GET /books/:book_id", show_book)
 }
 
 type Name = Text where 1 <= it.char_count() <= 300, not it.is_blank(), "can't be blank"
@@ -85,14 +84,7 @@ type TitlePart = Text where 1 <= it.char_count() <= 300
 
 data Search is http.Query { title: TitlePart? = none }
 
-fn list_books(
-  agent: Agent,
-  edit tx: Tx,
-  request: http.Request,
-  search: Search,
-  paging: owned.Wanted<100>,
-) -> Page<Book> {
-  query.allow_only(request, query.names<Search> + query.names<owned.Wanted<100>>)
+fn list_books(agent: Agent, edit tx: Tx, search: Search, paging: owned.Wanted<100>) -> Page<Book> {
   var books = access.books(agent)
   if search.title is some(part) {
     ids = ids_with_title(agent, edit tx, key_of(part), paging.page())
@@ -120,8 +112,7 @@ fn ids_with_title(agent: Agent, edit tx: Tx, part: Str, wanted: PageRequest) -> 
   ids
 }
 
-fn show_book(agent: Agent, request: http.Request, book_id: Int) -> Book {
-  query.allow_only(request, [])
+fn show_book(agent: Agent, book_id: Int) -> Book {
   error.found(db.find<Book>(access.books(agent), book_id))
 }
 

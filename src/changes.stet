@@ -4,23 +4,22 @@ import json { Json }
 import server/db { Tx }
 import server/http { Created }
 import server/row_ids { Id }
-import server/verbs { Verbs }
-import ./access { Contracts, Identity, Manager }
+import ./access { Contracts, Manager }
 import ./codes { Rights }
 import ./contracts
 import ./history { Request }
-import ./query
 import ./register { Grant, Refusal, Register, Terms }
+import ./routes
 import ./scopes
 import ./spans { Day }
 import ./storage
 
-pub fn add_routes(edit router: http.Router<Identity>) {
-  router.query("GET /contracts/:id/grants", show_grants)
-  router.change("POST /contracts/:id/grants", grant)
-  router.change("POST /contracts/:id/returns", take_back)
-  router.change("POST /contracts/:id/resales", resell)
-  router.change("POST /contracts/:id/amendments", amend)
+pub fn add_routes(edit router: routes.Router) {
+  routes.query(edit router, "GET /contracts/:id/grants", show_grants)
+  routes.change(edit router, "POST /contracts/:id/grants", grant)
+  routes.change(edit router, "POST /contracts/:id/returns", take_back)
+  routes.change(edit router, "POST /contracts/:id/resales", resell)
+  routes.change(edit router, "POST /contracts/:id/amendments", amend)
 }
 
 // All that a contract holds, with an entry for each set of terms.
@@ -50,8 +49,7 @@ fn holdings_of(book: Register, contract: Int) -> Holdings {
   Holdings { contract: Id<Contracts>(contract), grants }
 }
 
-fn show_grants(manager: Manager, edit tx: Tx, request: http.Request, id: Int) -> Holdings {
-  query.allow_only(request, [])
+fn show_grants(manager: Manager, edit tx: Tx, id: Int) -> Holdings {
   place = error.found(contracts.place_of(manager.caller, edit tx, id))
   holdings_of(storage.load(manager, edit tx, place.book_id), id)
 }

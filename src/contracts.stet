@@ -6,15 +6,14 @@ import server/db { Page, Tx }
 import server/http { Created }
 import server/owned
 import server/row_ids { Id }
-import server/verbs { Verbs }
-import ./access { Agent, Contracts, Identity, Manager }
+import ./access { Agent, Contracts, Manager }
 import ./books
-import ./query
 import ./register { Chain }
+import ./routes
 
-pub fn add_routes(edit router: http.Router<Identity>) {
-  router.query("GET /books/:book_id/contracts", list_contracts)
-  router.change("POST /books/:book_id/contracts", add_contract)
+pub fn add_routes(edit router: routes.Router) {
+  routes.query(edit router, "GET /books/:book_id/contracts", list_contracts)
+  routes.change(edit router, "POST /books/:book_id/contracts", add_contract)
 }
 
 // How many contracts a chain of title may have. Real ones have two or three.
@@ -82,11 +81,9 @@ fn add_contract(
 fn list_contracts(
   agent: Agent,
   edit tx: Tx,
-  request: http.Request,
   book_id: Int,
   paging: owned.Wanted<100>,
 ) -> Page<Contract> {
-  query.allow_only(request, query.names<owned.Wanted<100>>)
   books.must_exist(agent, edit tx, book_id)
   tx.page<Contract>(access.contracts(agent).where("book_id = {book_id}"), "id", paging.page())
 }

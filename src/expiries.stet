@@ -4,18 +4,17 @@ import time { Date }
 import server/db { Page, Tx }
 import server/http
 import server/owned
-import server/verbs { Verbs }
-import ./access { Agent, Identity }
+import ./access { Agent }
 import ./books { Book }
 import ./codes { Rights }
 import ./contracts { Contract }
 import ./dates
-import ./query
+import ./routes
 import ./scopes
 import ./storage
 
-pub fn add_routes(edit router: http.Router<Identity>) {
-  router.query("GET /expiries", list_expiries)
+pub fn add_routes(edit router: routes.Router) {
+  routes.query(edit router, "GET /expiries", list_expiries)
 }
 
 // These bound an expiry's last day.
@@ -27,11 +26,9 @@ data Expiry is Json { last_day: Date, book: Book, contract: Contract, records: L
 fn list_expiries(
   agent: Agent,
   edit tx: Tx,
-  request: http.Request,
   window: Window,
   paging: owned.Wanted<100>,
 ) -> Page<Expiry> {
-  query.allow_only(request, query.names<Window> + query.names<owned.Wanted<100>>)
   days = dates.read(window.from, window.until)
   (from, until) = (dates.date_of(days.from), dates.date_of(days.until))
   rows = access.expiries(agent).where("last_day between {from} and {until}")

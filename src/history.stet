@@ -2,17 +2,15 @@
 import json { Json }
 import sql { Row }
 import server/db { Page, Tx }
-import server/http
 import server/owned
-import server/verbs { Verbs }
-import ./access { Identity, Manager }
+import ./access { Manager }
 import ./books
 import ./codes { Rights }
-import ./query
 import ./register { Terms }
+import ./routes
 
-pub fn add_routes(edit router: http.Router<Identity>) {
-  router.query("GET /books/:book_id/history", list_entries)
+pub fn add_routes(edit router: routes.Router) {
+  routes.query(edit router, "GET /books/:book_id/history", list_entries)
 }
 
 pub type Kind = grant | take_back | resale | amendment
@@ -55,11 +53,9 @@ data Entry is Json, Row {
 fn list_entries(
   manager: Manager,
   edit tx: Tx,
-  request: http.Request,
   book_id: Int,
   paging: owned.Wanted<100>,
 ) -> Page<Entry> {
-  query.allow_only(request, query.names<owned.Wanted<100>>)
   books.must_exist(manager.caller, edit tx, book_id)
   tx.page<Entry>(access.history(manager).where("book_id = {book_id}"), "id", paging.page())
 }

@@ -8,8 +8,7 @@ import system
 import server/config
 import server/db { Db, Tx }
 import server/http
-import server/verbs { Verbs }
-import ./access { Agent, Identity, Role }
+import ./access { Agent, Role }
 import ./accounts
 import ./books
 import ./changes
@@ -18,10 +17,10 @@ import ./contracts
 import ./database
 import ./expiries
 import ./history
-import ./query
 import ./questions
+import ./routes
 
-fn add_routes(edit router: http.Router<Identity>) {
+fn add_routes(edit router: routes.Router) {
   accounts.add_routes(edit router)
   books.add_routes(edit router)
   contracts.add_routes(edit router)
@@ -35,14 +34,11 @@ fn add_routes(edit router: http.Router<Identity>) {
     expiries.add_routes(edit group)
   })
 
-  router.read("GET /codes", list_codes)
+  routes.read(edit router, "GET /codes", list_codes)
   router.health("/healthz", () => true)
 }
 
-fn list_codes(_: Agent, request: http.Request) -> codes.Rights {
-  query.allow_only(request, [])
-  codes.all()
-}
+fn list_codes(_: Agent) -> codes.Rights { codes.all() }
 
 // HOSTS lists the names that the server answers to, and DATABASE_URL names the database.
 fn main() {

@@ -3,17 +3,16 @@
 import json { Json }
 import server/db { Tx }
 import server/http
-import server/verbs { Verbs }
-import ./access { Agent, Identity }
+import ./access { Agent }
 import ./codes { Rights }
 import ./contracts { Contract }
-import ./query
 import ./register { Offer }
+import ./routes
 import ./storage
 
-pub fn add_routes(edit router: http.Router<Identity>) {
-  router.query("GET /books/:book_id/free", show_free)
-  router.query("GET /books/:book_id/blockers", show_blockers)
+pub fn add_routes(edit router: routes.Router) {
+  routes.query(edit router, "GET /books/:book_id/free", show_free)
+  routes.query(edit router, "GET /books/:book_id/blockers", show_blockers)
 }
 
 // Reads a query such as ?languages=de&territories=AT,CH. A list that's left out means all codes.
@@ -51,14 +50,7 @@ fn Question.offer(self, agent: Agent, edit tx: Tx, book_id: Int) -> Offer {
 
 data Free is Json { free: List<Rights> }
 
-fn show_free(
-  agent: Agent,
-  edit tx: Tx,
-  request: http.Request,
-  book_id: Int,
-  question: Question,
-) -> Free {
-  query.allow_only(request, query.names<Question>)
+fn show_free(agent: Agent, edit tx: Tx, book_id: Int, question: Question) -> Free {
   offer = question.offer(agent, edit tx, book_id)
   Free { free: storage.load_masked(agent, edit tx, book_id).free(offer).map(codes.abbreviate) }
 }
@@ -66,14 +58,7 @@ fn show_free(
 data Blocker is Json { contract: Contract, records: List<Rights> }
 data Verdict is Json { can_be_granted: Bool, blockers: List<Blocker>, beyond_grantor: List<Rights> }
 
-fn show_blockers(
-  agent: Agent,
-  edit tx: Tx,
-  request: http.Request,
-  book_id: Int,
-  question: Question,
-) -> Verdict {
-  query.allow_only(request, query.names<Question>)
+fn show_blockers(agent: Agent, edit tx: Tx, book_id: Int, question: Question) -> Verdict {
   offer = question.offer(agent, edit tx, book_id)
   verdict = storage.load_masked(agent, edit tx, book_id).verdict(offer)
   Verdict {
