@@ -8,9 +8,9 @@ import ./access { Contracts, Manager }
 import ./codes { Rights }
 import ./contracts
 import ./history { Request }
-import ./register { Grant, Refusal, Register, Terms }
+import ./register { Chain, Grant, Percent, Refusal, Register, Terms }
 import ./routes
-import ./scopes
+import ./scopes { Scope }
 import ./spans { Day }
 import ./storage
 
@@ -22,31 +22,45 @@ pub fn add_routes(edit router: routes.Router) {
   routes.change(edit router, "POST /contracts/:id/amendments", amend)
 }
 
+// ## What a contract holds
+
 // All that a contract holds, with an entry for each set of terms.
 data Holdings is Json { contract: Id<Contracts>, grants: List<GrantView> }
 Holdings is row_ids.Searchable { skip grants }
 
 data GrantView is Json { terms: Terms, records: List<Rights> }
 
-// This depends only on the contract's rights and terms, and not on how they were saved. A hand edit
-// can leave records untidy.
+// This depends only on the contract's rights and terms, and not on how they were saved.
 fn holdings_of(book: Register, contract: Int) -> Holdings {
-  var sets = List<(Day, GrantView)>()
+  var grants = tidy_grants(book, contract)
+  grants.sort_by(order_of_terms)
+  Holdings { contract: Id<Contracts>(contract), grants: grants.map(view_of) }
+}
+
+// What a contract holds on one set of terms, which is never nothing.
+data TidyGrant { terms: Terms, records: List<Scope>, earliest_day: Day }
+
+// A hand edit can leave the saved records untidy.
+fn tidy_grants(book: Register, contract: Int) -> List<TidyGrant> {
+  var grants = List<TidyGrant>()
   for held, saved in book.grants {
     if held.contract() != contract { continue }
     records = scopes.tidy(saved)
-    earliest = records.map(record => record.days.from).min() else continue
-    sets.push(
-      (earliest, GrantView { terms: copy held.terms, records: records.map(codes.abbreviate) })
-    )
+    earliest_day = records.map(record => record.days.from).min() else continue
+    grants.push(TidyGrant { terms: copy held.terms, records, earliest_day })
   }
 
-  sets.sort_by(((earliest, GrantView { terms, .. })) => {
-    (earliest, not terms.exclusive, terms.royalty_percent, terms.conditions[..])
-  })
+  grants
+}
 
-  grants = sets.map(set => set.1)
-  Holdings { contract: Id<Contracts>(contract), grants }
+// The earliest come first. Ties go to the exclusive, then the lower royalty, and then the
+// conditions by code point.
+fn order_of_terms(held: TidyGrant) -> (Day, Bool, Percent, Str) {
+  (held.earliest_day, not held.terms.exclusive, held.terms.royalty_percent, held.terms.conditions)
+}
+
+fn view_of(held: TidyGrant) -> GrantView {
+  GrantView { terms: held.terms, records: held.records.map(codes.abbreviate) }
 }
 
 fn show_grants(manager: Manager, edit tx: Tx, id: Int) -> Holdings {
@@ -54,11 +68,72 @@ fn show_grants(manager: Manager, edit tx: Tx, id: Int) -> Holdings {
   holdings_of(storage.load(manager, edit tx, place.book_id), id)
 }
 
+// ## The four changes
+
+data RightsAndTerms is Json { rights: Rights, terms: Terms }
+data NewReturn is Json { rights: Rights }
+data NewResale is Json { rights: Rights, buyer: Int }
+
 // The reply to a change: what each contract that it touched now holds.
 data Changed is Json { changed: List<Holdings> }
 
-fn reply(outcome: storage.Outcome) -> Created<Changed> {
+fn grant(manager: Manager, edit tx: Tx, id: Int, new: RightsAndTerms) -> Created<Changed> {
+  find_target(manager, edit tx, id, new.rights).carry_out(manager, edit tx, :grant(new.terms))
+}
+
+fn take_back(manager: Manager, edit tx: Tx, id: Int, new: NewReturn) -> Created<Changed> {
+  find_target(manager, edit tx, id, new.rights).carry_out(manager, edit tx, :take_back)
+}
+
+fn resell(manager: Manager, edit tx: Tx, id: Int, new: NewResale) -> Created<Changed> {
+  target = find_target(manager, edit tx, id, new.rights)
+  buyer = contracts.chain_in_book(manager.caller, edit tx, target.book_id, new.buyer, "buyer")
+  target.carry_out(manager, edit tx, :resale(buyer))
+}
+
+fn amend(manager: Manager, edit tx: Tx, id: Int, new: RightsAndTerms) -> Created<Changed> {
+  find_target(manager, edit tx, id, new.rights).carry_out(manager, edit tx, :amendment(new.terms))
+}
+
+// ## The steps that they share
+
+type Change = grant(Terms) | take_back | resale(buyer: Chain) | amendment(Terms)
+
+// The contract that a change is sent to, and the rights that it names.
+data Target { contract: Int, book_id: Int, chain: Chain, scope: Scope }
+
+// Fails with 400 if the rights are wrong, and only then with 404 if there's no such contract.
+fn find_target(manager: Manager, edit tx: Tx, contract: Int, rights: Rights) -> Target {
+  scope = rights.scope()
+  place = error.found(contracts.place_of(manager.caller, edit tx, contract))
+  Target { contract, book_id: place.book_id, chain: place.chain, scope }
+}
+
+fn Target.carry_out(self, manager: Manager, edit tx: Tx, change: Change) -> Created<Changed> {
+  outcome = storage.change(manager, edit tx, @book_id, @for_history(change), book => {
+    @apply(change, edit book) catch refusal { fail explain(refusal) }
+  })
+
   Created(Changed { changed: outcome.changed.map(id => holdings_of(outcome.register, id)) })
+}
+
+fn Target.apply(self, change: Change, edit book: Register) {
+  match change {
+    :grant(terms) => book.grant(Grant { chain: @chain, terms }, @scope)
+    :take_back => book.take_back(@chain, @scope)
+    :resale(buyer) => book.resell(@chain, buyer, @scope)
+    :amendment(terms) => book.amend(Grant { chain: @chain, terms }, @scope)
+  }
+}
+
+fn Target.for_history(self, change: Change) -> Request {
+  (contract, rights) = (@contract, codes.abbreviate(@scope))
+  match change {
+    :grant(terms) => Request { kind: :grant, contract, rights, terms }
+    :take_back => Request { kind: :take_back, contract, rights }
+    :resale(buyer) => Request { kind: :resale, contract, rights, buyer: buyer.last() }
+    :amendment(terms) => Request { kind: :amendment, contract, rights, terms }
+  }
 }
 
 fn explain(refusal: Refusal) -> error.Error {
@@ -79,67 +154,4 @@ fn explain(refusal: Refusal) -> error.Error {
       code: "blocked",
     )
   }
-}
-
-data NewGrant is Json { rights: Rights, terms: Terms }
-
-fn grant(manager: Manager, edit tx: Tx, id: Int, new: NewGrant) -> Created<Changed> {
-  scope = new.rights.scope()
-  place = error.found(contracts.place_of(manager.caller, edit tx, id))
-  request = Request {
-    kind: :grant,
-    contract: id,
-    rights: codes.abbreviate(scope),
-    terms: new.terms,
-  }
-
-  reply(storage.change(manager, edit tx, place.book_id, request, book => {
-    book.grant(Grant { chain: place.chain, terms: new.terms }, scope) catch e { fail explain(e) }
-  }))
-}
-
-data NewReturn is Json { rights: Rights }
-
-fn take_back(manager: Manager, edit tx: Tx, id: Int, new: NewReturn) -> Created<Changed> {
-  scope = new.rights.scope()
-  place = error.found(contracts.place_of(manager.caller, edit tx, id))
-  request = Request { kind: :take_back, contract: id, rights: codes.abbreviate(scope) }
-  reply(storage.change(manager, edit tx, place.book_id, request, book => {
-    book.take_back(place.chain, scope) catch e { fail explain(e) }
-  }))
-}
-
-data NewResale is Json { rights: Rights, buyer: Int }
-
-fn resell(manager: Manager, edit tx: Tx, id: Int, new: NewResale) -> Created<Changed> {
-  scope = new.rights.scope()
-  seller = error.found(contracts.place_of(manager.caller, edit tx, id))
-  buyer = contracts.chain_in_book(manager.caller, edit tx, seller.book_id, new.buyer, "buyer")
-  request = Request {
-    kind: :resale,
-    contract: id,
-    rights: codes.abbreviate(scope),
-    buyer: new.buyer,
-  }
-
-  reply(storage.change(manager, edit tx, seller.book_id, request, book => {
-    book.resell(seller.chain, buyer, scope) catch e { fail explain(e) }
-  }))
-}
-
-data NewAmendment is Json { rights: Rights, terms: Terms }
-
-fn amend(manager: Manager, edit tx: Tx, id: Int, new: NewAmendment) -> Created<Changed> {
-  scope = new.rights.scope()
-  place = error.found(contracts.place_of(manager.caller, edit tx, id))
-  request = Request {
-    kind: :amendment,
-    contract: id,
-    rights: codes.abbreviate(scope),
-    terms: new.terms,
-  }
-
-  reply(storage.change(manager, edit tx, place.book_id, request, book => {
-    book.amend(Grant { chain: place.chain, terms: new.terms }, scope) catch e { fail explain(e) }
-  }))
 }
