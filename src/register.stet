@@ -2,7 +2,6 @@
 import json { Json }
 import sql { Row }
 import ./scopes { Right, Scope, covers }
-import ./spans { Span }
 
 // A contract's place in the chain of title: the ids of the contracts that lead down to it from the
 // publisher, ending with its own. The publisher's chain is empty.
@@ -97,15 +96,6 @@ pub spec fn keeps_sublicenses_inside(grants: Grants) -> Bool {
 pub spec fn has_one_set_of_terms(grants: Grants) -> Bool {
   every a: Grant, b: Grant, right: Right {
     if a.chain == b.chain and holds(grants, a, right) and holds(grants, b, right) { a == b }
-  }
-}
-
-// Everyone has the same rights, on the same terms, on each day but these.
-pub spec fn is_same_outside(before: Grants, after: Grants, days: Span) -> Bool {
-  every grant: Grant, right: Right {
-    if right.day < days.from or right.day > days.until {
-      holds(after, grant, right) == holds(before, grant, right)
-    }
   }
 }
 
@@ -349,8 +339,6 @@ pub fn Register.grant(edit self, new: Grant, scope: Scope) {
       == (holds(old @grants, grant, right) or (succeeds and grant == new and scope.covers(right)))
   }
 
-  claim is_same_outside(old @grants, @grants, scope.days)
-
   // A refusal gives a reason that's true, and blames only a contract that's in the way.
   claim if fails :already_held {
     any right: Right {
@@ -400,8 +388,6 @@ pub fn Register.take_back(edit self, chain: [Int], scope: Scope) {
         and not (succeeds and scope.covers(right) and chain.is_prefix_of(grant.chain)))
   }
 
-  claim is_same_outside(old @grants, @grants, scope.days)
-
   if scopes.are_empty(held_within(@grants, chain, scope)) { fail Refusal.not_held }
   cut(edit @grants, chain, scope)
 }
@@ -431,8 +417,6 @@ pub fn Register.resell(edit self, seller: [Int], buyer: [Int], scope: Scope) {
         holds(old @grants, grant, right) and not seller.is_prefix_of(grant.chain)
       }
   }
-
-  claim is_same_outside(old @grants, @grants, scope.days)
 
   if not are_side_by_side(seller, buyer) { fail Refusal.not_side_by_side }
   sold = held_within(@grants, seller, scope)
@@ -469,8 +453,6 @@ pub fn Register.amend(edit self, new: Grant, scope: Scope) {
         holds(old @grants, grant, right)
       }
   }
-
-  claim is_same_outside(old @grants, @grants, scope.days)
 
   // Nobody gains or loses a right.
   claim every chain: Chain, right: Right {
