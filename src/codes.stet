@@ -71,6 +71,13 @@ fn Axis.read(self, codes: [Text]) -> BitSet {
   found
 }
 
+// The reverse of `spell`. It's none if a code is unknown.
+fn Axis.numbers_of(self, codes: [Text]) -> BitSet? {
+  var found = BitSet.new()
+  for code in codes { found.add(try @numbers.get(code)) }
+  found
+}
+
 fn Axis.spell(self, numbers: BitSet) -> List<Text> {
   numbers.list().map(number => copy @codes[number])
 }
@@ -79,7 +86,32 @@ fn Axis.abbreviate(self, numbers: BitSet) -> List<Text> {
   if numbers.count() == @codes.size { [wildcard] } else { @spell(numbers) }
 }
 
-// A scope as it's sent. A row has just its codes, and is read as part of a SavedScope.
+// ## Lists of codes
+
+// Codes that are spelled out, with no wildcard.
+pub data Codes { languages: List<Text>, territories: List<Text>, formats: List<Text> }
+pub Codes is Json
+pub Codes is Row
+
+pub fn all() -> Codes {
+  Codes {
+    languages: language_axis.codes,
+    territories: territory_axis.codes,
+    formats: format_axis.codes,
+  }
+}
+
+pub fn spell(scope: Scope) -> Codes {
+  Codes {
+    languages: language_axis.spell(scope.languages),
+    territories: territory_axis.spell(scope.territories),
+    formats: format_axis.spell(scope.formats),
+  }
+}
+
+// ## A scope as it's sent and shown
+
+// A list may be just the wildcard, and a date that's left out is an open end.
 pub data Rights {
   languages: List<Text>,
   territories: List<Text>,
@@ -91,11 +123,6 @@ pub data Rights {
 // A null is refused, since reading it as none would make a license that never ends.
 pub Rights is Json { null_is_none = false }
 
-pub Rights is Row {
-  skip from
-  skip until
-}
-
 // Fails with 400 if a list is empty or has an unknown code, or if a date is wrong.
 pub fn Rights.scope(self) -> Scope {
   Scope {
@@ -106,32 +133,6 @@ pub fn Rights.scope(self) -> Scope {
   }
 }
 
-// A scope as it's saved, which always has both of its dates.
-pub data SavedScope { rights: Rights, first_day: Date, last_day: Date }
-pub SavedScope is Row
-
-pub fn to_saved(scope: Scope) -> SavedScope {
-  SavedScope {
-    rights: spell(scope),
-    first_day: dates.date_of(scope.days.from),
-    last_day: dates.date_of(scope.days.until),
-  }
-}
-
-pub fn SavedScope.scope(self) -> Scope {
-  Scope { ..@rights.scope(), days: dates.between(@first_day, @last_day) }
-}
-
-// The codes that are saved. They have no wildcards, so that a new code never widens an old grant.
-pub fn spell(scope: Scope) -> Rights {
-  Rights {
-    languages: language_axis.spell(scope.languages),
-    territories: territory_axis.spell(scope.territories),
-    formats: format_axis.spell(scope.formats),
-  }
-}
-
-// The form that's shown.
 pub fn abbreviate(scope: Scope) -> Rights {
   Rights {
     languages: language_axis.abbreviate(scope.languages),
@@ -142,10 +143,26 @@ pub fn abbreviate(scope: Scope) -> Rights {
   }
 }
 
-pub fn all() -> Rights {
-  Rights {
-    languages: language_axis.codes,
-    territories: territory_axis.codes,
-    formats: format_axis.codes,
+// ## A scope as it's saved
+
+// Its codes are spelled out, so that a new code never widens an old grant.
+pub data SavedScope { codes: Codes, first_day: Date, last_day: Date }
+pub SavedScope is Row
+
+pub fn to_saved(scope: Scope) -> SavedScope {
+  SavedScope {
+    codes: spell(scope),
+    first_day: dates.date_of(scope.days.from),
+    last_day: dates.date_of(scope.days.until),
+  }
+}
+
+// It's none if a hand edit has misspelt a code, which the database can't tell.
+pub fn SavedScope.scope(self) -> Scope? {
+  Scope {
+    languages: try language_axis.numbers_of(@codes.languages),
+    territories: try territory_axis.numbers_of(@codes.territories),
+    formats: try format_axis.numbers_of(@codes.formats),
+    days: dates.between(@first_day, @last_day),
   }
 }

@@ -9,13 +9,16 @@ test "every code has a number of its own, and reads back as itself" {
 }
 
 test "the order of codes, and repeats, make no difference" {
-  expect spell(Rights { ..german_audio, territories: ["DE", "AT", "DE"] }.scope()) == german_audio
+  scope = Rights { ..german_audio, territories: ["DE", "AT", "DE"] }.scope()
+  expect spell(scope) == Codes { languages: ["de"], territories: ["AT", "DE"], formats: ["audio"] }
+  expect abbreviate(scope) == german_audio
 }
 
 test "a wildcard is saved in full, and shown as a wildcard" {
   world = Rights { ..german_audio, territories: ["*"] }
-  expect spell(world.scope()).territories == all().territories
-  expect abbreviate(spell(world.scope()).scope()) == world
+  saved = to_saved(world.scope())
+  expect saved.codes.territories == all().territories
+  expect saved.scope().map(abbreviate) == world
   expect abbreviate(
     Rights { ..world, territories: all().territories[1..] }.scope()
   ).territories.size == 249

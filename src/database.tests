@@ -5,7 +5,7 @@ import sql
 import tasks
 import server/db { Db, Schema }
 import server/test_db
-import ./codes { Rights }
+import ./codes { Codes, Rights }
 import ./helpers/hand_edits { Editor, insert_record }
 import ./helpers/notation { open, rights, sole }
 import ./model { Area, Contract, Deal, Entry, Model, Pick, When, chain_of, parent_of, terms_of }
@@ -356,7 +356,8 @@ test "the database's rules see the same rights in a saved record as the server d
           "delete from grant_record",
           insert_record(Contract.a.id(), open, written),
         ]) catch error.Error { cause: :constraint(_), .. } {
-          expect written != meant
+          Rights { languages, territories, formats, .. } = written
+          expect Codes { languages, territories, formats } != meant
           continue
         }
 

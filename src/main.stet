@@ -38,7 +38,7 @@ fn add_routes(edit router: routes.Router) {
   router.health("/healthz", () => true)
 }
 
-fn list_codes(_: Agent) -> codes.Rights { codes.all() }
+fn list_codes(_: Agent) -> codes.Codes { codes.all() }
 
 // HOSTS lists the names that the server answers to, and DATABASE_URL names the database.
 fn main() {

@@ -1,6 +1,6 @@
 // What a register should do, as a plain list that has an entry for each right of each contract on
 // each day. It calls none of the code that it's compared with.
-import ./codes { Rights }
+import ./codes { Codes, Rights }
 import ./register { Terms }
 import ./scopes { Right }
 import ./spans { Day }
@@ -78,7 +78,7 @@ pub fn Area.rights(self) -> List<Right> {
 }
 
 // The codes that the numbers stand for, outside the register.
-pub const small_world = Rights {
+pub const small_world = Codes {
   languages: ["de", "zh-Hant"],
   territories: ["AT", "ZW"],
   formats: ["ebook", "audio"],

@@ -41,9 +41,8 @@ fn load_from(
   var grants = Grants()
   for record in take stored {
     // Leaving such a record out would show its rights as free.
-    scope = record.saved.scope() catch _ {
-      fail error.other("book {book_id} has a record with an unknown code")
-    }
+    scope =
+      record.saved.scope() else fail error.other("book {book_id} has a record with an unknown code")
 
     grants.get_or_insert(Grant { chain: record.chain, terms: record.terms }, []).push(scope)
   }
@@ -138,9 +137,8 @@ pub fn load_around(agent: Agent, edit tx: Tx, ends: [End]) -> Map<End, List<Scop
 
   var nearby = Map<End, List<Scope>>()
   for record in stored {
-    scope = record.saved.scope() catch _ {
-      fail error.other("contract {record.contract_id} has a record with an unknown code")
-    }
+    scope = record.saved.scope()
+      else fail error.other("contract {record.contract_id} has a record with an unknown code")
 
     nearby.get_or_insert(End { last_day: record.end_day, contract_id: record.contract_id }, [])
       .push(scope)

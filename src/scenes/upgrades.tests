@@ -149,7 +149,7 @@ fn SmallBook.send_without_days(self, plain: Model, step: Step) -> Bool {
   for (contract, deal), held in left.entries.group_by(it => (it.contract, it.deal)) {
     if not changed.has(contract) { continue }
     for record in scopes.tidy(held.map(it => codes_of_right(it.right).scope())) {
-      records.push((@ids[contract], terms_of(deal), codes.spell(record)))
+      records.push((@ids[contract], terms_of(deal), codes.abbreviate(record)))
     }
   }
 
